@@ -1,0 +1,38 @@
+// The class, the titles that it voted on, and the tallies.
+
+pub const max_votes = 99_999
+
+pub type Votes = Int where 0 <= it <= max_votes, "Votes are a whole number from 0 to 99,999."
+
+// `wish` is the title that the student asked to keep, and `look` chooses their portrait.
+pub data Student {
+  key id: Int,
+  name: Text,
+  groups: List<Text> = [],
+  wish: Int? = none,
+  look: Int = 0,
+}
+
+// `tally` has the votes for each student, by id.
+pub data Title { key id: Int, name: Text, tally: Map<Int, Votes> = Map() }
+
+pub data Vote { students: List<Student> = [], titles: List<Title> = [] }
+
+pub fn Title.votes_for(self, student: Int) -> Votes { @tally.get(student) else 0 }
+
+// Every vote that was cast counts here, including those for students who can't win.
+pub fn Title.total(self) -> Int {
+  claim result == @tally.values().sum()
+
+  var total = 0
+  for _, votes in @tally { total += votes }
+  total
+}
+
+pub fn Vote.student(self, id: Int) -> read Student {
+  @students.first_where(student => student.id == id) else panic("no student has this id")
+}
+
+pub fn Vote.title(self, id: Int) -> read Title {
+  @titles.first_where(title => title.id == id) else panic("no title has this id")
+}
