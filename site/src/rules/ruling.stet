@@ -1,0 +1,21 @@
+// The ties that clauses can't settle, and the committee's answers to them.
+
+// Either several students are level for a title, or several titles are level for a student.
+pub type Subject = title(Int) | student(Int)
+
+// The committee has to choose `seats` of the `options`, which are students for a title, and titles
+// for a student.
+pub data Tie { subject: Subject, options: Set<Int>, seats: Int }
+
+// A ruling answers one tie exactly. If anyone joins or leaves that tie, the committee is asked
+// again, so that it's never taken to have decided something that it didn't see.
+pub data Ruling { tie: Tie, chosen: Set<Int> }
+  where chosen.size == tie.seats and chosen.all(id => tie.options.has(id))
+
+pub fn Ruling.picks(self, title: Int, student: Int) -> Bool {
+  @tie.subject == :title(title) and @chosen.has(student)
+}
+
+pub fn Ruling.releases(self, title: Int, student: Int) -> Bool {
+  @tie.subject == :student(student) and @tie.options.has(title) and not @chosen.has(title)
+}
