@@ -5,6 +5,8 @@
 import ./clauses { Limit }
 import ./ruling { Ruling, Tie }
 
+part proofs/board
+
 // A number for each clause, in the order that the clauses are tried. The higher score is better.
 pub type Score = List<Int>
 
@@ -52,27 +54,85 @@ pub fn Entry.is_as_good_as(self, other: Entry) -> Bool {
 // The titles that have to be given up now, because the student has a full hand of better ones. A
 // student steps out of a tie for the same reason, which spares the committee a pointless ruling.
 pub fn Board.surplus(self) -> List<Entry> {
+  claim every entry in result { @line.has(entry) and @better_offers(entry) >= @limit }
+
   offers = @offers()
   @leaders().filter(entry => offers.count(offer => offer.is_preferred_to(entry)) >= @limit)
 }
 
 // An offer is won if there's room for it beside all of the student's offers that are as good.
 pub fn Board.winners(self) -> List<Entry> {
+  claim every student: Int { result.count(winner => winner.student == student) <= @limit } by {
+    winners_fit(@offers(), @limit, student)
+  }
+
   offers = @offers()
-  offers.filter(entry => offers.count(offer => offer.is_as_good_as(entry)) <= @limit)
+  offers.filter(entry => has_room(offers, @limit, entry))
 }
 
-pub fn Board.without(self, released: [Entry]) -> Board {
-  Board { ..self, line: @line.filter(entry => not released.has(entry)) }
+fn has_room(offers: [Entry], limit: Limit, entry: Entry) -> Bool {
+  offers.count(offer => offer.is_as_good_as(entry)) <= limit
+}
+
+pub fn Board.after_passing(self, surplus: [Entry]) -> Board {
+  proved require not surplus.is_empty()
+  proved require every entry in surplus { @line.has(entry) and @better_offers(entry) >= @limit }
+  claim result.follows_from(self) and result.rulings == @rulings and result.line.size < @line.size
+
+  next = Board { ..copy self, line: @line.filter(entry => not surplus.has(entry)) }
+  proof passing_is_fair(self, next, surplus)
+  proof count_shrinks(@line, surplus[0], entry => not surplus.has(entry), _ => true)
+  next
+}
+
+pub fn Board.after_ruling(self, ruling: Ruling, released: [Entry]) -> Board {
+  proved require every entry in @line {
+    if ruling.tie.subject == :title(entry.title) { not @is_offer(entry) }
+  }
+
+  proved require every entry in released {
+    ruling.releases(entry.title, entry.student) and @good_offers_beside(released, entry) >= @limit
+  }
+
+  claim result.follows_from(self) and result.rulings == @rulings + [ruling]
+  claim result.line.size <= @line.size
+
+  line = @line.filter(entry => not released.has(entry))
+  next = Board { limit: @limit, line, rulings: copy @rulings + [ruling] }
+  proof ruling_is_fair(self, next, ruling, released)
+  next
 }
 
 // The questions that only the committee can answer, once there's no surplus left to pass down.
 pub fn Board.ties(self) -> List<Tie> {
-  (leaders, offers, winners) = (@leaders(), @offers(), @winners())
-  level = leaders.filter(entry => not @is_offer(entry))
-  undecided = offers.filter(entry => not winners.has(entry))
+  claim if result.is_empty() {
+    every leader in @leaders() { @winners().has(leader) }
+  }
+
+  claim every tie in result {
+    every entry in @line {
+      if tie.subject == :title(entry.title) { not @is_offer(entry) }
+    }
+  }
+
+  winners = @winners()
+  waiting = @leaders().filter(leader => not winners.has(leader))
+  level = waiting.filter(leader => not @is_offer(leader))
+  undecided = waiting.filter(leader => @is_offer(leader))
   titles = Set.of(level.map(entry => entry.title)).into_list()
   students = Set.of(undecided.map(entry => entry.student)).into_list()
+  prove every title in titles {
+    any leader in level { leader.title == title }
+  }
+
+  prove every leader in level {
+    every entry in @line {
+      if entry.title == leader.title { not @is_offer(entry) }
+    }
+  } by {
+    tie_has_no_offer(self, leader, entry)
+  }
+
   titles.map(title => tie_for_title(title, level))
     + students.map(student => tie_for_student(student, undecided, @seats_left(student, winners)))
 }
@@ -93,10 +153,51 @@ fn tie_for_student(student: Int, undecided: [Entry], seats: Int) -> Tie {
 
 // The titles that a ruling takes from a student, who has to be left with a full hand.
 pub fn Board.released_by(self, ruling: Ruling) -> List<Entry> {
+  claim every entry in result {
+    ruling.releases(entry.title, entry.student) and @good_offers_beside(result, entry) >= @limit
+  }
+
   offers = @offers()
   kept = offers.filter(offer => not ruling.releases(offer.title, offer.student))
   offers.filter(
     entry => ruling.releases(entry.title, entry.student)
       and kept.count(offer => offer.is_as_good_as(entry)) >= @limit
   )
+}
+
+// How many of the titles that a student is offered they would keep ahead of this entry's.
+pub spec fn Board.better_offers(self, entry: Entry) -> Int {
+  @line.count(
+    offer => @is_offer(offer) and offer.student == entry.student and offer.liking > entry.liking
+  )
+}
+
+// The same, but counting titles that the clauses can't tell from this entry's as well.
+pub spec fn Board.good_offers(self, entry: Entry) -> Int {
+  @line.count(
+    offer => @is_offer(offer) and offer.student == entry.student and offer.liking >= entry.liking
+  )
+}
+
+// The same again, leaving out the entries that are about to be released.
+pub spec fn Board.good_offers_beside(self, released: [Entry], entry: Entry) -> Int {
+  @line.count(offer => @is_offer(offer) and offer.is_as_good_as(entry) and not released.has(offer))
+}
+
+// The only reason for which a student may lose their place in a line: they have a full hand of
+// titles that the clauses prefer, or of titles as good, among which the committee has chosen.
+pub spec fn Board.has_full_hand(self, entry: Entry) -> Bool {
+  @better_offers(entry) >= @limit
+    or (@good_offers(entry) >= @limit
+      and any ruling in @rulings { ruling.releases(entry.title, entry.student) })
+}
+
+// Nobody has joined a line, whoever left one had a full hand, and every full hand is still full.
+pub spec fn Board.follows_from(self, before: Board) -> Bool {
+  @limit == before.limit
+    and every entry in @line { before.line.has(entry) }
+    and every entry in before.line { @line.has(entry) or @has_full_hand(entry) }
+    and every entry: Entry {
+      if before.has_full_hand(entry) { @has_full_hand(entry) }
+    }
 }

@@ -1,0 +1,242 @@
+part of board
+
+// A count can't fall when its test is loosened.
+proof fn count_grows(entries: [Entry], strict: fn(Entry) -> Bool, loose: fn(Entry) -> Bool) {
+  require every entry in entries {
+    if strict(entry) { loose(entry) }
+  }
+
+  claim entries.count(strict) <= entries.count(loose)
+}
+
+// If any entry passes a test, then one of those that do is liked least, and one most.
+proof fn has_extremes(entries: [Entry], test: fn(Entry) -> Bool) {
+  require any entry in entries { test(entry) }
+  claim any least in entries {
+    test(least) and every entry in entries {
+      if test(entry) { entry.liking >= least.liking }
+    }
+  }
+
+  claim any most in entries {
+    test(most) and every entry in entries {
+      if test(entry) { entry.liking <= most.liking }
+    }
+  }
+
+  rest = entries[..entries.size - 1]
+  if rest.any(test) { has_extremes(rest, test) }
+}
+
+// All of a student's winning titles are as good as the one they like least, and that one has room.
+proof fn winners_fit(offers: [Entry], limit: Limit, student: Int) {
+  claim offers.count(entry => has_room(offers, limit, entry) and entry.student == student) <= limit
+
+  if offers.any(entry => has_room(offers, limit, entry) and entry.student == student) {
+    has_extremes(offers, entry => has_room(offers, limit, entry) and entry.student == student)
+    if offers.first_where(
+      least => has_room(offers, limit, least)
+        and least.student == student
+        and every entry in offers {
+          if has_room(offers, limit, entry) and entry.student == student {
+            entry.liking >= least.liking
+          }
+        }
+    ) is some(least) {
+      count_grows(
+        offers,
+        entry => has_room(offers, limit, entry) and entry.student == student,
+        offer => offer.is_as_good_as(least),
+      )
+    }
+  }
+}
+
+// Whatever is given up as surplus, the better titles that pushed it out aren't all given up too.
+proof fn surplus_leaves_full_hands(board: Board, released: [Entry], entry: Entry) {
+  require every gone in released { board.better_offers(gone) >= board.limit }
+  require board.better_offers(entry) >= board.limit
+  claim board.line.count(
+    offer => board.is_offer(offer) and offer.is_preferred_to(entry) and not released.has(offer)
+  ) >= board.limit
+  decreases board.better_offers(entry)
+
+  if board.line.first_where(
+    offer => board.is_offer(offer) and offer.is_preferred_to(entry) and released.has(offer)
+  ) is some(better) {
+    count_shrinks(
+      board.line,
+      better,
+      offer => board.is_offer(offer) and offer.is_preferred_to(better),
+      offer => board.is_offer(offer) and offer.is_preferred_to(entry),
+    )
+    surplus_leaves_full_hands(board, released, better)
+    count_grows(
+      board.line,
+      offer => board.is_offer(offer) and offer.is_preferred_to(better) and not released.has(offer),
+      offer => board.is_offer(offer) and offer.is_preferred_to(entry) and not released.has(offer),
+    )
+  } else {
+    count_grows(
+      board.line,
+      offer => board.is_offer(offer) and offer.is_preferred_to(entry),
+      offer => board.is_offer(offer) and offer.is_preferred_to(entry) and not released.has(offer),
+    )
+  }
+}
+
+proof fn count_shrinks(
+  entries: [Entry],
+  extra: Entry,
+  strict: fn(Entry) -> Bool,
+  loose: fn(Entry) -> Bool,
+) {
+  require every entry in entries {
+    if strict(entry) { loose(entry) }
+  }
+
+  require entries.has(extra), loose(extra), not strict(extra)
+  claim entries.count(strict) < entries.count(loose)
+}
+
+// `after` is `before` without the released entries, and the offers that remain still stand.
+spec fn is_step(before: Board, after: Board, released: [Entry]) -> Bool {
+  after.limit == before.limit
+    and after.line == before.line.filter(entry => not released.has(entry))
+    and every entry in after.line {
+      if before.is_offer(entry) { after.is_offer(entry) }
+    }
+    and every gone in released { before.good_offers_beside(released, gone) >= before.limit }
+}
+
+proof fn count_after_filter(entries: [Entry], keep: fn(Entry) -> Bool, test: fn(Entry) -> Bool) {
+  claim entries.filter(keep).count(test) == entries.count(entry => keep(entry) and test(entry))
+}
+
+// Take any hand of one student's, from some level of liking up. If it's full, it stays full.
+proof fn hand_stays_full(
+  before: Board,
+  after: Board,
+  released: [Entry],
+  in_hand: fn(Entry) -> Bool,
+) {
+  require is_step(before, after, released)
+  require every low in before.line {
+    every high in before.line {
+      if in_hand(low) and high.is_as_good_as(low) { in_hand(high) }
+    }
+  }
+
+  require before.line.count(offer => before.is_offer(offer) and in_hand(offer)) >= before.limit
+  claim after.line.count(offer => after.is_offer(offer) and in_hand(offer)) >= before.limit
+
+  count_after_filter(
+    before.line,
+    entry => not released.has(entry),
+    offer => after.is_offer(offer) and in_hand(offer),
+  )
+  if before.line.first_where(offer => in_hand(offer) and released.has(offer)) is some(gone) {
+    count_grows(
+      before.line,
+      offer => before.is_offer(offer) and offer.is_as_good_as(gone) and not released.has(offer),
+      offer => not released.has(offer) and after.is_offer(offer) and in_hand(offer),
+    )
+  } else {
+    count_grows(
+      before.line,
+      offer => before.is_offer(offer) and in_hand(offer),
+      offer => not released.has(offer) and after.is_offer(offer) and in_hand(offer),
+    )
+  }
+}
+
+proof fn hands_stay_full(before: Board, after: Board, released: [Entry], entry: Entry) {
+  require is_step(before, after, released)
+  claim if before.better_offers(entry) >= before.limit {
+    after.better_offers(entry) >= before.limit
+  }
+
+  claim if before.good_offers(entry) >= before.limit { after.good_offers(entry) >= before.limit }
+
+  if before.better_offers(entry) >= before.limit {
+    hand_stays_full(before, after, released, offer => offer.is_preferred_to(entry))
+  }
+
+  if before.good_offers(entry) >= before.limit {
+    hand_stays_full(before, after, released, offer => offer.is_as_good_as(entry))
+  }
+}
+
+proof fn passing_is_fair(before: Board, after: Board, surplus: [Entry]) {
+  require after.limit == before.limit, after.rulings == before.rulings
+  require after.line == before.line.filter(entry => not surplus.has(entry))
+  require every entry in surplus { before.better_offers(entry) >= before.limit }
+  claim after.follows_from(before)
+
+  prove every gone in surplus { before.good_offers_beside(surplus, gone) >= before.limit } by {
+    surplus_leaves_full_hands(before, surplus, gone)
+    count_grows(
+      before.line,
+      offer => before.is_offer(offer) and offer.is_preferred_to(gone) and not surplus.has(offer),
+      offer => before.is_offer(offer) and offer.is_as_good_as(gone) and not surplus.has(offer),
+    )
+  }
+
+  prove every entry in after.line {
+    if before.is_offer(entry) { after.is_offer(entry) }
+  }
+
+  prove is_step(before, after, surplus)
+  prove every entry: Entry {
+    if before.has_full_hand(entry) { after.has_full_hand(entry) }
+  } by {
+    hands_stay_full(before, after, surplus, entry)
+  }
+}
+
+proof fn ruling_is_fair(before: Board, after: Board, ruling: Ruling, released: [Entry]) {
+  require after.limit == before.limit, after.rulings == before.rulings + [ruling]
+  require after.line == before.line.filter(entry => not released.has(entry))
+  require every entry in before.line {
+    if ruling.tie.subject == :title(entry.title) { not before.is_offer(entry) }
+  }
+
+  require every entry in released {
+    ruling.releases(entry.title, entry.student)
+      and before.good_offers_beside(released, entry) >= before.limit
+  }
+
+  claim after.follows_from(before)
+
+  prove every entry in before.line {
+    if ruling.tie.subject != :title(entry.title) {
+      after.is_picked(entry) == before.is_picked(entry)
+    }
+  }
+
+  prove every entry in after.line {
+    if before.is_offer(entry) { after.is_offer(entry) }
+  }
+
+  prove is_step(before, after, released)
+  prove every entry: Entry {
+    if before.has_full_hand(entry) { after.has_full_hand(entry) }
+  } by {
+    hands_stay_full(before, after, released, entry)
+  }
+
+  prove every gone in released { after.has_full_hand(gone) } by {
+    count_grows(
+      before.line,
+      offer => before.is_offer(offer) and offer.is_as_good_as(gone) and not released.has(offer),
+      offer => before.is_offer(offer) and offer.is_as_good_as(gone),
+    )
+    hands_stay_full(before, after, released, gone)
+  }
+}
+
+proof fn tie_has_no_offer(board: Board, leader: Entry, entry: Entry) {
+  require board.line.has(leader), board.line.has(entry), entry.title == leader.title
+  require board.is_leader(leader), not board.is_offer(leader)
+  claim not board.is_offer(entry)
+}
