@@ -22,10 +22,25 @@ pub data Minimum { scope: Scope, amount: Votes, unit: Unit }
 
 pub type Limit = Int where 1 <= it <= 99, "The limit is a whole number from 1 to 99."
 
+// Which title a student keeps when they have too many.
+pub type Keep =
+  | most_votes
+  | biggest_share
+  | biggest_lead
+  | own_wish
+  | last_in_line  // A title that has nobody to pass to.
+  | named(title: Int)
+
+// Who goes first when students have the same number of votes for a title.
+pub type Tiebreak = most_votes_overall | fewest_chances | in_group(Text)
+
+// `keeps` and `tiebreaks` are tried in order, and the first that tells two things apart decides.
 pub data Rulebook {
   eligibility: List<Eligibility> = [],
   minimums: List<Minimum> = [],
   limit: Limit = 1,
+  keeps: List<Keep> = [],
+  tiebreaks: List<Tiebreak> = [],
 }
 
 // Why a student can't have a title. A number is the position of the first clause that they fail.
