@@ -16,10 +16,78 @@ pub type Awards {
 }
 
 pub fn decide(vote: Vote, rules: Rulebook, rulings: [Ruling]) -> Awards {
+  claim terminates
+
+  // Nobody holds more awards than the limit.
+  claim every student: Int {
+    result.winners.count(winner => winner.student == student) <= rules.limit
+  }
+
+  // A title only goes to someone who is eligible for it and has the minimum vote.
+  claim scores.are_entries_of(result.entries, vote, rules)
+  claim every winner in result.winners { result.entries.has(winner) }
+
+  // A winner never gets past a rival who stands as high by luck. Either the rival has a full hand
+  // of other titles, or the two are level and the committee picked the winner.
+  claim every winner in result.winners {
+    every rival in result.entries {
+      if rival.title == winner.title
+          and rival.student != winner.student
+          and rival.standing >= winner.standing {
+        result.board.has_full_hand(rival)
+          or (rival.standing == winner.standing and result.board.is_picked(winner))
+      }
+    }
+  }
+
+  claim result.board.limit == rules.limit
+  claim every ruling in result.board.rulings { rulings.has(ruling) }
+
+  // No title has two winners.
+  claim every winner in result.winners {
+    every other in result.winners {
+      if other.title == winner.title { other.student == winner.student }
+    }
+  }
+
+  // When no tie is open, every offer has been won, and a title is only empty if everyone who
+  // qualified for it has a full hand.
+  claim if result.ties.is_empty() {
+    every entry in result.entries {
+      result.board.has_full_hand(entry)
+        or any winner in result.winners { winner.title == entry.title }
+    }
+  }
+
+  claim if result.ties.is_empty() {
+    every entry in result.board.line {
+      if result.board.is_offer(entry) { result.winners.has(entry) }
+    }
+  }
+
   entries = scores.entries_for(vote, rules)
   chain = follow_chain(entries, rules.limit, rulings)
   board = chain.board
-  Awards { entries, rounds: chain.rounds, board, winners: board.winners(), ties: board.ties() }
+  (winners, ties) = (board.winners(), board.ties())
+  prove every winner in winners {
+    every other in board.line {
+      if other.title == winner.title and other != winner { board.is_ahead(winner, other) }
+    }
+  }
+
+  prove if ties.is_empty() {
+    every entry in board.line {
+      any winner in winners { winner.title == entry.title }
+    }
+  } by {
+    prove every entry in board.line {
+      any winner in winners { winner.title == entry.title }
+    } by {
+      board.has_leader(entry)
+    }
+  }
+
+  Awards { entries, rounds: chain.rounds, board, winners, ties }
 }
 
 pub fn Awards.winner_of(self, title: Int) -> Int? {

@@ -34,9 +34,7 @@ pub fn Board.is_leader(self, entry: Entry) -> Bool {
 
 // A title is only offered to a student who is alone at the front of its line.
 pub fn Board.is_offer(self, entry: Entry) -> Bool {
-  @line.all(
-    other => other.title != entry.title or other.student == entry.student or @is_ahead(entry, other)
-  )
+  @line.all(other => other.title != entry.title or other == entry or @is_ahead(entry, other))
 }
 
 pub fn Board.leaders(self) -> List<Entry> { @line.filter(entry => @is_leader(entry)) }
@@ -65,6 +63,8 @@ pub fn Board.winners(self) -> List<Entry> {
   claim every student: Int { result.count(winner => winner.student == student) <= @limit } by {
     winners_fit(@offers(), @limit, student)
   }
+
+  claim every winner in result { @line.has(winner) and @is_offer(winner) }
 
   offers = @offers()
   offers.filter(entry => has_room(offers, @limit, entry))

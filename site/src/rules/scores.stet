@@ -1,6 +1,6 @@
 // Finds who qualifies for each title, and scores them by the clauses.
 import ./board { Entry }
-import ./clauses { Keep, Rulebook, Tiebreak }
+import ./clauses { Keep, Rulebook, Tiebreak, has_minimum, is_eligible }
 import ./vote { Student, Title, Vote }
 
 // A student who qualifies for a title, with all that a clause may look at. Names are left out, so
@@ -15,19 +15,107 @@ data Runner {
   is_wish: Bool,
 }
 
+// The entry is this student's, for this title, and its standing begins with their votes.
+pub spec fn is_entry_for(entry: Entry, title: Title, student: Student) -> Bool {
+  entry.title == title.id
+    and entry.student == student.id
+    and entry.standing.first() == (title.tally.get(student.id) else 0)
+}
+
+pub spec fn qualifies(rules: Rulebook, title: Title, student: Student) -> Bool {
+  is_eligible(rules, title, student) and has_minimum(rules, title, student)
+}
+
+// There's an entry for everyone who qualifies, and for nobody else.
+pub spec fn are_entries_of(entries: [Entry], vote: Vote, rules: Rulebook) -> Bool {
+  every entry in entries {
+    any title in vote.titles {
+      any student in vote.students {
+        is_entry_for(entry, title, student) and qualifies(rules, title, student)
+      }
+    }
+  }
+    and every title in vote.titles {
+      every student in vote.students {
+        if qualifies(rules, title, student) {
+          any entry in entries { is_entry_for(entry, title, student) }
+        }
+      }
+    }
+}
+
 pub fn entries_for(vote: Vote, rules: Rulebook) -> List<Entry> {
-  runners = vote.titles.flat_map(
-    title => vote.students
-      .filter(student => rules.bar(title, student) is none)
-      .map(student => runner_of(vote, title, student))
-  )
-  runners.map(runner => Entry {
-    title: runner.title,
-    student: runner.student,
-    standing: [runner.votes]
-      + rules.tiebreaks.map(clause => runner.tiebreak_score(clause, runners)),
-    liking: rules.keeps.map(clause => runner.keep_score(clause, runners)),
-  })
+  claim are_entries_of(result, vote, rules)
+
+  runners = runners_for(vote, rules)
+  entries = runners.map(runner => runner.entry(rules, runners))
+  prove every at in 0..runners.size {
+    entries[at].title == runners[at].title
+      and entries[at].student == runners[at].student
+      and entries[at].standing.first() == runners[at].votes
+  }
+
+  entries
+}
+
+spec fn is_runner_for(runner: Runner, title: Title, student: Student) -> Bool {
+  runner.title == title.id
+    and runner.student == student.id
+    and runner.votes == (title.tally.get(student.id) else 0)
+}
+
+fn runners_for(vote: Vote, rules: Rulebook) -> List<Runner> {
+  claim every runner in result {
+    any title in vote.titles {
+      any student in vote.students {
+        is_runner_for(runner, title, student) and qualifies(rules, title, student)
+      }
+    }
+  }
+
+  claim every title in vote.titles {
+    every student in vote.students {
+      if qualifies(rules, title, student) {
+        any runner in result { is_runner_for(runner, title, student) }
+      }
+    }
+  }
+
+  var runners = List<Runner>()
+  for title in vote.titles { runners.append(runners_in(vote, rules, title)) }
+  runners
+}
+
+fn runners_in(vote: Vote, rules: Rulebook, title: Title) -> List<Runner> {
+  claim every runner in result {
+    any student in vote.students {
+      is_runner_for(runner, title, student) and qualifies(rules, title, student)
+    }
+  }
+
+  claim every student in vote.students {
+    if qualifies(rules, title, student) {
+      any runner in result { is_runner_for(runner, title, student) }
+    }
+  }
+
+  var runners = List<Runner>()
+  for student in vote.students {
+    if rules.bar(title, student) is none { runners.push(runner_of(vote, title, student)) }
+  }
+
+  runners
+}
+
+fn Runner.entry(self, rules: Rulebook, runners: [Runner]) -> Entry {
+  claim result.title == @title and result.student == @student and result.standing.first() == @votes
+
+  Entry {
+    title: @title,
+    student: @student,
+    standing: [@votes] + rules.tiebreaks.map(clause => @tiebreak_score(clause, runners)),
+    liking: rules.keeps.map(clause => @keep_score(clause, runners)),
+  }
 }
 
 fn runner_of(vote: Vote, title: Title, student: Student) -> Runner {

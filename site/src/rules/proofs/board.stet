@@ -240,3 +240,20 @@ proof fn tie_has_no_offer(board: Board, leader: Entry, entry: Entry) {
   require board.is_leader(leader), not board.is_offer(leader)
   claim not board.is_offer(entry)
 }
+
+// A line that has anyone in it has someone at its front.
+pub proof fn Board.has_leader(self, entry: Entry) {
+  require @line.has(entry)
+  claim any leader in @leaders() { leader.title == entry.title }
+  decreases @line.count(other => @is_ahead(other, entry))
+
+  if @line.first_where(other => @is_ahead(other, entry)) is some(better) {
+    count_shrinks(
+      @line,
+      better,
+      other => @is_ahead(other, better),
+      other => @is_ahead(other, entry),
+    )
+    @has_leader(better)
+  }
+}
