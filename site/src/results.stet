@@ -1,0 +1,79 @@
+// A yearbook together with how its vote came out, in the terms that the page shows.
+import ./rules/awards { Awards }
+import ./rules/board { Entry }
+import ./rules/doubts
+import ./words
+import ./yearbook { Yearbook }
+
+// What became of a title. The numbers are students' ids.
+pub type Fate =
+  | won(Int)
+  | won_for_now(Int)  // An open tie could still move it.
+  | tied(Set<Int>)
+  | undecided(Int)  // The committee has to choose between this and another of the student's titles.
+  | empty
+
+pub type Results { pub readonly book: Yearbook, pub readonly awards: Awards, doubtful: List<Entry> }
+
+pub fn Results.new(book: Yearbook) -> Results {
+  decided = awards.decide(book.vote, book.rules, book.rulings)
+  Results { book, awards: decided, doubtful: doubts.doubtful_winners(decided.board) }
+}
+
+pub fn Results.student_name(self, id: Int) -> Str { @book.vote.student(id).name }
+
+pub fn Results.title_name(self, id: Int) -> Str { @book.vote.title(id).name }
+
+pub fn Results.votes(self, title: Int, student: Int) -> Int {
+  @book.vote.title(title).votes_for(student)
+}
+
+pub fn Results.fate(self, title: Int) -> Fate {
+  if @awards.winner_of(title) is some(student) {
+    return if @doubtful.any(entry => entry.title == title) {
+      :won_for_now(student)
+    } else {
+      :won(student)
+    }
+  }
+
+  match @leaders(title, @last_round()) {
+    [] => :empty
+    [student] => :undecided(student)
+    students => :tied(Set.of(students))
+  }
+}
+
+// Whoever has a title, is tied for it, or is waiting to hear whether they keep it.
+pub fn Fate.students(self) -> List<Int> {
+  match self {
+    :won(student) | :won_for_now(student) | :undecided(student) => [student]
+    :tied(students) => students.keys()
+    :empty => []
+  }
+}
+
+pub fn Results.last_round(self) -> Int { @awards.rounds.size - 1 }
+
+// The students at the front of a title's line after a round.
+pub fn Results.leaders(self, title: Int, round: Int) -> List<Int> {
+  @awards.rounds[round].leaders.filter(entry => entry.title == title).map(entry => entry.student)
+}
+
+// Each time that a student gives up a title, or a place in a tie for one, is a handover.
+pub fn Results.handovers(self) -> List<Entry> { @awards.rounds.flat_map(round => round.released) }
+
+// The line under a title's portrait.
+pub fn Results.caption(self, title: Int) -> Text {
+  students = @fate(title).students()
+  givers = @handovers().filter(entry => entry.title == title)
+  student = students.first() else {
+    return if givers.is_empty() { "Nobody qualifies" } else { "Nobody else qualifies" }
+  }
+
+  votes = words.votes(@votes(title, student))
+  if students.size > 1 { return "{votes} each" }
+  if givers.is_empty() { return votes }
+  names = words.alphabetical(givers.map(entry => @student_name(entry.student)))
+  "{votes}, passed on by {words.listed(names)}"
+}

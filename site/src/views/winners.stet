@@ -1,0 +1,41 @@
+// The yearbook's page of superlatives, with a portrait for each title.
+import ../desk
+import ../rules/vote { Title }
+import ../words
+import ./parts { hue_of }
+import ./portrait { Portrait, Silhouette }
+
+pub view Winners() {
+  <ul class="spread">
+    for title in desk.book.vote.titles { <Award title={title}/> }
+  </ul>
+}
+
+view Award(title: Title) {
+  live fate = desk.outcome.fate(title.id)
+  live students =
+    @fate.students().map(id => desk.book.vote.student(id)).sorted_by(student => student.name)
+
+  <li class="award" class.vacant={@students.is_empty()} style.--hue={hue_of(title.id)}>
+    <div class="photo">
+      // Any more faces than this wouldn't fit in the frame.
+      for student in @students[..min(3, @students.size)] { <Portrait look={student.look}/> }
+      if @students.is_empty() { <Silhouette/> }
+      match @fate {
+        :won(_) | :empty => {}
+        :won_for_now(_) => <span class="stamp">"Could change"</span>
+        :tied(_) => <span class="stamp urgent">"Tied"</span>
+        :undecided(_) => <span class="stamp urgent">"Needs a ruling"</span>
+      }
+    </div>
+    <h3>{title.name}</h3>
+    <p class="name">
+      if @students.is_empty() {
+        "Left empty"
+      } else {
+        {words.listed(@students.map(student => student.name))}
+      }
+    </p>
+    <p class="caption">{desk.outcome.caption(title.id)}</p>
+  </li>
+}

@@ -1,0 +1,16 @@
+// Small pieces of English that several parts of the page use.
+import unicode
+
+// "Ana", "Ana and Ben", or "Ana, Ben and Cy".
+pub fn listed(items: [Text]) -> Text {
+  if items.size < 2 { return items.join("") }
+  "{items[..items.size - 1].join(", ")} and {items[items.size - 1]}"
+}
+
+// People who are level are always shown in alphabetical order, which decides nothing.
+pub fn alphabetical(names: [Text]) -> List<Text> { names.sorted_by(name => unicode.name_key(name)) }
+
+pub fn votes(count: Int) -> Text { count.with_noun("vote", "votes") }
+
+expect listed([]) == "" and listed(["Ana"]) == "Ana"
+expect listed(["Ana", "Ben", "Cy"]) == "Ana, Ben and Cy"
