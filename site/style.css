@@ -51,14 +51,18 @@ h3 { font-family: var(--font-heading) }
 .cover hgroup p { margin: 0; color: #dfe3f5 }
 
 .desk {
+  display: grid;
+  grid-template-columns: 24rem minmax(0, 1fr);
+  align-items: start;
+  gap: 1.25rem;
   max-width: 92rem;
   margin-inline: auto;
   padding: 1.25rem 1.5rem 3rem;
 }
 
-.results {
+.sheet {
   min-width: 0;
-  padding: 1.5rem;
+  padding: 1.1rem 1.35rem 1.5rem;
   border-radius: 4px;
   background: var(--paper);
   box-shadow: 0 1px 3px #0002;

@@ -1,4 +1,5 @@
 // The frame of the page.
+import ./views/rulebook { RulebookEditor }
 import ./views/winners { Winners }
 
 view Page() {
@@ -9,6 +10,7 @@ view Page() {
     </hgroup>
   </header>
   <main class="desk">
-    <section class="results"><Winners/></section>
+    <RulebookEditor/>
+    <section class="sheet results"><Winners/></section>
   </main>
 }

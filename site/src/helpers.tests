@@ -3,3 +3,15 @@ import test_tabs { BrowserTab, css }
 
 // The name under each portrait, in the order of the titles.
 pub fn winners(tab: BrowserTab) -> List<Text> { tab.texts(css(".award .name")) }
+
+pub fn winner_of(tab: BrowserTab, title: Str) -> Text {
+  winners(tab)[
+    tab.texts(css(".award h3")).find_where(name => name == title) else panic("no such title")
+  ]
+}
+
+// Types a value and confirms it, as a field that acts on a change needs.
+pub fn enter(tab: BrowserTab, field: Str, text: Str) {
+  tab.type(field, text)
+  tab.press("enter")
+}
