@@ -31,7 +31,7 @@
 }
 
 body { background: none }
-h3 { font-family: var(--font-heading) }
+h2, h3 { font-family: var(--font-heading) }
 
 .cover {
   display: flex;

@@ -60,3 +60,7 @@ input.blank { min-width: 2.9rem }
   font-size: 0.85rem;
   font-style: italic;
 }
+
+.rulebook :global(.priorities) { gap: 0.3rem; min-height: 0; margin-block: 0.15rem }
+.rulebook :global(.priorities > li) { padding: 0 0 0 0.2rem; gap: 0.2rem; border-color: var(--rule) }
+:global(.priorities) .sentence { padding-block: 0.27rem; line-height: 1.2rem }

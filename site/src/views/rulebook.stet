@@ -4,6 +4,7 @@ import ../desk
 import ../rules/clauses { Access, Eligibility, Limit, Minimum, Scope, Unit, Who }
 import ../wording { Article }
 import ./parts { RemoveButton }
+import ./priorities { KeepArticle, TiebreakArticle }
 
 pub view RulebookEditor() {
   <section class="sheet rulebook" aria-labelledby="rulebook-heading">
@@ -11,6 +12,8 @@ pub view RulebookEditor() {
     <EligibilityArticle/>
     <MinimumArticle/>
     <LimitArticle/>
+    <KeepArticle/>
+    <TiebreakArticle/>
   </section>
 }
 
