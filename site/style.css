@@ -33,23 +33,6 @@
 body { background: none }
 h2, h3 { font-family: var(--font-heading) }
 
-.cover {
-  display: flex;
-  flex-wrap: wrap;
-  align-items: center;
-  gap: 0.75rem 1.5rem;
-  padding: 0.9rem max(1.5rem, 50vw - 44.5rem);
-  border-bottom: 4px double var(--gold);
-  background:
-    repeating-linear-gradient(0deg, #fff1 0 1px, transparent 1px 3px),
-    repeating-linear-gradient(90deg, #0002 0 1px, transparent 1px 3px),
-    var(--cloth);
-}
-
-.cover hgroup { flex: 1 1 18rem }
-.cover h1 { margin: 0; color: var(--gold); font-size: 1.7rem; letter-spacing: 0.01em }
-.cover hgroup p { margin: 0; color: #dfe3f5 }
-
 .desk {
   display: grid;
   grid-template-columns: 24rem minmax(0, 1fr);
@@ -59,6 +42,8 @@ h2, h3 { font-family: var(--font-heading) }
   margin-inline: auto;
   padding: 1.25rem 1.5rem 3rem;
 }
+
+.desk > .alert { grid-column: 1 / -1 }
 
 .sheet {
   min-width: 0;

@@ -1,16 +1,42 @@
 // The frame of the page.
+import widgets/shortcuts
+import widgets/toasts
+import ./desk
+import ./views/cover { Cover }
 import ./views/rulebook { RulebookEditor }
 import ./views/winners { Winners }
 
+type Command = undo | redo
+
+const commands: List<shortcuts.Command<Command>> = [
+  shortcuts.Command { id: :undo, label: "Undo", keys: "mod+z" },
+  shortcuts.Command { id: :redo, label: "Redo", keys: "mod+shift+z" },
+]
+
 view Page() {
-  <header class="cover">
-    <hgroup>
-      <h1>"Yearbook Award Rule Builder"</h1>
-      <p>"Write the rules for the class vote, and see who ends up with each title."</p>
-    </hgroup>
-  </header>
-  <main class="desk">
-    <RulebookEditor/>
-    <section class="sheet results"><Winners/></section>
-  </main>
+  var listener = shortcuts.Listener()
+
+  fn press(key: KeyEvent) {
+    // A text field has an undo of its own.
+    if key.in_text_field { return }
+    command = @listener.press(key, commands) else return
+    match command {
+      :undo => desk.undo()
+      :redo => desk.redo()
+    }
+  }
+
+  <div on.keydown={press(event)}>
+    <Cover/>
+    <main class="desk">
+      if desk.is_unreadable {
+        <p class="alert warning" role="alert">
+          "The yearbook that was saved in this browser couldn’t be read, so this is the example."
+        </p>
+      }
+      <RulebookEditor/>
+      <section class="sheet results"><Winners/></section>
+    </main>
+    <toasts.ToastList/>
+  </div>
 }

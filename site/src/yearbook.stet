@@ -1,4 +1,5 @@
 // Everything that a committee has entered.
+import json { Json }
 import ./rules/clauses { Rulebook }
 import ./rules/ruling { Ruling }
 import ./rules/vote { Vote }
@@ -11,6 +12,8 @@ pub data Yearbook {
   rulings: List<Ruling> = [],
   next_id: Int = 1,
 }
+
+pub Yearbook is Json
 
 // Every group that a student is in, or that a clause still names.
 pub fn Yearbook.groups(self) -> List<Text> {

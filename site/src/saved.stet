@@ -1,0 +1,43 @@
+// Reads a yearbook back from the browser's storage, where anything may have happened to it.
+import json
+import ./rules/clauses { Scope }
+import ./rules/ruling { Tie }
+import ./yearbook { Yearbook }
+
+pub fn read(text: Str) -> Yearbook? {
+  book = try json.try_decode<Yearbook>(text)
+  if is_sound(book) { book } else { none }
+}
+
+// No id or ordered clause appears twice, and every id that's mentioned belongs to something.
+pub fn is_sound(book: Yearbook) -> Bool {
+  (vote, rules) = (book.vote, book.rules)
+  known = Ids {
+    students: Set.of(vote.students.map(student => student.id)),
+    titles: Set.of(vote.titles.map(title => title.id)),
+  }
+
+  all_ids = known.students.union(known.titles)
+  all_ids.size == vote.students.size + vote.titles.size
+    and all_ids.all(id => id < book.next_id)
+    and vote.students.all(student => student.wish.map(title => known.titles.has(title)) else true)
+    and vote.titles.all(title => title.tally.all((student, _) => known.students.has(student)))
+    and rules.eligibility.all(clause => known.has_scope(clause.scope))
+    and rules.eligibility.all(clause => clause.who is not :student(id) or known.students.has(id))
+    and rules.minimums.all(clause => known.has_scope(clause.scope))
+    and rules.keeps.all(clause => clause is not :named(id) or known.titles.has(id))
+    and Set.of(rules.keeps).size == rules.keeps.size
+    and Set.of(rules.tiebreaks).size == rules.tiebreaks.size
+    and book.rulings.all(ruling => known.has_tie(ruling.tie))
+}
+
+type Ids { students: Set<Int>, titles: Set<Int> }
+
+fn Ids.has_scope(self, scope: Scope) -> Bool { scope is not :title(id) or @titles.has(id) }
+
+fn Ids.has_tie(self, tie: Tie) -> Bool {
+  match tie.subject {
+    :title(id) => @titles.has(id) and @students.has_all(tie.options)
+    :student(id) => @students.has(id) and @titles.has_all(tie.options)
+  }
+}

@@ -1,0 +1,22 @@
+.cover {
+  display: flex;
+  flex-wrap: wrap;
+  align-items: center;
+  gap: 0.75rem 1.5rem;
+  padding: 0.9rem max(1.5rem, 50vw - 44.5rem);
+  border-bottom: 4px double var(--gold);
+  background:
+    repeating-linear-gradient(0deg, #fff1 0 1px, transparent 1px 3px),
+    repeating-linear-gradient(90deg, #0002 0 1px, transparent 1px 3px),
+    var(--cloth);
+}
+
+hgroup { flex: 1 1 18rem }
+h1 { margin: 0; color: var(--gold); font-size: 1.7rem; letter-spacing: 0.01em }
+hgroup p { margin: 0; color: #dfe3f5 }
+
+.commands { gap: 0.25rem }
+.commands > :global(button) { color: #fff }
+.commands > :global(button:disabled) { color: #9ba4cc; opacity: 1 }
+.commands > :global(button:is(:hover, [aria-expanded="true"]):enabled) { background: #fff2 }
+.commands > :global(button:focus-visible) { outline-color: var(--gold) }

@@ -1,0 +1,36 @@
+// The band across the top, with the commands that apply to the whole yearbook.
+import icons { Icon }
+import widgets/menus
+import widgets/toasts
+import ../desk
+import ../example
+import ../yearbook { Yearbook }
+
+pub view Cover() {
+  fn start_from(fresh: Yearbook) {
+    desk.start_from(fresh)
+    toasts.show("Started over. Undo brings back what you had.")
+  }
+
+  <header class="cover">
+    <hgroup>
+      <h1>"Yearbook Award Rule Builder"</h1>
+      <p>"Write the rules for the class vote, and see who ends up with each title."</p>
+    </hgroup>
+    <div class="row commands">
+      <button class="ghost" disabled={not desk.can_undo} on.click={desk.undo()}>
+        <Icon name={icons.undo_2}/>"Undo"
+      </button>
+      <button class="ghost" disabled={not desk.can_redo} on.click={desk.redo()}>
+        <Icon name={icons.redo_2}/>"Redo"
+      </button>
+      <menus.Menu class="ghost">
+        view label() { "Start over"<Icon name={icons.chevron_down}/> }
+        <menus.MenuItem on.click={start_from(example.yearbook())}>
+          "With the example class"
+        </menus.MenuItem>
+        <menus.MenuItem on.click={start_from(Yearbook {})}>"With a blank yearbook"</menus.MenuItem>
+      </menus.Menu>
+    </div>
+  </header>
+}
