@@ -53,6 +53,18 @@ h2, h3 { font-family: var(--font-heading) }
   box-shadow: 0 1px 3px #0002;
 }
 
+.face {
+  display: inline-block;
+  flex: none;
+  width: var(--face-size, 2.25rem);
+  height: var(--face-size, 2.25rem);
+  overflow: hidden;
+  border-radius: 50%;
+  background: oklch(0.87 0.08 var(--hue, 260));
+}
+
+.face svg { width: 124%; max-width: none; margin: -8% -12% 0 }
+
 @keyframes appear {
   from { opacity: 0; translate: 0 0.5rem }
 }

@@ -4,6 +4,7 @@ import widgets/toasts
 import ./desk
 import ./views/cover { Cover }
 import ./views/rulebook { RulebookEditor }
+import ./views/ties { Rulings, Ties }
 import ./views/winners { Winners }
 
 type Command = undo | redo
@@ -35,7 +36,7 @@ view Page() {
         </p>
       }
       <RulebookEditor/>
-      <section class="sheet results"><Winners/></section>
+      <section class="sheet results"><Ties/><Winners/><Rulings/></section>
     </main>
     <toasts.ToastList/>
   </div>

@@ -15,3 +15,5 @@ pub fn enter(tab: BrowserTab, field: Str, text: Str) {
   tab.type(field, text)
   tab.press("enter")
 }
+
+pub fn rule(tab: BrowserTab, choice: Str) { tab.click(css(".choice strong", text: choice)) }

@@ -77,3 +77,28 @@ pub fn Results.caption(self, title: Int) -> Text {
   names = words.alphabetical(givers.map(entry => @student_name(entry.student)))
   "{votes}, passed on by {words.listed(names)}"
 }
+
+// The names of whoever has a title or is waiting on it, which is blank for an empty one.
+pub fn Results.holders(self, title: Int) -> Text {
+  words.listed(words.alphabetical(@fate(title).students().map(id => @student_name(id))))
+}
+
+pub fn Results.news_of(self, title: Int) -> Text {
+  name = @title_name(title)
+  match @fate(title) {
+    :won(_) | :won_for_now(_) => "{name} goes to {@holders(title)}"
+    :tied(_) => "{name} is tied between {@holders(title)}"
+    :undecided(_) => "{name} needs a ruling"
+    :empty => "{name} is left empty"
+  }
+}
+
+// The titles that are in other hands than they were. One that has only become final hasn't moved.
+pub fn Results.moved_since(self, before: Results) -> List<Int> {
+  @book.vote.titles
+    .map(title => title.id)
+    .filter(
+      id => @awards.winner_of(id) != before.awards.winner_of(id)
+        or Set.of(@fate(id).students()) != Set.of(before.fate(id).students())
+    )
+}

@@ -7,8 +7,10 @@ pub fn listed(items: [Text]) -> Text {
   "{items[..items.size - 1].join(", ")} and {items[items.size - 1]}"
 }
 
+pub fn sort_key(name: Str) -> Text { unicode.name_key(name) }
+
 // People who are level are always shown in alphabetical order, which decides nothing.
-pub fn alphabetical(names: [Text]) -> List<Text> { names.sorted_by(name => unicode.name_key(name)) }
+pub fn alphabetical(names: [Text]) -> List<Text> { names.sorted_by(name => sort_key(name)) }
 
 pub fn votes(count: Int) -> Text { count.with_noun("vote", "votes") }
 

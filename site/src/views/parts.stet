@@ -1,5 +1,7 @@
 // Small views that several screens share.
 import icons { Icon }
+import ../desk
+import ./portrait { Portrait }
 
 // Stepping round the color wheel by the golden angle keeps neighboring titles far apart in hue.
 pub fn hue_of(id: Int) -> Int { (id.floor_mod(360) * 137 + 90) % 360 }
@@ -14,4 +16,9 @@ pub view RemoveButton(label: Str, on.remove) {
   >
     <Icon name={icons.x}/>
   </button>
+}
+
+// A small round portrait, in the color of the title round it if there is one.
+pub view Face(student: Int) {
+  <span class="face"><Portrait look={desk.book.vote.student(student).look}/></span>
 }

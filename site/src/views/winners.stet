@@ -13,8 +13,9 @@ pub view Winners() {
 
 view Award(title: Title) {
   live fate = desk.outcome.fate(title.id)
-  live students =
-    @fate.students().map(id => desk.book.vote.student(id)).sorted_by(student => student.name)
+  live students = @fate.students()
+    .map(id => desk.book.vote.student(id))
+    .sorted_by(student => words.sort_key(student.name))
 
   <li class="award" class.vacant={@students.is_empty()} style.--hue={hue_of(title.id)}>
     <div class="photo">
@@ -30,11 +31,7 @@ view Award(title: Title) {
     </div>
     <h3>{title.name}</h3>
     <p class="name">
-      if @students.is_empty() {
-        "Left empty"
-      } else {
-        {words.listed(@students.map(student => student.name))}
-      }
+      if @students.is_empty() { "Left empty" } else { {desk.outcome.holders(title.id)} }
     </p>
     <p class="caption">{desk.outcome.caption(title.id)}</p>
   </li>

@@ -1,0 +1,57 @@
+// Puts ties and rulings into words.
+import ./results { Results }
+import ./rules/ruling { Ruling, Tie }
+import ./words
+
+// A student who could be given a title, or a title that a student could keep.
+pub data Choice { key id: Int, name: Text, title: Int, student: Int }
+
+pub fn choices(results: Results, tie: Tie) -> List<Choice> {
+  found = tie.options.map(id => match tie.subject {
+    :title(title) => Choice { id, name: results.student_name(id), title, student: id }
+    :student(student) => Choice { id, name: results.title_name(id), title: id, student }
+  })
+
+  found.sorted_by(choice => words.sort_key(choice.name))
+}
+
+pub fn question(results: Results, tie: Tie) -> Text {
+  match tie.subject {
+    :title(id) => "Who gets {results.title_name(id)}?"
+    :student(id) if tie.seats == 1 => "Which title does {results.student_name(id)} keep?"
+    :student(id) => "Which {tie.seats} titles does {results.student_name(id)} keep?"
+  }
+}
+
+pub fn reason(results: Results, tie: Tie) -> Text {
+  level = choices(results, tie)
+  names = words.listed(level.map(choice => choice.name))
+  match tie.subject {
+    :title(id) => "{names} have {words.votes(results.votes(id, level[0].student))} each, and no clause separates them."
+    :student(_) => "No clause separates {names}, and there’s room for only {tie.seats} of them."
+  }
+}
+
+pub fn verdict(results: Results, ruling: Ruling) -> Text {
+  level = choices(results, ruling.tie)
+  chosen =
+    words.listed(level.filter(choice => ruling.chosen.has(choice.id)).map(choice => choice.name))
+  others = words.listed(
+    level.filter(choice => not ruling.chosen.has(choice.id)).map(choice => choice.name)
+  )
+  match ruling.tie.subject {
+    :title(id) => "{chosen} goes ahead of {others} for {results.title_name(id)}."
+    :student(id) => "{results.student_name(id)} keeps {chosen} rather than {others}."
+  }
+}
+
+// What a choice would do beyond giving its own title to its own student.
+pub fn consequences(results: Results, tie: Tie, choice: Choice) -> Text {
+  var book = copy results.book
+  book.rulings.push(Ruling { tie, chosen: Set.of([choice.id]) })
+  after = Results(book)
+  moved = after.moved_since(results)
+    .filter(title => title != choice.title or after.awards.winner_of(title) != choice.student)
+  if moved.is_empty() { return "Nothing else moves." }
+  "Then {words.listed(moved.map(title => after.news_of(title)))}."
+}

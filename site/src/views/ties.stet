@@ -1,0 +1,96 @@
+// Asks the committee to break each tie, and lists the rulings that it has made.
+import icons { Icon }
+import ../desk
+import ../questions { Choice }
+import ../rules/ruling { Ruling, Tie }
+import ./parts { Face, hue_of }
+
+// Each forecast counts the whole vote again, so they're left out when there are very many choices.
+const max_forecasts = 16
+
+pub view Ties() {
+  live ties = desk.outcome.awards.ties
+  live has_forecasts = @ties.sum(tie => tie.options.size) <= max_forecasts
+
+  <div id="ties" tabindex="-1">
+    if not @ties.is_empty() {
+      <section class="ties" aria-labelledby="ties-heading">
+        <h2 id="ties-heading">
+          <Icon name={icons.gavel}/>
+          "The committee must break {if @ties.size == 1 { "a tie" } else { "{@ties.size} ties" }}"
+        </h2>
+        // If a tie changes in any way, what was ticked in it is forgotten.
+        for tie in @ties key (tie.subject, tie.seats, tie.options.keys()) {
+          <Question tie={tie} has_forecasts={@has_forecasts and tie.seats == 1}/>
+        }
+      </section>
+    }
+  </div>
+}
+
+view Question(tie: Tie, has_forecasts: Bool) {
+  var ticked = Set<Int>()
+
+  fn choose(id: Int) {
+    if not @ticked.add(id) { @ticked.swap_remove(id) }
+    if @ticked.size < tie.seats { return }
+    made = Ruling { tie, chosen: replace(edit @ticked, Set()) }
+    desk.change(book => book.rulings.push(made))
+  }
+
+  <div class="tie">
+    <div class="asking">
+      <h3>{questions.question(desk.outcome, tie)}</h3>
+      <p>{questions.reason(desk.outcome, tie)}</p>
+    </div>
+    <div class="choices">
+      for choice in questions.choices(desk.outcome, tie) {
+        <button
+          class="choice"
+          aria-pressed={if tie.seats > 1 { @ticked.has(choice.id) } else { none }}
+          style.--hue={hue_of(choice.title)}
+          on.click={choose(choice.id)}
+        >
+          <Face student={choice.student}/>
+          <span>
+            <strong>{label_for(tie, choice)}</strong>
+            if has_forecasts {
+              <small>{questions.consequences(desk.outcome, tie, choice)}</small>
+            }
+          </span>
+        </button>
+      }
+    </div>
+  </div>
+}
+
+fn label_for(tie: Tie, choice: Choice) -> Text {
+  if tie.subject is :title(_) { "Pick {choice.name}" } else { "Keep {choice.name}" }
+}
+
+pub view Rulings() {
+  if not desk.book.rulings.is_empty() {
+    <section class="rulings" tabindex="-1">
+      <h2>"The committee’s rulings"</h2>
+      <ul>
+        for at, made in desk.book.rulings key at {
+          <li class.lapsed={not desk.outcome.awards.board.rulings.has(made)}>
+            <p>
+              <span>{questions.verdict(desk.outcome, made)}</span>
+              if not desk.outcome.awards.board.rulings.has(made) {
+                <small>"Not in use, because this exact tie doesn’t come up now."</small>
+              }
+            </p>
+            <button
+              class="small"
+              aria-label="Withdraw ruling {at + 1}"
+              on.click={desk.change(book => _ = book.rulings.remove(at))}
+            >
+              "Withdraw"
+            </button>
+          </li>
+        }
+      </ul>
+    </section>
+  }
+}

@@ -1,0 +1,59 @@
+import test_tabs { css, open_tab }
+import ../helpers { enter, rule, winner_of, winners }
+
+with test_tabs
+
+test "a ruling does what its forecast said, and withdrawing it reopens the tie" {
+  tab = open_tab("/")
+  expect tab.texts(css(".tie h3")) == ["Who gets Most Athletic?"]
+  expect tab.texts(css(".tie p"))
+    == ["Lucy Tran and Marcus Bell have 35 votes each, and no clause separates them."]
+  expect tab.texts(css(".choice small"))
+    == ["Nothing else moves.", "Then Best Singer goes to Dev Patel."]
+
+  rule(tab, "Pick Marcus Bell")
+  expect winners(tab)[6..8] == ["Marcus Bell", "Dev Patel"]
+  expect tab.count(css(".tie")) == 0 and tab.count(css(".stamp")) == 0
+  expect tab.texts(css(".rulings li p"))
+    == ["Marcus Bell goes ahead of Lucy Tran for Most Athletic."]
+
+  tab.reload()
+  tab.click("Withdraw ruling 1")
+  rule(tab, "Pick Lucy Tran")
+  expect winners(tab)[6..8] == ["Lucy Tran", "Marcus Bell"]
+}
+
+test "a ruling is set aside while its tie is gone, and applies again when it's back" {
+  tab = open_tab("/")
+  rule(tab, "Pick Marcus Bell")
+  tab.click("Add a clause on level votes")
+  tab.click("Whoever qualifies for the fewest titles")
+  expect winner_of(tab, "Most Athletic") == "Lucy Tran" and tab.count(css(".lapsed")) == 1
+  tab.click("Remove clause 5.1")
+  expect winner_of(tab, "Most Athletic") == "Marcus Bell" and tab.count(css(".lapsed")) == 0
+}
+
+test "with room for two of three titles, nothing is ruled until two are ticked" {
+  tab = open_tab("/")
+  enter(tab, "Awards per student", "2")
+  tab.click("Remove clause 4.1")
+  tab.click("Remove clause 4.1")
+  expect tab.texts(css(".tie h3"))
+    == ["Who gets Most Athletic?", "Which 2 titles does Maya Okafor keep?"]
+  rule(tab, "Keep Funniest")
+  rule(tab, "Keep Funniest")
+  rule(tab, "Keep Best Dressed")
+  expect tab.count(css(".choice[aria-pressed=true]")) == 1 and tab.count(css(".rulings")) == 0
+  rule(tab, "Keep Most Likely to Travel the World")
+  expect winners(tab)[..3] == ["Jonah Weiss", "Maya Okafor", "Maya Okafor"]
+  expect tab.texts(css(".rulings li p"))
+    == ["Maya Okafor keeps Best Dressed and Most Likely to Travel the World rather than Funniest."]
+}
+
+test "a double click makes one ruling" {
+  tab = open_tab("/")
+  tab.click("Remove clause 4.1")
+  tab.click("Remove clause 4.1")
+  tab.double_click(css(".choice strong", text: "Pick Lucy Tran"))
+  expect tab.count(css(".rulings li")) == 1
+}
