@@ -4,8 +4,7 @@ import widgets/toasts
 import ./desk
 import ./views/cover { Cover }
 import ./views/rulebook { RulebookEditor }
-import ./views/ties { Rulings, Ties }
-import ./views/winners { Winners }
+import ./views/screens { Screens }
 
 type Command = undo | redo
 
@@ -36,7 +35,7 @@ view Page() {
         </p>
       }
       <RulebookEditor/>
-      <section class="sheet results"><Ties/><Winners/><Rulings/></section>
+      <Screens/>
     </main>
     <toasts.ToastList/>
   </div>

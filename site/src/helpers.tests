@@ -17,3 +17,7 @@ pub fn enter(tab: BrowserTab, field: Str, text: Str) {
 }
 
 pub fn rule(tab: BrowserTab, choice: Str) { tab.click(css(".choice strong", text: choice)) }
+
+pub fn open_screen(tab: BrowserTab, name: Str) {
+  tab.click(css("[role=tab]:has([data-screen={name}])"))
+}

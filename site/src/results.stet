@@ -2,6 +2,7 @@
 import ./rules/awards { Awards }
 import ./rules/board { Entry }
 import ./rules/doubts
+import ./rules/vote { Student }
 import ./words
 import ./yearbook { Yearbook }
 
@@ -22,10 +23,22 @@ pub fn Results.new(book: Yearbook) -> Results {
 
 pub fn Results.student_name(self, id: Int) -> Str { @book.vote.student(id).name }
 
+pub fn Results.names_of(self, students: [Int]) -> Text {
+  words.listed(words.alphabetical(students.map(id => @student_name(id))))
+}
+
 pub fn Results.title_name(self, id: Int) -> Str { @book.vote.title(id).name }
 
 pub fn Results.votes(self, title: Int, student: Int) -> Int {
   @book.vote.title(title).votes_for(student)
+}
+
+// The whole class, starting with whoever has the most votes for a title.
+pub fn Results.by_votes(self, title_id: Int) -> List<Student> {
+  title = @book.vote.title(title_id)
+  @book.vote.students.sorted_by(
+    student => (-title.votes_for(student.id), words.sort_key(student.name))
+  )
 }
 
 pub fn Results.fate(self, title: Int) -> Fate {
@@ -60,6 +73,18 @@ pub fn Results.leaders(self, title: Int, round: Int) -> List<Int> {
   @awards.rounds[round].leaders.filter(entry => entry.title == title).map(entry => entry.student)
 }
 
+// The leaders who were alone at the front of their lines after a round.
+pub fn Results.offers(self, round: Int) -> List<Entry> {
+  leaders = @awards.rounds[round].leaders
+  leaders.filter(leader => leaders.count(other => other.title == leader.title) == 1)
+}
+
+// The titles for whose sake the clauses made a student give one up in a round.
+pub fn Results.kept_instead(self, round: Int, released: Entry) -> List<Entry> {
+  gone = @awards.rounds[round].released
+  @offers(round - 1).filter(offer => offer.is_preferred_to(released) and not gone.has(offer))
+}
+
 // Each time that a student gives up a title, or a place in a tie for one, is a handover.
 pub fn Results.handovers(self) -> List<Entry> { @awards.rounds.flat_map(round => round.released) }
 
@@ -74,14 +99,12 @@ pub fn Results.caption(self, title: Int) -> Text {
   votes = words.votes(@votes(title, student))
   if students.size > 1 { return "{votes} each" }
   if givers.is_empty() { return votes }
-  names = words.alphabetical(givers.map(entry => @student_name(entry.student)))
-  "{votes}, passed on by {words.listed(names)}"
+  if givers.size > 2 { return "{votes}, after {givers.size} handovers" }
+  "{votes}, passed on by {words.listed(givers.map(entry => @student_name(entry.student)))}"
 }
 
 // The names of whoever has a title or is waiting on it, which is blank for an empty one.
-pub fn Results.holders(self, title: Int) -> Text {
-  words.listed(words.alphabetical(@fate(title).students().map(id => @student_name(id))))
-}
+pub fn Results.holders(self, title: Int) -> Text { @names_of(@fate(title).students()) }
 
 pub fn Results.news_of(self, title: Int) -> Text {
   name = @title_name(title)

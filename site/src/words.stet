@@ -14,5 +14,10 @@ pub fn alphabetical(names: [Text]) -> List<Text> { names.sorted_by(name => sort_
 
 pub fn votes(count: Int) -> Text { count.with_noun("vote", "votes") }
 
+pub fn percent(part: Int, whole: Int) -> Text {
+  "{if whole == 0 { 0 } else { (part * 200 + whole) / (whole * 2) }}%"
+}
+
+expect percent(1, 3) == "33%" and percent(2, 3) == "67%" and percent(0, 0) == "0%"
 expect listed([]) == "" and listed(["Ana"]) == "Ana"
 expect listed(["Ana", "Ben", "Cy"]) == "Ana, Ben and Cy"

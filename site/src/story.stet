@@ -1,0 +1,100 @@
+// Tells how the titles moved, round by round, and cites the clause behind each move.
+import ./questions
+import ./reasons
+import ./results { Results }
+import ./rules/board { Entry }
+import ./wording { Article }
+import ./words
+
+// One title's part in one round. `from` gave it up, and `to` are at the front of its line
+// afterward.
+pub data Move { key title: Int, from: List<Int>, to: List<Int>, sentences: List<Text> }
+
+pub data Chapter { key round: Int, heading: Text, summary: Text, moves: List<Move> }
+
+pub fn chapters(results: Results) -> List<Chapter> {
+  List.filled_by(results.awards.rounds.size, round => Chapter {
+    round,
+    heading: heading(results, round),
+    summary: summary(results, round),
+    moves: results.book.vote.titles.filter_map(title => move_in(results, round, title.id)),
+  })
+}
+
+pub fn heading(results: Results, round: Int) -> Text {
+  if round == 0 { return "The count" }
+  is_ruling = results.awards.rounds[round].ruling is not none
+  if is_ruling { "Round {round}: a ruling" } else { "Round {round}" }
+}
+
+fn summary(results: Results, round: Int) -> Text {
+  if results.awards.rounds[round].ruling is some(ruling) {
+    return "The committee rules that {questions.verdict(results, ruling)}"
+  }
+
+  if round > 0 { return "" }
+  limit = results.book.rules.limit
+  offers = results.offers(0)
+  crowded = results.book.vote.students.filter_map(student => {
+    firsts = offers.count(offer => offer.student == student.id)
+    if firsts > limit { "{student.name} comes first in {firsts} titles" } else { none }
+  })
+
+  if crowded.is_empty() {
+    return "Nobody comes first outright in more titles than they may hold."
+  }
+
+  "{words.listed(words.alphabetical(crowded))}, but clause {Article.limit.cite(0)} allows only {limit}."
+}
+
+// Returns none if there's nothing to say about the title in this round.
+fn move_in(results: Results, round: Int, title: Int) -> Move? {
+  to = results.leaders(title, round)
+  before = if round == 0 { List<Int>() } else { results.leaders(title, round - 1) }
+  if round > 0 and to == before { return none }
+
+  released = results.awards.rounds[round].released.filter(entry => entry.title == title)
+  skips = reasons.skips(results, title, before, to)
+  tiebreaks = if to.any(student => before.has(student)) {
+    List<Text>()
+  } else {
+    reasons.tiebreaks(results, title, to)
+  }
+
+  if round == 0 and to.size == 1 and skips.is_empty() and tiebreaks.is_empty() { return none }
+
+  sentences = released.flat_map(entry => departure(results, round, entry))
+    + skips
+    + [arrival(results, round, title, to)]
+    + tiebreaks
+  Move { title, from: released.map(entry => entry.student), to, sentences }
+}
+
+fn departure(results: Results, round: Int, entry: Entry) -> List<Text> {
+  name = results.student_name(entry.student)
+  was_tied = results.leaders(entry.title, round - 1).size > 1
+  leaves = if was_tied { "{name} steps out of the tie" } else { "{name} gives it up" }
+  if results.awards.rounds[round].ruling is not none {
+    return ["{leaves}, by the committee’s ruling."]
+  }
+
+  kept = results.kept_instead(round, entry)
+  ["{leaves} to keep {words.listed(kept.map(other => results.title_name(other.title)))}."]
+    + kept.map(other => reasons.why_kept(results, other, entry))
+}
+
+fn arrival(results: Results, round: Int, title: Int, to: [Int]) -> Text {
+  first = to.first() else {
+    return if round == 0 {
+      "Nobody qualifies, so it’s left empty."
+    } else {
+      "Nobody else qualifies, so it’s left empty."
+    }
+  }
+
+  names = results.names_of(to)
+  votes = words.votes(results.votes(title, first))
+  if to.size > 1 { return "{names} are tied for it, with {votes} each." }
+  is_passed = not results.awards.rounds[round].released.is_empty()
+  "It {if is_passed { "passes" } else { "goes" }} to {names}, with {votes}."
+}
