@@ -21,7 +21,22 @@ pub fn chapters(results: Results) -> List<Chapter> {
   })
 }
 
-pub fn heading(results: Results, round: Int) -> Text {
+// A chapter in one line.
+pub fn gist(results: Results, chapter: Chapter) -> Text {
+  if not chapter.summary.is_empty() { return chapter.summary }
+  news = chapter.moves.map(move => {
+    title = results.title_name(move.title)
+    match move.to.size {
+      0 => "{title} is left empty"
+      1 => "{title} passes to {results.names_of(move.to)}"
+      else => "{title} is tied"
+    }
+  })
+
+  "{words.listed(news)}."
+}
+
+fn heading(results: Results, round: Int) -> Text {
   if round == 0 { return "The count" }
   is_ruling = results.awards.rounds[round].ruling is not none
   if is_ruling { "Round {round}: a ruling" } else { "Round {round}" }

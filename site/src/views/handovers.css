@@ -1,3 +1,10 @@
+.replay { margin: 0 0 1.6rem }
+.controls { display: flex; flex-wrap: wrap; align-items: center; gap: 0.4rem 0.9rem; margin-bottom: 0.6rem }
+.controls button { width: 5.5rem }
+.controls input { flex: none; width: 9rem }
+.controls p { display: block; flex: 1 1 18rem; align-content: center; min-height: 2.6em; line-height: 1.3 }
+figcaption { color: var(--muted-foreground); font-size: 0.8rem }
+
 .chapters { margin: 0; padding: 0 0 0 0.4rem; list-style: none }
 
 .chapter { position: relative; padding: 0 0 1.1rem 1.2rem; border-left: 2px solid var(--rule) }

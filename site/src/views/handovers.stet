@@ -1,13 +1,16 @@
 // Explains each handover, in the order that they happened.
 import icons { Icon }
+import ../chain_map
 import ../desk
 import ../story { Chapter, Move }
+import ./chain { ChainDrawing }
 import ./parts { Face, hue_of }
 
 pub view Handovers() {
   live chapters = story.chapters(desk.outcome)
   live tie_count = desk.outcome.awards.ties.size
 
+  <Replay chapters={@chapters}/>
   <ol class="chapters">
     for chapter in @chapters { <ChapterItem chapter={chapter}/> }
     <li class="chapter ending">
@@ -21,6 +24,63 @@ pub view Handovers() {
       </p>
     </li>
   </ol>
+}
+
+view Replay(chapters: [Chapter]) {
+  // The map is drawn to the end unless someone has wound it back.
+  var wound_to: Int? = none
+  live map = chain_map.lay_out(desk.outcome)
+  live last = desk.outcome.last_round()
+  live round = min(@wound_to else @last, @last)
+
+  action play() {
+    restart if running
+
+    @wound_to = 0
+    while @round < @last {
+      await sleep(1800ms)
+      @wound_to = @round + 1
+    }
+
+    @wound_to = none
+  }
+
+  fn wind_to(wanted: Int) {
+    play.stop()
+    @wound_to = if wanted < @last { wanted } else { none }
+  }
+
+  if not @map.lanes.is_empty() {
+    <figure class="replay">
+      if @last > 0 {
+        <div class="controls">
+          <button class="primary small" on.click={if play.running { play.stop() } else { play() }}>
+            if play.running {
+              <Icon name={icons.pause}/>"Stop"
+            } else {
+              <Icon name={icons.play}/>"Replay"
+            }
+          </button>
+          <input
+            type="range"
+            aria-label="Round"
+            min="0"
+            max={@last}
+            value={@round}
+            on.input={wind_to(value)}
+          />
+          <p role="status">
+            <strong>"{chapters[@round].heading}. "</strong>
+            {story.gist(desk.outcome, chapters[@round])}
+          </p>
+        </div>
+      }
+      <ChainDrawing map={@map} round={@round}/>
+      <figcaption>
+        "Each line is a title. It’s dotted while it’s tied, and ends in a star if it’s won."
+      </figcaption>
+    </figure>
+  }
 }
 
 view ChapterItem(chapter: Chapter) {

@@ -36,8 +36,11 @@ p { margin: 0 }
   padding: 0.4rem 0.6rem;
   text-align: start;
   white-space: normal;
+  border: 1px solid var(--rule);
+  background: var(--card);
 }
 
+.choice:hover { border-color: var(--title-line) }
 .choice[aria-pressed="true"] { border-color: var(--primary); box-shadow: 0 0 0 2px var(--primary) }
 small { display: block; color: var(--muted-foreground); font-weight: 400; line-height: 1.25 }
 

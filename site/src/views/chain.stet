@@ -1,0 +1,123 @@
+// Draws the map of the chain, as far as a given round.
+import ../chain_map { ChainMap, Lane, Leg, bend_width, header_height }
+import ../desk
+import ../words
+import ./parts { hue_of }
+import ./portrait { Portrait }
+
+pub view ChainDrawing(map: ChainMap, round: Int) {
+  live width = map.columns[map.columns.size - 1]
+
+  <div
+    class="scroller"
+    tabindex="0"
+    role="img"
+    aria-label="A map of the handovers that are listed below"
+  >
+    <svg viewBox="0 0 {@width} {map.height}" style.min-width="{@width * 4 / 5}px">
+      for lane in map.lanes { <LaneBand lane={lane} width={@width}/> }
+      for at, left in map.columns[..map.columns.size - 1] key at {
+        <line class="divider" x1={left} x2={left} y1="0" y2={map.height}/>
+        <text class="heading" class.ahead={at > round} x={left + 8} y={header_height - 10}>
+          {column_name(at)}
+        </text>
+      }
+      for leg in map.legs key (leg.title, leg.student, leg.round) {
+        if leg.round <= round {
+          <LegLine leg={leg} left={map.columns[leg.round]} right={map.columns[leg.round + 1]}/>
+        }
+      }
+      // The labels come after all the lines, so that none is drawn over.
+      for leg in map.legs key (leg.title, leg.student, leg.round) {
+        if leg.round <= round and leg.is_first {
+          <text
+            class="label"
+            style.--hue={hue_of(leg.title)}
+            x={start_of(leg, map.columns[leg.round])}
+            y={leg.y - 6}
+          >
+            {short_title(desk.outcome.title_name(leg.title))}
+          </text>
+        }
+        if leg.round == round { <Marker leg={leg} x={map.columns[round + 1] - 9}/> }
+      }
+      for end in map.dead_ends key (end.title, end.y) {
+        if end.round <= round {
+          <text
+            class="dead-end"
+            style.--hue={hue_of(end.title)}
+            x={map.columns[end.round] + 4}
+            y={end.y + 4}
+          >
+            "✕ left empty"
+          </text>
+        }
+      }
+    </svg>
+  </div>
+}
+
+fn column_name(round: Int) -> Text {
+  if round == 0 { return "The count" }
+  if desk.outcome.awards.rounds[round].ruling is none { "Round {round}" } else { "{round}: ruling" }
+}
+
+// Many titles begin alike, so it's the ending that has to fit.
+fn short_title(name: Str) -> Text {
+  words.shortened(name.replace("Most Likely to ", "…").replace("Most likely to ", "…"), 22)
+}
+
+fn start_of(leg: Leg, left: Int) -> Int {
+  if leg.round == 0 { left + 8 } else { left + bend_width }
+}
+
+view LaneBand(lane: Lane, width: Int) {
+  live student = desk.book.vote.student(lane.student)
+  live middle = lane.top + lane.height / 2
+
+  <g class="lane">
+    <rect y={lane.top + 1} width={width} height={lane.height - 2} rx="4"/>
+    <svg x="3" y={@middle - 15} width="28" height="30"><Portrait look={@student.look}/></svg>
+    <text x="36" y={@middle + 4}>{words.shortened(@student.name, 16)}</text>
+  </g>
+}
+
+view LegLine(leg: Leg, left: Int, right: Int) {
+  live start = if leg.is_first { start_of(leg, left) } else { left }
+  live half = left + bend_width / 2
+
+  <g class="leg" class.tied={leg.is_tied} style.--hue={hue_of(leg.title)}>
+    for y in leg.from {
+      <path
+        class="bend"
+        pathLength="1"
+        d="M{left} {y}C{@half} {y} {@half} {leg.y} {@start} {leg.y}"
+      />
+    }
+    <path
+      class="run"
+      pathLength={if leg.is_tied { none } else { 1 }}
+      d="M{@start} {leg.y}H{right}"
+    />
+  </g>
+}
+
+// At the end, a star is a title that's won. Part way through, a dot only says where a title is.
+view Marker(leg: Leg, x: Int) {
+  live is_end = leg.round == desk.outcome.last_round()
+  live is_won = desk.outcome.awards.winner_of(leg.title) == leg.student
+
+  <g class="marker" style.--hue={hue_of(leg.title)}>
+    <circle
+      cx={x}
+      cy={leg.y}
+      r={if @is_end { 10 } else { 6 }}
+      class.open={@is_end and not @is_won}
+    />
+    if @is_end {
+      <text x={x} y={leg.y + 4}>
+        if @is_won { "★" } else { "?" }
+      </text>
+    }
+  </g>
+}
