@@ -9,6 +9,8 @@ pub fn listed(items: [Text]) -> Text {
 
 pub fn sort_key(name: Str) -> Text { unicode.name_key(name) }
 
+pub fn is_same_name(name: Str, other: Str) -> Bool { sort_key(name) == sort_key(other) }
+
 // People who are level are always shown in alphabetical order, which decides nothing.
 pub fn alphabetical(names: [Text]) -> List<Text> { names.sorted_by(name => sort_key(name)) }
 

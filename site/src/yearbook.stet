@@ -1,8 +1,9 @@
-// Everything that a committee has entered.
+// Everything that a committee has entered, and the ways to change its class and its titles.
 import json { Json }
+import unicode
 import ./rules/clauses { Rulebook }
 import ./rules/ruling { Ruling }
-import ./rules/vote { Vote }
+import ./rules/vote { Student, Title, Vote, Votes }
 import ./words
 
 // Students and titles take their ids from `next_id`, so an id is never used twice.
@@ -27,4 +28,106 @@ pub fn Yearbook.groups(self) -> List<Text> {
   }
 
   words.alphabetical(names.into_list())
+}
+
+pub type NameProblem = blank | taken(Text)
+
+// Explanations go by name, so two students or two titles can't share one.
+fn checked_name(typed: Str, others: [Text]) -> Text {
+  name = unicode.trim(typed)
+  if name.is_empty() { fail NameProblem.blank }
+  if others.first_where(other => words.is_same_name(other, name)) is some(other) {
+    fail NameProblem.taken(other)
+  }
+
+  name
+}
+
+fn Yearbook.new_id(edit self) -> Int {
+  @next_id += 1
+  @next_id - 1
+}
+
+fn Yearbook.student(self, id: Int) -> edit Student {
+  @vote.students.first_where(student => student.id == id) else panic("no student has this id")
+}
+
+fn Yearbook.title(self, id: Int) -> edit Title {
+  @vote.titles.first_where(title => title.id == id) else panic("no title has this id")
+}
+
+pub fn Yearbook.add_title(edit self, typed: Str) -> Int {
+  name = checked_name(typed, @vote.titles.map(title => title.name))
+  id = @new_id()
+  @vote.titles.push(Title { id, name })
+  id
+}
+
+pub fn Yearbook.add_student(edit self, typed: Str) -> Int {
+  name = checked_name(typed, @vote.students.map(student => student.name))
+  id = @new_id()
+  @vote.students.push(Student { id, name, look: id })
+  id
+}
+
+pub fn Yearbook.rename_title(edit self, id: Int, typed: Str) {
+  others = @vote.titles.filter(title => title.id != id).map(title => title.name)
+  @title(id).name = checked_name(typed, others)
+}
+
+pub fn Yearbook.rename_student(edit self, id: Int, typed: Str) {
+  others = @vote.students.filter(student => student.id != id).map(student => student.name)
+  @student(id).name = checked_name(typed, others)
+}
+
+pub fn Yearbook.set_votes(edit self, title: Int, student: Int, votes: Votes) {
+  edit tally = @title(title).tally
+  if votes == 0 { tally.swap_remove(student) } else { tally[student] = votes }
+}
+
+// A group that's already known keeps its spelling, so that "seniors" meets a clause about
+// "Seniors".
+pub fn Yearbook.set_groups(edit self, student: Int, typed: [Text]) {
+  var known = @groups(), chosen = Set<Text>()
+  for text in typed {
+    name = unicode.trim(text)
+    if name.is_empty() { continue }
+    known.push(name)
+    chosen.add(known.first_where(group => words.is_same_name(group, name)) else name)
+  }
+
+  @student(student).groups = chosen.into_list()
+}
+
+pub fn Yearbook.set_wish(edit self, student: Int, title: Int?) { @student(student).wish = title }
+
+pub fn Yearbook.redraw(edit self, student: Int) { @student(student).look += 1 }
+
+// The clauses, wishes and rulings that name a title go with it.
+pub fn Yearbook.remove_title(edit self, id: Int) {
+  @vote.titles.retain(title => title.id != id)
+  for edit student in @vote.students {
+    if student.wish == id { student.wish = none }
+  }
+
+  @rules.eligibility.retain(clause => clause.scope != :title(id))
+  @rules.minimums.retain(clause => clause.scope != :title(id))
+  @rules.keeps.retain(clause => clause != :named(id))
+  @forget_rulings_on(id)
+}
+
+// The votes, clauses and rulings that name a student go with them.
+pub fn Yearbook.remove_student(edit self, id: Int) {
+  @vote.students.retain(student => student.id != id)
+  for edit title in @vote.titles { title.tally.swap_remove(id) }
+  @rules.eligibility.retain(clause => clause.who != :student(id))
+  @forget_rulings_on(id)
+}
+
+fn Yearbook.forget_rulings_on(edit self, id: Int) {
+  @rulings.retain(
+    ruling => ruling.tie.subject != :title(id)
+      and ruling.tie.subject != :student(id)
+      and not ruling.tie.options.has(id)
+  )
 }

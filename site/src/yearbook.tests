@@ -1,0 +1,89 @@
+import json
+import ./chain_map
+import ./example
+import ./questions
+import ./results { Results }
+import ./rules/clauses { Eligibility, Minimum }
+import ./saved
+import ./story
+
+test "a name is trimmed, and refused if it's blank or taken" {
+  var book = example.yearbook()
+  expect book.add_student(" \u{a0}") fails NameProblem.blank
+  expect book.add_student(" maya OKAFOR ") fails NameProblem.taken("Maya Okafor")
+  expect book.rename_title(22, "funniest") fails NameProblem.taken("Funniest")
+  expect book == example.yearbook()
+  book.rename_title(21, " FUNNIEST ")
+  expect book.vote.titles[0].name == "FUNNIEST"
+}
+
+test "a group takes the spelling that's already in use" {
+  var book = example.yearbook()
+  book.set_groups(12, [" seniors", "Chess", "CHESS", " "])
+  expect book.vote.student(12).groups == ["Seniors", "Chess"]
+}
+
+type Step =
+  | add_student
+  | add_title
+  | remove_student
+  | remove_title
+  | vote
+  | wish
+  | name_in_clauses
+  | drop_keeps
+  | raise_limit
+  | rule
+
+fn take_step(edit book: Yearbook, step: Step, pick: Int) {
+  if book.vote.students.is_empty() or step == :add_student {
+    _ = book.add_student("Student {book.next_id}")
+  }
+
+  if book.vote.titles.is_empty() or step == :add_title {
+    _ = book.add_title("Title {book.next_id}")
+  }
+
+  student = book.vote.students[pick % book.vote.students.size].id
+  title = book.vote.titles[pick / 16 % book.vote.titles.size].id
+  match step {
+    :add_student | :add_title => {}
+    :remove_student => book.remove_student(student)
+    :remove_title => book.remove_title(title)
+    :vote => book.set_votes(title, student, [0, 35, 41, 48][pick % 4])
+    :wish => book.set_wish(student, title)
+    :name_in_clauses => {
+      book.rules.eligibility.push(Eligibility {
+        scope: :title(title),
+        access: :closed,
+        who: :student(student),
+      })
+
+      book.rules.minimums.push(Minimum { scope: :title(title), amount: 15, unit: :percent })
+      book.rules.keeps = [:named(title), :own_wish]
+    }
+    :drop_keeps => book.rules.keeps.clear()
+    :raise_limit => book.rules.limit = book.rules.limit % 3 + 1
+    :rule => if Results(book).awards.ties.last() is some(tie) {
+      book.rulings.push(Ruling { tie, chosen: Set.of(tie.options.keys()[..tie.seats]) })
+    }
+  }
+}
+
+test "after any edits, a yearbook reads back and all its handovers are explained and drawn" (
+  steps: List<(Step, u8)>,
+) {
+  var book = example.yearbook()
+  for (step, pick) in steps { take_step(edit book, step, pick) }
+  expect saved.read(json.encode(book)) == book
+
+  outcome = Results(book)
+  moves = story.chapters(outcome).flat_map(chapter => chapter.moves)
+  expect moves.sum(move => move.from.size) == outcome.handovers().size
+  map = chain_map.lay_out(outcome)
+  for handover in outcome.handovers() {
+    expect map.legs.any(leg => leg.title == handover.title and leg.student == handover.student)
+  }
+
+  for made in book.rulings { expect not questions.verdict(outcome, made).is_empty() }
+}
