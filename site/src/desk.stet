@@ -23,10 +23,11 @@ pub live is_unreadable = @store.is_unreadable
 pub live can_undo = @history.can_undo()
 pub live can_redo = @history.can_redo()
 
-pub fn change(make_change: pure fn(edit Yearbook)) {
+pub fn change<R: Owned, E>(make_change: pure fn(edit Yearbook) -> R fails E) -> R fails E {
   before = copy @book
-  @store.change(make_change)
+  made = @store.change(make_change)
   if @book != before { @history.record(before) }
+  made
 }
 
 pub fn start_from(fresh: Yearbook) { change(book => book = fresh) }

@@ -46,6 +46,10 @@ pub data Rulebook {
 // Why a student can't have a title. A number is the position of the first clause that they fail.
 pub type Bar = no_votes | ineligible(Size) | below_minimum(Size)
 
+pub fn Rulebook.size(self) -> Int {
+  @eligibility.size + @minimums.size + @keeps.size + @tiebreaks.size
+}
+
 pub fn Scope.covers(self, title: Int) -> Bool { self is :every_title or self == :title(title) }
 
 pub fn Who.includes(self, student: Student) -> Bool {

@@ -1,3 +1,3 @@
-.results { padding-top: 0.6rem }
+.results { padding-top: 0.6rem; outline: none }
 .results :global([role="tabpanel"]) { padding-top: 1rem }
 [data-screen] { font: 700 1.05rem var(--font-heading) }

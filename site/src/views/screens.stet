@@ -2,21 +2,29 @@
 import widgets/tabs
 import ../desk
 import ./handovers { Handovers }
+import ./tallies { Tallies }
 import ./ties { Rulings, Ties }
 import ./winners { Winners }
 
 pub table Screen | label: Str {
   winners        | "Winners"
   handovers      | "Handovers"
+  tallies        | "Tallies"
 }
 
 var screen = Screen.winners
+
+pub fn show_tally(title: Int) {
+  tallies.choose(title)
+  @screen = :tallies
+  Window.focus("results")
+}
 
 pub view Screens() {
   live tie_count = desk.outcome.awards.ties.size
   live handover_count = desk.outcome.handovers().size
 
-  <section class="sheet results" aria-label="Results">
+  <section id="results" tabindex="-1" class="sheet results" aria-label="Results">
     <tabs.Tabs
       id="screens"
       aria-label="Results"
@@ -36,6 +44,7 @@ pub view Screens() {
       match @screen {
         :winners => { <Ties/><Winners/><Rulings/> }
         :handovers => <Handovers/>
+        :tallies => <Tallies/>
       }
     </tabs.Panel>
   </section>

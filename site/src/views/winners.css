@@ -52,3 +52,9 @@ p { margin: 0 }
 .name { margin-top: 0.2rem; font-weight: 600; line-height: 1.25 }
 .vacant .name { color: var(--muted-foreground) }
 .caption { margin-top: 0.1rem; color: var(--muted-foreground); font-size: 0.78rem; line-height: 1.3 }
+
+/* The title's button covers its whole card. */
+h3 button { position: static; display: inline; padding: 0; background: none; color: inherit; font: inherit; text-align: center }
+h3 button::after { content: ""; position: absolute; inset: 0 }
+.award:hover .photo { rotate: 0deg; scale: 1.04 }
+.award:hover h3 button { text-decoration: underline }

@@ -4,6 +4,7 @@ import ../rules/vote { Title }
 import ../words
 import ./parts { hue_of }
 import ./portrait { Portrait, Silhouette }
+import ./screens
 
 pub view Winners() {
   <ul class="spread">
@@ -29,7 +30,15 @@ view Award(title: Title) {
         :undecided(_) => <span class="stamp urgent">"Needs a ruling"</span>
       }
     </div>
-    <h3>{title.name}</h3>
+    <h3>
+      <button
+        class="plain"
+        title="See the votes, and what happened"
+        on.click={screens.show_tally(title.id)}
+      >
+        {title.name}
+      </button>
+    </h3>
     <p class="name">
       if @students.is_empty() { "Left empty" } else { {desk.outcome.holders(title.id)} }
     </p>

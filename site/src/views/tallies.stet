@@ -1,0 +1,112 @@
+// One title at a time: its votes, which can be edited, and what became of it.
+import extra/data_table
+import ../desk
+import ../rules/vote { Title, Votes }
+import ../story
+import ../tally { Row }
+import ../words
+import ./handovers { MoveCard }
+import ./names { AddForm, DeleteButton, NameField }
+import ./parts { Face, hue_of }
+
+// A class that's any smaller is quicker to scan than to search.
+pub const searchable_size = 16
+
+var chosen: Int? = none
+
+pub fn choose(title: Int) { @chosen = title }
+
+fn set_votes(title: Int, student: Int, votes: Votes?) {
+  desk.change(book => book.set_votes(title, student, votes else 0))
+}
+
+pub view Tallies() {
+  live titles = desk.book.vote.titles
+  live shown = @titles.first_where(title => title.id == @chosen) else @titles.first()
+
+  <div class="tools"><AddForm kind={:title} on.add={choose(value)}/></div>
+  <div class="chips" role="group" aria-label="Titles">
+    for title in @titles {
+      <button
+        class="small"
+        aria-pressed={title.id == @shown?.id}
+        style.--hue={hue_of(title.id)}
+        on.click={choose(title.id)}
+      >
+        {title.name}
+      </button>
+    }
+  </div>
+  if @shown is some(title) {
+    <Tally key={title.id} title={title}/>
+  } else {
+    <p class="empty">"Add a title, such as Funniest, and then enter its votes."</p>
+  }
+}
+
+view Tally(title: Title) {
+  live rows = tally.rows(desk.outcome, title.id)
+  live needed = tally.votes_needed(desk.outcome, title)
+  live scale = max(@needed, @rows.first()?.votes else 0)
+  live columns = [
+    data_table.column("name", "Student"),
+    data_table.column("votes", "Votes", searchable: false),
+    data_table.column("share", "Share", sortable: false, searchable: false),
+    data_table.column("status", "Standing", sortable: false),
+  ]
+  live table = data_table.table(@rows, row => "{row.id}", @columns)
+
+  <section class="tally" style.--hue={hue_of(title.id)} aria-label="Tally for {title.name}">
+    <header>
+      <NameField kind={:title} id={title.id} name={title.name}/>
+      <DeleteButton kind={:title} id={title.id} name={title.name}/>
+    </header>
+    <p class="facts">
+      "{words.votes(title.total())} cast. A winner needs at least {@needed}, which is the mark on each bar."
+    </p>
+    if @rows.size >= searchable_size { <data_table.Search table={@table} label="Find a student"/> }
+    <data_table.Table
+      table={@table}
+      label="Votes for {title.name}"
+      empty="Add some students in the Class tab first."
+      cards={false}
+    >
+      view cell(row, field) {
+        match field {
+          "name" => <span class="person"><Face student={row.id}/>{row.name}</span>
+          "votes" => <input
+            type="number"
+            min="0"
+            aria-label="Votes for {row.name}"
+            value={some(row.votes)}
+            on.change={set_votes(title.id, row.id, value)}
+          />
+          "share" => <Bar row={row} needed={@needed} scale={@scale}/>
+          else => <span class="standing {row.tone.name}">{row.status}</span>
+        }
+      }
+    </data_table.Table>
+    if @table.page_count > 1 { <data_table.Footer table={@table}/> }
+    <History title={title.id}/>
+  </section>
+}
+
+view Bar(row: Row, needed: Int, scale: Int) {
+  <span class="share">
+    <span class="track">
+      <span class="bar {row.tone.name}" style.width="{row.votes * 100 / scale}%"></span>
+      <span class="mark" style.left="{needed * 100 / scale}%"></span>
+    </span>
+    <span class="percent">{row.share}</span>
+  </span>
+}
+
+view History(title: Int) {
+  <div class="history">
+    for chapter in story.chapters(desk.outcome) {
+      for move in chapter.moves {
+        if move.title == title { <MoveCard move={move} heading={chapter.heading}/> }
+      }
+    }
+  </div>
+}
