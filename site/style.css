@@ -46,6 +46,7 @@ h2, h3 { font-family: var(--font-heading) }
 .desk > .alert { grid-column: 1 / -1 }
 
 .sheet {
+  --background: var(--paper);
   min-width: 0;
   padding: 1.1rem 1.35rem 1.5rem;
   border-radius: 4px;

@@ -50,10 +50,10 @@ fn students() -> List<Student> {
     Student { id: dev, name: "Dev Patel", groups: ["Seniors", "Drama club"], look: 5 },
     Student { id: hana, name: "Hana Sato", groups: ["Seniors"], look: 6 },
     Student { id: marcus, name: "Marcus Bell", groups: ["Seniors", "Varsity"], look: 7 },
-    Student { id: lucy, name: "Lucy Tran", groups: ["Seniors", "Varsity"], look: 8 },
+    Student { id: lucy, name: "Lucy Tran", groups: ["Seniors", "Varsity"], look: 18 },
     Student { id: omar, name: "Omar Haddad", groups: ["Seniors"], look: 19 },
     Student { id: ivy, name: "Ivy Chen", groups: ["Seniors", "Yearbook staff"], look: 16 },
-    Student { id: ben, name: "Ben Carter", groups: ["Juniors"], look: 9 },
+    Student { id: ben, name: "Ben Carter", groups: ["Juniors"], look: 21 },
   ]
 }
 

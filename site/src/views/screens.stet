@@ -2,6 +2,7 @@
 import widgets/tabs
 import ../desk
 import ./handovers { Handovers }
+import ./roster { Roster }
 import ./tallies { Tallies }
 import ./ties { Rulings, Ties }
 import ./winners { Winners }
@@ -10,6 +11,7 @@ pub table Screen | label: Str {
   winners        | "Winners"
   handovers      | "Handovers"
   tallies        | "Tallies"
+  roster | "Class"
 }
 
 var screen = Screen.winners
@@ -45,6 +47,7 @@ pub view Screens() {
         :winners => { <Ties/><Winners/><Rulings/> }
         :handovers => <Handovers/>
         :tallies => <Tallies/>
+        :roster => <Roster/>
       }
     </tabs.Panel>
   </section>

@@ -40,3 +40,4 @@ input[type="number"] { width: 5rem; min-height: 1.9rem; height: 1.9rem }
 .standing.winning { color: var(--title-ink); font-weight: 700 }
 .standing.waiting { color: var(--warning); font-weight: 700 }
 .standing.out { color: var(--muted-foreground) }
+.history { margin-bottom: 0.6rem }

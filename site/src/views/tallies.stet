@@ -64,6 +64,7 @@ view Tally(title: Title) {
     <p class="facts">
       "{words.votes(title.total())} cast. A winner needs at least {@needed}, which is the mark on each bar."
     </p>
+    <History title={title.id}/>
     if @rows.size >= searchable_size { <data_table.Search table={@table} label="Find a student"/> }
     <data_table.Table
       table={@table}
@@ -87,7 +88,6 @@ view Tally(title: Title) {
       }
     </data_table.Table>
     if @table.page_count > 1 { <data_table.Footer table={@table}/> }
-    <History title={title.id}/>
   </section>
 }
 

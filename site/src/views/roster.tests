@@ -1,0 +1,51 @@
+import test_tabs { css, open_tab }
+import ../helpers { enter, open_screen, rule, winner_of, winners }
+
+with test_tabs
+
+test "a new student can only win once they're in the right group" {
+  tab = open_tab("/")
+  open_screen(tab, "roster")
+  enter(tab, "New student", "Zoë Adams")
+  expect tab.value("New student") == ""
+  open_screen(tab, "tallies")
+  enter(tab, "Votes for Zoë Adams", "60")
+  expect tab.texts(css(".standing"))[0] == "Not eligible (1.1)"
+  open_screen(tab, "roster")
+  enter(tab, "Groups of Zoë Adams", "seniors")
+  open_screen(tab, "winners")
+  expect winners(tab)[..2] == ["Zoë Adams", "Maya Okafor"]
+}
+
+test "a student keeps the title that they asked for, if a clause says so" {
+  tab = open_tab("/")
+  tab.click("Remove clause 4.1")
+  tab.click("Remove clause 4.1")
+  tab.click("Add a clause on which title is kept")
+  tab.click("The one they asked to keep")
+  open_screen(tab, "roster")
+  tab.type("Title that Maya Okafor asked to keep", "Best Dressed")
+  open_screen(tab, "winners")
+  expect winners(tab)[..2] == ["Jonah Weiss", "Maya Okafor"]
+}
+
+test "renaming a student doesn't settle a tie" {
+  tab = open_tab("/")
+  open_screen(tab, "roster")
+  enter(tab, "Name of Marcus Bell", "lucy tran")
+  expect tab.is_visible("There’s already a student called Lucy Tran.")
+  enter(tab, "Name of Marcus Bell", "Aaron Abbott")
+  open_screen(tab, "winners")
+  expect winner_of(tab, "Most Athletic") == "Aaron Abbott and Lucy Tran"
+}
+
+test "a student's votes and rulings go with them, and Undo brings it all back" {
+  tab = open_tab("/")
+  rule(tab, "Pick Marcus Bell")
+  open_screen(tab, "roster")
+  tab.click("Remove Marcus Bell")
+  open_screen(tab, "winners")
+  expect winners(tab)[6..8] == ["Lucy Tran", "Dev Patel"] and tab.count(css(".rulings")) == 0
+  tab.click("Undo")
+  expect winners(tab)[6..8] == ["Marcus Bell", "Dev Patel"]
+}
