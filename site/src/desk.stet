@@ -9,35 +9,56 @@ import ./yearbook { Yearbook }
 
 var history = History<Yearbook>.new(max_steps: 200)
 
-// Undoing after another tab has saved would erase that tab's work.
+// How the vote stood before the latest change, so that the page can point out what moved.
+pub var previous: Results? = none
+
 live store = storage.slot(
   "yearbook",
   example.yearbook(),
   from_text: saved.read,
-  on.outside_change: @history.clear(),
+  on.outside_change: forget_history(),
 )
 
 pub live book = @store.value
 pub live outcome = Results(@book)
+pub live moved = if @previous is some(before) { @outcome.moved_since(before) } else { List<Int>() }
 pub live is_unreadable = @store.is_unreadable
 pub live can_undo = @history.can_undo()
 pub live can_redo = @history.can_redo()
 
 pub fn change<R: Owned, E>(make_change: pure fn(edit Yearbook) -> R fails E) -> R fails E {
-  before = copy @book
+  before = copy @outcome
   made = @store.change(make_change)
-  if @book != before { @history.record(before) }
+  if @book != before.book {
+    @history.record(before.book)
+    @previous = before
+  }
+
   made
 }
 
-pub fn start_from(fresh: Yearbook) { change(book => book = fresh) }
+pub fn start_from(fresh: Yearbook) {
+  change(book => book = fresh)
+  @previous = none
+}
 
 pub fn undo() {
   var restored = copy @book
-  if @history.undo(edit restored) { @store.set(restored) }
+  if @history.undo(edit restored) { restore(restored) }
 }
 
 pub fn redo() {
   var restored = copy @book
-  if @history.redo(edit restored) { @store.set(restored) }
+  if @history.redo(edit restored) { restore(restored) }
+}
+
+fn restore(version: Yearbook) {
+  @previous = none
+  @store.set(version)
+}
+
+// Undoing after another tab has saved would erase that tab's work.
+fn forget_history() {
+  @history.clear()
+  @previous = none
 }

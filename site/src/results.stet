@@ -125,3 +125,14 @@ pub fn Results.moved_since(self, before: Results) -> List<Int> {
         or Set.of(@fate(id).students()) != Set.of(before.fate(id).students())
     )
 }
+
+// "8 of 10 titles awarded, 1 waiting on a ruling and 1 left empty"
+pub fn Results.summary(self) -> Text {
+  (titles, won) = (@book.vote.titles, @awards.winners.size)
+  empty = titles.count(title => @fate(title.id) is :empty)
+  waiting = titles.size - won - empty
+  var parts: List<Text> = ["{won} of {titles.size.with_noun("title", "titles")} awarded"]
+  if waiting > 0 { parts.push("{waiting} waiting on a ruling") }
+  if empty > 0 { parts.push("{empty} left empty") }
+  words.listed(parts)
+}

@@ -3,6 +3,7 @@ import icons { Icon }
 import extra/sortable { Sortable }
 import widgets/menus
 import ../desk
+import ../effects
 import ../rules/clauses { Keep, Tiebreak }
 import ../wording { Article }
 import ./rulebook { ArticleSection, Clause }
@@ -49,8 +50,10 @@ pub view KeepArticle() {
       on.move={reorder(value)}
     >
       view row(clause) {
+        at = @clauses.find_where(other => other == clause) else return
         <Clause
-          number={Article.keep.cite(@clauses.find_where(other => other == clause) else 0)}
+          number={Article.keep.cite(at)}
+          effect={effects.of_keep(desk.outcome, at)}
           on.remove={desk.change(book => book.rules.keeps.retain(other => other != clause))}
         >
           {wording.keep(@vote, clause)}
@@ -96,8 +99,10 @@ pub view TiebreakArticle() {
       on.move={reorder(value)}
     >
       view row(clause) {
+        at = @clauses.find_where(other => other == clause) else return
         <Clause
-          number={Article.tiebreak.cite(@clauses.find_where(other => other == clause) else 0)}
+          number={Article.tiebreak.cite(at)}
+          effect={effects.of_tiebreak(desk.outcome, at)}
           on.remove={desk.change(book => book.rules.tiebreaks.retain(other => other != clause))}
         >
           {wording.tiebreak(clause)}

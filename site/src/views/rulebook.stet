@@ -1,6 +1,7 @@
 // The rulebook, as sentences with blanks to fill in. Every change takes effect at once.
 import icons { Icon }
 import ../desk
+import ../effects
 import ../rules/clauses { Access, Eligibility, Limit, Minimum, Scope, Unit, Who }
 import ../wording { Article }
 import ./parts { RemoveButton }
@@ -27,10 +28,10 @@ pub view ArticleSection(article: Article, children: view(), add: view() = view()
   </section>
 }
 
-pub view Clause(number: Str, children: view(), on.remove) {
+pub view Clause(number: Str, effect: Str, children: view(), on.remove) {
   <div class="clause">
     <span class="number">{number}</span>
-    <div class="sentence">children()</div>
+    <div class="sentence">children()<small class="effect">{effect}</small></div>
     <RemoveButton label="Remove clause {number}" on.remove={on.remove()}/>
   </div>
 }
@@ -65,6 +66,7 @@ view EligibilityArticle() {
       number = Article.eligibility.cite(at)
       <Clause
         number={number}
+        effect={effects.of_eligibility(desk.outcome, clause)}
         on.remove={desk.change(book => _ = book.rules.eligibility.remove(at))}
       >
         <ScopeBlank
@@ -109,7 +111,7 @@ view EligibilityDraft(number: Str, on.finish: Eligibility, on.cancel) {
     :every_title
   }
 
-  <Clause number={number} on.remove={on.cancel()}>
+  <Clause number={number} effect="This does nothing until you choose who." on.remove={on.cancel()}>
     <ScopeBlank number={number} scope={@scope} on.pick={@chosen_scope = value} autofocus/>
     " is "
     <AccessBlank number={number} access={@access} on.pick={@access = value}/>
@@ -119,7 +121,6 @@ view EligibilityDraft(number: Str, on.finish: Eligibility, on.cancel) {
       who={none}
       on.pick={on.finish(Eligibility { scope: @scope, access: @access, who: value })}
     />
-    <small class="effect">"This does nothing until you choose who."</small>
   </Clause>
 }
 
@@ -140,7 +141,11 @@ view MinimumArticle() {
     view add() { <AddButton label="Add a minimum" on.add={add()}/> }
     for at, clause in @clauses key at {
       number = Article.minimum.cite(at)
-      <Clause number={number} on.remove={desk.change(book => _ = book.rules.minimums.remove(at))}>
+      <Clause
+        number={number}
+        effect={effects.of_minimum(desk.outcome, clause)}
+        on.remove={desk.change(book => _ = book.rules.minimums.remove(at))}
+      >
         <ScopeBlank
           number={number}
           scope={clause.scope}

@@ -73,3 +73,20 @@ test "a new eligibility clause does nothing until it's filled in" {
   tab.click("Remove clause 1.4")
   expect tab.count(css("[data-article=eligibility] .clause")) == 3
 }
+
+test "each clause says what it's doing to this vote" {
+  tab = open_tab("/")
+  tab.click("Add a clause on level votes")
+  tab.click("Whoever qualifies for the fewest titles")
+  tab.click("Add a clause on level votes")
+  tab.click("Whoever has the most votes across all titles")
+  expect tab.texts(css(".effect")) == [
+    "Rules out Ben Carter",
+    "Rules out Ivy Chen",
+    "8 nominations fall short",
+    "Decides 6 handovers",
+    "Not needed in this vote",
+    "Separates students in 1 title",
+    "Not needed in this vote",
+  ]
+}

@@ -11,7 +11,7 @@ pub table Screen | label: Str {
   winners        | "Winners"
   handovers      | "Handovers"
   tallies        | "Tallies"
-  roster | "Class"
+  roster         | "Class"
 }
 
 var screen = Screen.winners

@@ -1,7 +1,7 @@
 #ties, .rulings { outline: none }
 
 .ties {
-  margin-bottom: 1.4rem;
+  margin-bottom: 0.9rem;
   padding: 0.7rem 1rem 0.2rem;
   border: 1px solid var(--warning-mark);
   border-radius: 6px;

@@ -58,3 +58,7 @@ h3 button { position: static; display: inline; padding: 0; background: none; col
 h3 button::after { content: ""; position: absolute; inset: 0 }
 .award:hover .photo { rotate: 0deg; scale: 1.04 }
 .award:hover h3 button { text-decoration: underline }
+
+.standing-line { margin-bottom: 0.9rem; color: var(--muted-foreground) }
+.was { margin-top: 0.2rem; font-size: 0.78rem; animation: appear 0.4s }
+mark { padding: 0.1em 0.35em; border-radius: 3px; background: var(--selected); color: var(--primary-text); font-weight: 600 }

@@ -1,5 +1,6 @@
 // The yearbook's page of superlatives, with a portrait for each title.
 import ../desk
+import ../results { Results }
 import ../rules/vote { Title }
 import ../words
 import ./parts { hue_of }
@@ -7,9 +8,21 @@ import ./portrait { Portrait, Silhouette }
 import ./screens
 
 pub view Winners() {
-  <ul class="spread">
-    for title in desk.book.vote.titles { <Award title={title}/> }
-  </ul>
+  if desk.book.vote.titles.is_empty() {
+    <p class="empty">
+      "There are no titles yet. Add students in the Class tab, and titles and votes in the Tallies tab."
+    </p>
+  } else {
+    <p class="standing-line" role="status">
+      <span>"{desk.outcome.summary()}."</span>
+      if not desk.moved.is_empty() {
+        " " <mark>"Your last change moved {desk.moved.size.with_noun("title", "titles")}."</mark>
+      }
+    </p>
+    <ul class="spread">
+      for title in desk.book.vote.titles { <Award title={title}/> }
+    </ul>
+  }
 }
 
 view Award(title: Title) {
@@ -43,5 +56,17 @@ view Award(title: Title) {
       if @students.is_empty() { "Left empty" } else { {desk.outcome.holders(title.id)} }
     </p>
     <p class="caption">{desk.outcome.caption(title.id)}</p>
+    if desk.moved.has(title.id) and desk.previous is some(before) {
+      <p class="was"><mark>{past_of(before, title.id)}</mark></p>
+    }
   </li>
+}
+
+fn past_of(before: Results, title: Int) -> Text {
+  match before.fate(title) {
+    :won(_) | :won_for_now(_) => "Was {before.holders(title)}"
+    :tied(_) => "Was tied"
+    :undecided(_) => "Was undecided"
+    :empty => "Was empty"
+  }
 }

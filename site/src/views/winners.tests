@@ -1,5 +1,5 @@
 import test_tabs { css, open_tab }
-import ../helpers { winners }
+import ../helpers { rule, winners }
 
 with test_tabs
 
@@ -26,4 +26,18 @@ test "the example's winners are the ones worked out by hand" {
   expect tab.texts(css(".award:nth-child(7) .stamp")) == ["Tied"]
   expect tab.texts(css(".award:nth-child(8) .stamp")) == ["Could change"]
   expect tab.count(css(".stamp")) == 2
+}
+
+test "the page sums up the vote, and points out what the last change moved" {
+  tab = open_tab("/")
+  expect tab.texts(css(".standing-line"))
+    == ["8 of 10 titles awarded, 1 waiting on a ruling and 1 left empty."]
+  rule(tab, "Pick Marcus Bell")
+  expect tab.texts(css(".standing-line"))
+    == ["9 of 10 titles awarded and 1 left empty. Your last change moved 2 titles."]
+  expect tab.texts(css(".was")) == ["Was tied", "Was Marcus Bell"]
+  tab.click("Remove clause 1.1")
+  expect tab.texts(css(".was")) == ["Was empty"]
+  tab.click("Undo")
+  expect tab.count(css("mark")) == 0
 }
