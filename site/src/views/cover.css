@@ -18,5 +18,10 @@ hgroup p { margin: 0; color: #dfe3f5 }
 .commands { gap: 0.25rem }
 .commands > :global(button) { color: #fff }
 .commands > :global(button:disabled) { color: #9ba4cc; opacity: 1 }
-.commands > :global(button:is(:hover, [aria-expanded="true"]):enabled) { background: #fff2 }
+.commands > :global(.ghost:is(:hover, [aria-expanded="true"]):enabled) { background: #fff2 }
 .commands > :global(button:focus-visible) { outline-color: var(--gold) }
+
+.commands > .gold:enabled { background: var(--gold); color: var(--cloth); font-weight: 600 }
+.commands > .gold:enabled:hover { background: #f8d67e }
+.commands > .gold:disabled { background: #fff1 }
+.gold { margin-left: 0.5rem }

@@ -4,12 +4,19 @@ import widgets/menus
 import widgets/toasts
 import ../desk
 import ../example
+import ../made_up
 import ../yearbook { Yearbook }
 
 pub view Cover() {
   fn start_from(fresh: Yearbook) {
     desk.start_from(fresh)
     toasts.show("Started over. Undo brings back what you had.")
+  }
+
+  fn make_up_votes() {
+    seed = Random.below(1 << 32)
+    desk.change(book => made_up.recount(edit book, seed))
+    toasts.show("These votes are made up. Undo brings back the ones you had.")
   }
 
   <header class="cover">
@@ -31,6 +38,13 @@ pub view Cover() {
         </menus.MenuItem>
         <menus.MenuItem on.click={start_from(Yearbook {})}>"With a blank yearbook"</menus.MenuItem>
       </menus.Menu>
+      <button
+        class="gold"
+        disabled={desk.book.vote.students.is_empty() or desk.book.vote.titles.is_empty()}
+        on.click={make_up_votes()}
+      >
+        <Icon name={icons.dices}/>"Make up a vote"
+      </button>
     </div>
   </header>
 }
