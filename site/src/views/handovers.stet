@@ -10,6 +10,11 @@ pub view Handovers() {
   live chapters = story.chapters(desk.outcome)
   live tie_count = desk.outcome.awards.ties.size
 
+  if desk.book.vote.titles.is_empty() {
+    <p class="empty">"There are no titles yet, so there’s nothing to hand over."</p>
+    return
+  }
+
   <Replay chapters={@chapters}/>
   <ol class="chapters">
     for chapter in @chapters { <ChapterItem chapter={chapter}/> }

@@ -1,4 +1,4 @@
-.tools { display: flex; flex-wrap: wrap; align-items: start; gap: 0.5rem; margin-bottom: 0.8rem }
+.tools { display: flex; flex-wrap: wrap; align-items: start; justify-content: space-between; gap: 0.5rem; margin-bottom: 0.8rem }
 .chips { display: flex; flex-wrap: wrap; gap: 0.35rem }
 
 .chips button {

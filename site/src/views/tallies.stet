@@ -8,6 +8,7 @@ import ../words
 import ./handovers { MoveCard }
 import ./names { AddForm, DeleteButton, NameField }
 import ./parts { Face, hue_of }
+import ./paste { PasteButton }
 
 // A class that's any smaller is quicker to scan than to search.
 pub const searchable_size = 16
@@ -24,7 +25,7 @@ pub view Tallies() {
   live titles = desk.book.vote.titles
   live shown = @titles.first_where(title => title.id == @chosen) else @titles.first()
 
-  <div class="tools"><AddForm kind={:title} on.add={choose(value)}/></div>
+  <div class="tools"><AddForm kind={:title} on.add={choose(value)}/><PasteButton/></div>
   <div class="chips" role="group" aria-label="Titles">
     for title in @titles {
       <button

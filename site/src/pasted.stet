@@ -1,0 +1,105 @@
+// Reads tallies that were pasted from a spreadsheet, with a title, a student and votes on each
+// line.
+import csv
+import unicode
+import ./rules/vote { Votes, max_votes }
+import ./words
+import ./yearbook { Yearbook }
+
+// Any cells after the votes are groups that the student is in.
+pub data Line { title: Text, student: Text, votes: Votes, groups: List<Text> }
+
+pub data BadLine { number: Int, reason: Text }
+
+pub fn read(text: Str) -> List<Line> {
+  var reader = csv.reader(text, if text.has('\t') { '\t' } else { csv.guess_separator(text) })
+  var lines = List<Line>(), seen = Set<(Text, Text)>()
+  while next_row(edit reader) {
+    cells = reader.row.map(cell => "{unicode.trim(cell)}")
+    if cells.all(cell => cell.is_empty()) or (lines.is_empty() and is_header(cells)) { continue }
+    line = line_from(cells, reader.line)
+
+    // Adding the two up, or taking either, would be a guess that could change a winner.
+    if not seen.add((words.sort_key(line.title), words.sort_key(line.student))) {
+      fail BadLine {
+        number: reader.line,
+        reason: "counts {line.student} for {line.title} a second time",
+      }
+    }
+
+    lines.push(line)
+  }
+
+  lines
+}
+
+fn next_row(edit reader: csv.Reader) -> Bool {
+  reader.next() catch problem {
+    fail BadLine {
+      number: problem.line,
+      reason: "has a quotation mark or a line break out of place",
+    }
+  }
+}
+
+fn is_header(cells: [Text]) -> Bool {
+  cells.size > 2 and words.sort_key(cells[2]) is "votes" | "count"
+}
+
+fn line_from(cells: [Text], number: Int) -> Line {
+  if cells.size < 3 or cells[0].is_empty() or cells[1].is_empty() {
+    fail BadLine { number, reason: "needs a title, a student and a number of votes" }
+  }
+
+  votes = Votes.of(cells[2].to_int() else -1) else fail BadLine {
+    number,
+    reason: "has “{cells[2]}” for its votes, which isn’t a whole number from 0 to {max_votes.with_commas()}",
+  }
+
+  // "1,200" between commas would otherwise be one vote, for a student in the group "200".
+  if cells.size > 3 and cells[3].size == 3 and cells[3].to_int() is not none {
+    fail BadLine { number, reason: "seems to have a comma inside its number of votes" }
+  }
+
+  Line { title: cells[0], student: cells[1], votes, groups: cells[3..] }
+}
+
+// Each title that's named gets a new tally, and the others keep theirs. New names are added.
+pub fn apply(edit book: Yearbook, lines: [Line]) {
+  var titles = Map.of(book.vote.titles, title => (words.sort_key(title.name), title.id))
+  var students = Map.of(book.vote.students, student => (words.sort_key(student.name), student.id))
+  named = Set.of(lines.map(line => words.sort_key(line.title)))
+  for edit title in book.vote.titles {
+    if named.has(words.sort_key(title.name)) { title.tally.clear() }
+  }
+
+  for line in lines {
+    (title_key, student_key) = (words.sort_key(line.title), words.sort_key(line.student))
+    _ = {
+      if not titles.has(title_key) { titles[title_key] = book.add_title(line.title) }
+      if not students.has(student_key) { students[student_key] = book.add_student(line.student) }
+    } catch _ {
+      panic("the name is new, and isn't blank")
+    }
+
+    student = students[student_key]
+    book.set_votes(titles[title_key], student, line.votes)
+    if not line.groups.is_empty() {
+      book.set_groups(student, book.vote.student(student).groups + line.groups)
+    }
+  }
+}
+
+// What applying the lines would do. It spells out the new names, since one may be a typing mistake.
+pub fn preview(book: Yearbook, lines: [Line]) -> List<Text> {
+  var after = copy book
+  apply(edit after, lines)
+  titles = after.vote.titles[book.vote.titles.size..].map(title => title.name)
+  students = after.vote.students[book.vote.students.size..].map(student => student.name)
+  replaced = book.vote.titles
+    .map(title => title.name)
+    .filter(name => lines.any(line => words.is_same_name(line.title, name)))
+  [("Replaces the votes for", replaced), ("New titles:", titles), ("New students:", students)]
+    .filter(((_, names)) => not names.is_empty())
+    .map(((lead, names)) => "{lead} {words.listed(names)}.")
+}

@@ -1,0 +1,35 @@
+import ./example
+import ./saved
+
+test "commas, semicolons and tabs all do, with or without a header" {
+  expected: List<Line> = [Line { title: "Funniest", student: "Ana", votes: 12, groups: [] }]
+  expect read("Funniest, Ana, 12") == expected
+  expect read("Title;Student;Votes\r\nFunniest;Ana;12\r\n") == expected
+  expect read("\t\t\nFunniest\tAna\t12\n") == expected
+  expect read("Funniest\tLee, Ana\t12\tSeniors")[0].student == "Lee, Ana"
+}
+
+test "a mistake is refused with its line, even on the first" {
+  expect read("Funniest,Ana,1O") fails BadLine { number: 1, .. }
+  expect read("Funniest,Ana,1\n\nFunniest,Ben") fails BadLine { number: 3, .. }
+  expect read("Funniest,Ana,-1") fails BadLine { number: 1, .. }
+  expect read("Funniest,Ana,100000") fails BadLine { number: 1, .. }
+  expect read("Funniest,Ana,1\nfunniest,ANA,2") fails BadLine { number: 2, .. }
+  expect read("Funniest,\"Ana,1") fails BadLine { number: 1, .. }
+}
+
+test "a count with a thousands comma isn't taken for a small count and a group" {
+  expect read("Funniest,Ana,1,200") fails BadLine { number: 1, .. }
+}
+
+test "whatever can be read can be applied" (cells: List<(Text, Text, Votes, Text)>) {
+  var writer = csv.Writer.for_programs(',')
+  for (title, student, votes, group) in cells {
+    writer.write_row([title, student, "{votes}", group])
+  }
+
+  lines = read(writer.take_text()) catch _ { return }
+  var book = example.yearbook()
+  apply(edit book, lines)
+  expect saved.is_sound(book)
+}

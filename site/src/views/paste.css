@@ -1,0 +1,4 @@
+h2 { margin: 0 }
+textarea { min-height: 9rem; max-height: 40vh }
+.preview { max-height: 9rem; overflow-y: auto }
+.preview p { margin: 0 0 0.25rem }

@@ -1,0 +1,46 @@
+import test_tabs { css, open_tab }
+import ../helpers { open_screen, winner_of, winners }
+
+with test_tabs
+
+const field = "Lines from a spreadsheet"
+
+test "pasted lines replace the titles they name, and add whoever is new" {
+  tab = open_tab("/")
+  open_screen(tab, "tallies")
+  tab.click("Paste tallies")
+  expect tab.is_disabled("Use these tallies")
+  tab.type(field, "funniest, dev patel, 11\nBest Laugh, Ana Reyes, lots")
+  expect tab.has_text(css(".preview"), "Line 2 has “lots” for its votes")
+  expect tab.is_disabled("Use these tallies")
+
+  tab.type(field, "funniest, dev patel, 11\nBest Laugh, Ana Reyes, 20, seniors")
+  tab.click("Cancel")
+  tab.click("Paste tallies")
+  expect tab.texts(css(".preview p"))
+    == ["Replaces the votes for Funniest.", "New titles: Best Laugh.", "New students: Ana Reyes."]
+  tab.click("Use these tallies")
+  open_screen(tab, "winners")
+  expect winners(tab)[..2] == ["Dev Patel", "Maya Okafor"]
+  expect winner_of(tab, "Best Laugh") == "Ana Reyes"
+  tab.click("Undo")
+  expect winners(tab).size == 10 and winners(tab)[0] == "Maya Okafor"
+}
+
+test "a blank yearbook says what to do on every tab, and can be filled by pasting" {
+  tab = open_tab("/")
+  tab.click("Start over")
+  tab.click("With a blank yearbook")
+  expect tab.has_text(css(".empty"), "There are no titles yet.")
+    and tab.is_disabled("Make up a vote")
+  open_screen(tab, "handovers")
+  expect tab.has_text(css(".empty"), "There are no titles yet")
+  open_screen(tab, "roster")
+  expect tab.is_visible("Nobody is in the class yet.")
+  open_screen(tab, "tallies")
+  tab.click("Paste tallies")
+  tab.type(field, "Funniest,Ana,9\nFunniest,Ben,4\nKindest,Ana,7")
+  tab.click("Use these tallies")
+  open_screen(tab, "winners")
+  expect tab.texts(css(".tie h3")) == ["Which title does Ana keep?"]
+}
