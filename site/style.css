@@ -73,3 +73,11 @@ h2, h3 { font-family: var(--font-heading) }
 @media (prefers-reduced-motion: reduce) {
   * { animation: none !important; transition: none !important }
 }
+
+/* A printout is just the tab that's open. */
+@media print {
+  :root { --paper: #fff; --table: #fff }
+  .cover, .rulebook, [role="tablist"], .choices, .rulings button { display: none !important }
+  .desk { display: block; padding: 0 }
+  .sheet { box-shadow: none }
+}

@@ -1,6 +1,7 @@
 // The clauses in words, and the numbers by which explanations cite them.
-import ./rules/clauses { Keep, Tiebreak, Who }
+import ./rules/clauses { Eligibility, Keep, Minimum, Scope, Tiebreak, Who }
 import ./rules/vote { Vote }
+import ./words
 
 pub table Article | number: Int | heading: Str {
   eligibility     | 1           | "Who is eligible"
@@ -18,6 +19,23 @@ pub fn who(vote: Vote, subject: Who) -> Text {
     :group(name) => name
     :student(id) => vote.student(id).name
   }
+}
+
+fn scope(vote: Vote, covered: Scope) -> Text {
+  if covered is :title(id) { vote.title(id).name } else { "Every title" }
+}
+
+pub fn eligibility(vote: Vote, clause: Eligibility) -> Text {
+  "{scope(vote, clause.scope)} is {clause.access.label} {who(vote, clause.who)}"
+}
+
+pub fn minimum(vote: Vote, clause: Minimum) -> Text {
+  amount = match clause.unit {
+    :votes => words.votes(clause.amount)
+    :percent => "{clause.amount}{clause.unit.label}"
+  }
+
+  "{scope(vote, clause.scope)} needs at least {amount}"
 }
 
 pub fn keep(vote: Vote, clause: Keep) -> Text {

@@ -1,5 +1,8 @@
 // The yearbook's page of superlatives, with a portrait for each title.
+import icons { Icon }
+import widgets/toasts
 import ../desk
+import ../minutes
 import ../results { Results }
 import ../rules/vote { Title }
 import ../words
@@ -7,18 +10,36 @@ import ./parts { hue_of }
 import ./portrait { Portrait, Silhouette }
 import ./screens
 
+action copy_minutes() {
+  skip if running
+
+  if await Clipboard.write(minutes.write(desk.outcome)) {
+    toasts.show("Copied the winners, the rulebook and every handover.", kind: :success)
+  } else {
+    toasts.show("This browser wouldn’t copy the minutes.", kind: :error)
+  }
+}
+
 pub view Winners() {
   if desk.book.vote.titles.is_empty() {
     <p class="empty">
       "There are no titles yet. Add students in the Class tab, and titles and votes in the Tallies tab."
     </p>
   } else {
-    <p class="standing-line" role="status">
-      <span>"{desk.outcome.summary()}."</span>
-      if not desk.moved.is_empty() {
-        " " <mark>"Your last change moved {desk.moved.size.with_noun("title", "titles")}."</mark>
-      }
-    </p>
+    <header>
+      <p class="standing-line" role="status">
+        <span>"{desk.outcome.summary()}."</span>
+        if not desk.moved.is_empty() {
+          " " <mark>"Your last change moved {desk.moved.size.with_noun("title", "titles")}."</mark>
+        }
+      </p>
+      <button class="ghost small" on.click={copy_minutes()}>
+        <Icon name={icons.clipboard_list}/>"Copy the minutes"
+      </button>
+      <button class="ghost small" on.click={Window.print()}>
+        <Icon name={icons.printer}/>"Print"
+      </button>
+    </header>
     <ul class="spread">
       for title in desk.book.vote.titles { <Award title={title}/> }
     </ul>

@@ -41,3 +41,33 @@ test "the page sums up the vote, and points out what the last change moved" {
   tab.click("Undo")
   expect tab.count(css("mark")) == 0
 }
+
+test "the minutes have the winners, the open tie, the rulebook and the handovers" {
+  tab = open_tab("/")
+  tab.click("Copy the minutes")
+  copied = tab.copied() else panic("nothing was copied")
+  lines = copied.lines()
+  expect lines[..3]
+    == ["WINNERS", "Funniest: Maya Okafor (48 votes)", "Best Dressed: Theo Lindqvist (33 votes)"]
+  expect lines[7..24] == [
+    "Most Athletic: tied between Lucy Tran and Marcus Bell",
+    "Best Singer: Marcus Bell (27 votes), unless a ruling moves it",
+    "Biggest Bookworm: Jonah Weiss (30 votes)",
+    "Always Late: left empty",
+    "",
+    "TIES TO BREAK",
+    "Who gets Most Athletic? Lucy Tran and Marcus Bell have 35 votes each, and no clause separates them.",
+    "",
+    "RULEBOOK",
+    "1.1 Every title is open only to Seniors.",
+    "1.2 Every title is closed to Yearbook staff.",
+    "2.1 Every title needs at least 10 votes.",
+    "3.1 Nobody holds more than 1 award.",
+    "4.1 Which title a winner keeps: The one with the most votes.",
+    "4.2 Which title a winner keeps: The one with the biggest lead.",
+    "",
+    "HOW THE TITLES MOVED",
+  ]
+
+  expect lines.count(line => line.contains("gives it up")) == 6
+}

@@ -1,0 +1,49 @@
+// The whole decision as plain text, for the committee's records.
+import ./questions
+import ./results { Results }
+import ./story
+import ./wording { Article }
+import ./words
+import ./yearbook { Yearbook }
+
+pub fn write(results: Results) -> Text {
+  sections: List<(Text, List<Text>)> = [
+    ("WINNERS", results.book.vote.titles.map(title => "{title.name}: {winner(results, title.id)}")),
+    ("TIES TO BREAK", results.awards.ties.map(tie => "{questions.question(results, tie)} {questions.reason(results, tie)}")),
+    ("RULEBOOK", clauses(results.book)),
+    ("HOW THE TITLES MOVED", story.chapters(results).flat_map(chapter => chapter_lines(results, chapter))),
+  ]
+
+  sections.filter(((_, lines)) => not lines.is_empty())
+    .map(((heading, lines)) => "{heading}\n{lines.join("\n")}\n")
+    .join("\n")
+}
+
+fn winner(results: Results, title: Int) -> Text {
+  names = results.holders(title)
+  match results.fate(title) {
+    :won(student) => "{names} ({words.votes(results.votes(title, student))})"
+    :won_for_now(student) => "{names} ({words.votes(results.votes(title, student))}), unless a ruling moves it"
+    :tied(_) => "tied between {names}"
+    :undecided(_) => "waiting on a ruling about {names}"
+    :empty => "left empty"
+  }
+}
+
+fn clauses(book: Yearbook) -> List<Text> {
+  (vote, rules) = (book.vote, book.rules)
+  numbered(:eligibility, rules.eligibility.map(clause => wording.eligibility(vote, clause)))
+    + numbered(:minimum, rules.minimums.map(clause => wording.minimum(vote, clause)))
+    + numbered(:limit, ["Nobody holds more than {rules.limit.with_noun("award", "awards")}"])
+    + numbered(:keep, rules.keeps.map(clause => "{Article.keep.heading}: {wording.keep(vote, clause)}"))
+    + numbered(:tiebreak, rules.tiebreaks.map(clause => "{Article.tiebreak.heading}: {wording.tiebreak(clause)}"))
+}
+
+fn numbered(article: Article, texts: [Text]) -> List<Text> {
+  List.filled_by(texts.size, at => "{article.cite(at)} {texts[at]}.")
+}
+
+fn chapter_lines(results: Results, chapter: story.Chapter) -> List<Text> {
+  moves = chapter.moves.map(move => "- {results.title_name(move.title)}: {move.sentences.join(" ")}")
+  ["{"{chapter.heading}. {chapter.summary}".trim()}"] + moves
+}
