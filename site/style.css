@@ -47,11 +47,21 @@ h2, h3 { font-family: var(--font-heading) }
 
 .sheet {
   --background: var(--paper);
+  --row-background: var(--paper);
   min-width: 0;
+  overflow-wrap: anywhere;
   padding: 1.1rem 1.35rem 1.5rem;
   border-radius: 4px;
   background: var(--paper);
   box-shadow: 0 1px 3px #0002;
+}
+
+/* The rulebook stays in view while a long list of handovers scrolls past it. */
+.beside { position: sticky; top: 1rem; max-height: calc(100dvh - 2rem); overflow-y: auto }
+
+@media (max-width: 62rem) {
+  .desk { grid-template-columns: minmax(0, 1fr); padding: 0.6rem 0.5rem 2rem }
+  .sheet { padding-inline: 0.85rem }
 }
 
 .face {
@@ -77,7 +87,7 @@ h2, h3 { font-family: var(--font-heading) }
 /* A printout is just the tab that's open. */
 @media print {
   :root { --paper: #fff; --table: #fff }
-  .cover, .rulebook, [role="tablist"], .choices, .rulings button { display: none !important }
+  .cover, .beside, [role="tablist"], .choices, .rulings button { display: none !important }
   .desk { display: block; padding: 0 }
   .sheet { box-shadow: none }
 }

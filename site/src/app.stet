@@ -34,7 +34,7 @@ view Page() {
           "The yearbook that was saved in this browser couldn’t be read, so this is the example."
         </p>
       }
-      <RulebookEditor/>
+      if not screens.is_narrow { <div class="sheet beside"><RulebookEditor/></div> }
       <Screens/>
     </main>
     <toasts.ToastList/>

@@ -9,12 +9,21 @@ import ./yearbook { Yearbook }
 pub fn write(results: Results) -> Text {
   sections: List<(Text, List<Text>)> = [
     ("WINNERS", results.book.vote.titles.map(title => "{title.name}: {winner(results, title.id)}")),
-    ("TIES TO BREAK", results.awards.ties.map(tie => "{questions.question(results, tie)} {questions.reason(results, tie)}")),
+    (
+      "TIES TO BREAK",
+      results.awards.ties.map(
+        tie => "{questions.question(results, tie)} {questions.reason(results, tie)}"
+      ),
+    ),
     ("RULEBOOK", clauses(results.book)),
-    ("HOW THE TITLES MOVED", story.chapters(results).flat_map(chapter => chapter_lines(results, chapter))),
+    (
+      "HOW THE TITLES MOVED",
+      story.chapters(results).flat_map(chapter => chapter_lines(results, chapter)),
+    ),
   ]
 
-  sections.filter(((_, lines)) => not lines.is_empty())
+  sections
+    .filter(((_, lines)) => not lines.is_empty())
     .map(((heading, lines)) => "{heading}\n{lines.join("\n")}\n")
     .join("\n")
 }
@@ -23,7 +32,8 @@ fn winner(results: Results, title: Int) -> Text {
   names = results.holders(title)
   match results.fate(title) {
     :won(student) => "{names} ({words.votes(results.votes(title, student))})"
-    :won_for_now(student) => "{names} ({words.votes(results.votes(title, student))}), unless a ruling moves it"
+    :won_for_now(student) =>
+      "{names} ({words.votes(results.votes(title, student))}), unless a ruling moves it"
     :tied(_) => "tied between {names}"
     :undecided(_) => "waiting on a ruling about {names}"
     :empty => "left empty"
@@ -35,8 +45,14 @@ fn clauses(book: Yearbook) -> List<Text> {
   numbered(:eligibility, rules.eligibility.map(clause => wording.eligibility(vote, clause)))
     + numbered(:minimum, rules.minimums.map(clause => wording.minimum(vote, clause)))
     + numbered(:limit, ["Nobody holds more than {rules.limit.with_noun("award", "awards")}"])
-    + numbered(:keep, rules.keeps.map(clause => "{Article.keep.heading}: {wording.keep(vote, clause)}"))
-    + numbered(:tiebreak, rules.tiebreaks.map(clause => "{Article.tiebreak.heading}: {wording.tiebreak(clause)}"))
+    + numbered(
+      :keep,
+      rules.keeps.map(clause => "{Article.keep.heading}: {wording.keep(vote, clause)}"),
+    )
+    + numbered(
+      :tiebreak,
+      rules.tiebreaks.map(clause => "{Article.tiebreak.heading}: {wording.tiebreak(clause)}"),
+    )
 }
 
 fn numbered(article: Article, texts: [Text]) -> List<Text> {
@@ -44,6 +60,7 @@ fn numbered(article: Article, texts: [Text]) -> List<Text> {
 }
 
 fn chapter_lines(results: Results, chapter: story.Chapter) -> List<Text> {
-  moves = chapter.moves.map(move => "- {results.title_name(move.title)}: {move.sentences.join(" ")}")
+  moves =
+    chapter.moves.map(move => "- {results.title_name(move.title)}: {move.sentences.join(" ")}")
   ["{"{chapter.heading}. {chapter.summary}".trim()}"] + moves
 }

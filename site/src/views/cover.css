@@ -25,3 +25,11 @@ hgroup p { margin: 0; color: #dfe3f5 }
 .commands > .gold:enabled:hover { background: #f8d67e }
 .commands > .gold:disabled { background: #fff1 }
 .gold { margin-left: 0.5rem }
+
+@media (max-width: 34rem) {
+  .cover { gap: 0.5rem; padding: 0.7rem 1rem }
+  h1 { font-size: 1.4rem }
+  .commands { flex: 1; gap: 0; margin-left: -0.5rem }
+  .commands > :global(button) { padding-inline: 0.55rem }
+  .gold { margin-left: auto }
+}

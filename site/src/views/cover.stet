@@ -25,11 +25,11 @@ pub view Cover() {
       <p>"Write the rules for the class vote, and see who ends up with each title."</p>
     </hgroup>
     <div class="row commands">
-      <button class="ghost" disabled={not desk.can_undo} on.click={desk.undo()}>
-        <Icon name={icons.undo_2}/>"Undo"
+      <button class="ghost" aria-label="Undo" disabled={not desk.can_undo} on.click={desk.undo()}>
+        <Icon name={icons.undo_2}/><span class="wide-only">"Undo"</span>
       </button>
-      <button class="ghost" disabled={not desk.can_redo} on.click={desk.redo()}>
-        <Icon name={icons.redo_2}/>"Redo"
+      <button class="ghost" aria-label="Redo" disabled={not desk.can_redo} on.click={desk.redo()}>
+        <Icon name={icons.redo_2}/><span class="wide-only">"Redo"</span>
       </button>
       <menus.Menu class="ghost">
         view label() { "Start over"<Icon name={icons.chevron_down}/> }

@@ -8,7 +8,7 @@ import ./parts { RemoveButton }
 import ./priorities { KeepArticle, TiebreakArticle }
 
 pub view RulebookEditor() {
-  <section class="sheet rulebook" aria-labelledby="rulebook-heading">
+  <section class="rulebook" aria-labelledby="rulebook-heading">
     <h2 id="rulebook-heading">"The committee’s rulebook"</h2>
     <EligibilityArticle/>
     <MinimumArticle/>

@@ -3,22 +3,38 @@ import widgets/tabs
 import ../desk
 import ./handovers { Handovers }
 import ./roster { Roster }
+import ./rulebook { RulebookEditor }
 import ./tallies { Tallies }
 import ./ties { Rulings, Ties }
 import ./winners { Winners }
 
 pub table Screen | label: Str {
   winners        | "Winners"
+  rulebook       | "Rules"
   handovers      | "Handovers"
   tallies        | "Tallies"
   roster         | "Class"
 }
 
-var screen = Screen.winners
+// A narrow window has no room for the rulebook at the side, so there it's one of the tabs.
+const narrow = "(max-width: 62rem)"
+
+pub var is_narrow = Window.matches_media(narrow)
+var chosen = Screen.winners
+
+live offered = Screen.all.filter(tab => @is_narrow or tab != :rulebook)
+live screen = if @offered.has(@chosen) { @chosen } else { :winners }
+
+task follow_width {
+  loop {
+    await Window.wait_for(["resize"])
+    @is_narrow = Window.matches_media(narrow)
+  }
+}
 
 pub fn show_tally(title: Int) {
   tallies.choose(title)
-  @screen = :tallies
+  @chosen = :tallies
   Window.focus("results")
 }
 
@@ -30,21 +46,22 @@ pub view Screens() {
     <tabs.Tabs
       id="screens"
       aria-label="Results"
-      items={Screen.all}
+      items={@offered}
       selected={@screen}
-      on.select={@screen = value}
+      on.select={@chosen = value}
     >
       view label(tab) {
         <span data-screen={tab.name}>{tab.label}</span>
         if tab == :winners and @tie_count > 0 {
           " " <span class="badge warning">{@tie_count.with_noun("tie", "ties")}</span>
         }
-        if tab == :handovers { " " <span class="badge">"{@handover_count}"</span> }
+        if tab == :handovers { " " <span class="badge wide-only">"{@handover_count}"</span> }
       }
     </tabs.Tabs>
     <tabs.Panel id="screens">
       match @screen {
         :winners => { <Ties/><Winners/><Rulings/> }
+        :rulebook => <RulebookEditor/>
         :handovers => <Handovers/>
         :tallies => <Tallies/>
         :roster => <Roster/>

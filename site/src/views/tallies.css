@@ -41,3 +41,8 @@ input[type="number"] { width: 5rem; min-height: 1.9rem; height: 1.9rem }
 .standing.waiting { color: var(--warning); font-weight: 700 }
 .standing.out { color: var(--muted-foreground) }
 .history { margin-bottom: 0.6rem }
+
+@media (max-width: 34rem) {
+  input[type="number"] { width: 4rem }
+  .standing { font-size: 0.8rem; white-space: normal }
+}

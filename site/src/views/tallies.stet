@@ -9,6 +9,7 @@ import ./handovers { MoveCard }
 import ./names { AddForm, DeleteButton, NameField }
 import ./parts { Face, hue_of }
 import ./paste { PasteButton }
+import ./screens
 
 // A class that's any smaller is quicker to scan than to search.
 pub const searchable_size = 16
@@ -52,7 +53,13 @@ view Tally(title: Title) {
   live columns = [
     data_table.column("name", "Student"),
     data_table.column("votes", "Votes", searchable: false),
-    data_table.column("share", "Share", sortable: false, searchable: false),
+    data_table.column(
+      "share",
+      "Share",
+      sortable: false,
+      hidden: screens.is_narrow,
+      searchable: false,
+    ),
     data_table.column("status", "Standing", sortable: false),
   ]
   live table = data_table.table(@rows, row => "{row.id}", @columns)
@@ -63,7 +70,8 @@ view Tally(title: Title) {
       <DeleteButton kind={:title} id={title.id} name={title.name}/>
     </header>
     <p class="facts">
-      "{words.votes(title.total())} cast. A winner needs at least {@needed}, which is the mark on each bar."
+      "{words.votes(title.total())} cast. A winner needs at least {@needed}"
+      if screens.is_narrow { "." } else { ", which is the mark on each bar." }
     </p>
     <History title={title.id}/>
     if @rows.size >= searchable_size { <data_table.Search table={@table} label="Find a student"/> }
