@@ -4,11 +4,11 @@ import ./results { Results }
 
 pub const names_width = 150
 pub const header_height = 26
-pub const bend_width = 36
 
 const usual_width = 850
 const least_column_width = 84
-const last_column_width = 190
+const last_column_width = 210
+const widest_bend = 100
 const track_height = 23
 const lane_padding = 10
 
@@ -40,6 +40,9 @@ pub data ChainMap {
 
 // The height of each title's track within each student's lane.
 type Tracks = Map<(Int, Int), Int>
+
+// How much of the start of a column is used for changing lanes.
+pub fn ChainMap.bend_width(self) -> Int { min(widest_bend, (@columns[1] - @columns[0]) * 2 / 5) }
 
 pub fn lay_out(results: Results) -> ChainMap {
   rounds = results.awards.rounds

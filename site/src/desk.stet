@@ -37,6 +37,7 @@ pub fn change<R: Owned, E>(make_change: pure fn(edit Yearbook) -> R fails E) -> 
   made
 }
 
+// Nearly everything moves when the whole vote is replaced, so none of it is pointed out.
 pub fn start_from(fresh: Yearbook) {
   change(book => book = fresh)
   @previous = none

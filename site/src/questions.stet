@@ -53,5 +53,20 @@ pub fn consequences(results: Results, tie: Tie, choice: Choice) -> Text {
   moved = after.moved_since(results)
     .filter(title => title != choice.title or after.awards.winner_of(title) != choice.student)
   if moved.is_empty() { return "Nothing else moves." }
-  "Then {words.listed(moved.map(title => after.news_of(title)))}."
+  settled = moved.filter(title => not after.fate(title).is_waiting())
+  waiting = moved.size - settled.size
+  var news = settled.map(title => {
+    name = after.title_name(title)
+    if after.fate(title) is :empty {
+      "{name} is left empty"
+    } else {
+      "{name} goes to {after.holders(title)}"
+    }
+  })
+
+  if waiting > 0 {
+    news.push("{waiting.with_noun("title needs", "titles need")} another ruling")
+  }
+
+  "Then {words.listed(news)}."
 }

@@ -66,6 +66,8 @@ pub fn Fate.students(self) -> List<Int> {
   }
 }
 
+pub fn Fate.is_waiting(self) -> Bool { self is :tied(_) | :undecided(_) }
+
 pub fn Results.last_round(self) -> Int { @awards.rounds.size - 1 }
 
 // The students at the front of a title's line after a round.
@@ -106,16 +108,6 @@ pub fn Results.caption(self, title: Int) -> Text {
 // The names of whoever has a title or is waiting on it, which is blank for an empty one.
 pub fn Results.holders(self, title: Int) -> Text { @names_of(@fate(title).students()) }
 
-pub fn Results.news_of(self, title: Int) -> Text {
-  name = @title_name(title)
-  match @fate(title) {
-    :won(_) | :won_for_now(_) => "{name} goes to {@holders(title)}"
-    :tied(_) => "{name} is tied between {@holders(title)}"
-    :undecided(_) => "{name} needs a ruling"
-    :empty => "{name} is left empty"
-  }
-}
-
 // The titles that are in other hands than they were. One that has only become final hasn't moved.
 pub fn Results.moved_since(self, before: Results) -> List<Int> {
   @book.vote.titles
@@ -130,7 +122,7 @@ pub fn Results.moved_since(self, before: Results) -> List<Int> {
 pub fn Results.summary(self) -> Text {
   (titles, won) = (@book.vote.titles, @awards.winners.size)
   empty = titles.count(title => @fate(title.id) is :empty)
-  waiting = titles.size - won - empty
+  waiting = titles.count(title => @fate(title.id).is_waiting())
   var parts: List<Text> = ["{won} of {titles.size.with_noun("title", "titles")} awarded"]
   if waiting > 0 { parts.push("{waiting} waiting on a ruling") }
   if empty > 0 { parts.push("{empty} left empty") }

@@ -1,5 +1,5 @@
 // Draws the map of the chain, as far as a given round.
-import ../chain_map { ChainMap, Lane, Leg, bend_width, header_height }
+import ../chain_map { ChainMap, Lane, Leg, header_height }
 import ../desk
 import ../words
 import ./parts { hue_of }
@@ -24,18 +24,13 @@ pub view ChainDrawing(map: ChainMap, round: Int) {
       }
       for leg in map.legs key (leg.title, leg.student, leg.round) {
         if leg.round <= round {
-          <LegLine leg={leg} left={map.columns[leg.round]} right={map.columns[leg.round + 1]}/>
+          <LegLine map={map} leg={leg}/>
         }
       }
       // The labels come after all the lines, so that none is drawn over.
       for leg in map.legs key (leg.title, leg.student, leg.round) {
         if leg.round <= round and leg.is_first {
-          <text
-            class="label"
-            style.--hue={hue_of(leg.title)}
-            x={start_of(leg, map.columns[leg.round])}
-            y={leg.y - 6}
-          >
+          <text class="label" style.--hue={hue_of(leg.title)} x={start_of(map, leg)} y={leg.y - 6}>
             {short_title(desk.outcome.title_name(leg.title))}
           </text>
         }
@@ -43,14 +38,12 @@ pub view ChainDrawing(map: ChainMap, round: Int) {
       }
       for end in map.dead_ends key (end.title, end.y) {
         if end.round <= round {
-          <text
-            class="dead-end"
-            style.--hue={hue_of(end.title)}
-            x={map.columns[end.round] + 4}
-            y={end.y + 4}
-          >
-            "✕ left empty"
-          </text>
+          <g class="leg" style.--hue={hue_of(end.title)}>
+            <path pathLength="1" d="M{map.columns[end.round]} {end.y}h{map.bend_width()}"/>
+            <text class="dead-end" x={map.columns[end.round] + map.bend_width() + 4} y={end.y + 4}>
+              "✕ left empty"
+            </text>
+          </g>
         }
       }
     </svg>
@@ -67,8 +60,8 @@ fn short_title(name: Str) -> Text {
   words.shortened(name.replace("Most Likely to ", "…").replace("Most likely to ", "…"), 22)
 }
 
-fn start_of(leg: Leg, left: Int) -> Int {
-  if leg.round == 0 { left + 8 } else { left + bend_width }
+fn start_of(map: ChainMap, leg: Leg) -> Int {
+  map.columns[leg.round] + (if leg.round == 0 { 8 } else { map.bend_width() })
 }
 
 view LaneBand(lane: Lane, width: Int) {
@@ -82,22 +75,24 @@ view LaneBand(lane: Lane, width: Int) {
   </g>
 }
 
-view LegLine(leg: Leg, left: Int, right: Int) {
-  live start = if leg.is_first { start_of(leg, left) } else { left }
-  live half = left + bend_width / 2
+view LegLine(map: ChainMap, leg: Leg) {
+  live left = map.columns[leg.round]
+  live right = map.columns[leg.round + 1]
+  live start = if leg.is_first { start_of(map, leg) } else { @left }
+  live half = @left + map.bend_width() / 2
 
   <g class="leg" class.tied={leg.is_tied} style.--hue={hue_of(leg.title)}>
     for y in leg.from {
       <path
         class="bend"
         pathLength="1"
-        d="M{left} {y}C{@half} {y} {@half} {leg.y} {@start} {leg.y}"
+        d="M{@left} {y}C{@half} {y} {@half} {leg.y} {@start} {leg.y}"
       />
     }
     <path
       class="run"
       pathLength={if leg.is_tied { none } else { 1 }}
-      d="M{@start} {leg.y}H{right}"
+      d="M{@start} {leg.y}H{@right}"
     />
   </g>
 }

@@ -43,7 +43,7 @@ test "the map shows who is involved, what's won and what's tied" with test_tabs 
   ]
 
   // Maya's lane is 79 high and begins at 26. Best Dressed is its second track, and Theo's first.
-  expect tab.count(css(`.bend[d="M277 72C295 72 295 128 313 128"]`)) == 1
+  expect tab.count(css(`.bend[d="M272 72C296 72 296 128 320 128"]`)) == 1
   expect marks(tab) == (7, 2) and tab.count(css(".dead-end")) == 1
   open_screen(tab, "winners")
   rule(tab, "Pick Marcus Bell")

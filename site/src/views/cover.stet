@@ -14,8 +14,9 @@ pub view Cover() {
   }
 
   fn make_up_votes() {
-    seed = Random.below(1 << 32)
-    desk.change(book => made_up.recount(edit book, seed))
+    var fresh = copy desk.book
+    made_up.recount(edit fresh, Random.below(1 << 32))
+    desk.start_from(fresh)
     toasts.show("These votes are made up. Undo brings back the ones you had.")
   }
 

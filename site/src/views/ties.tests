@@ -57,3 +57,12 @@ test "a double click makes one ruling" {
   tab.double_click(css(".choice strong", text: "Pick Lucy Tran"))
   expect tab.count(css(".rulings li")) == 1
 }
+
+test "a forecast warns of an empty title, and of another ruling" {
+  tab = open_tab("/")
+  enter(tab, "Amount in clause 2.1", "21")
+  expect tab.texts(css(".choice small"))[1] == "Then Best Singer is left empty."
+  tab.click("Remove clause 4.1")
+  tab.click("Remove clause 4.1")
+  expect tab.texts(css(".choice small"))[1] == "Then 2 titles need another ruling."
+}

@@ -62,7 +62,7 @@ h3 button::after { content: ""; position: absolute; inset: 0 }
 header { display: flex; flex-wrap: wrap; align-items: center; gap: 0 0.25rem; margin-bottom: 0.7rem }
 .standing-line { flex: 1 1 20rem; color: var(--muted-foreground) }
 .was { margin-top: 0.2rem; font-size: 0.78rem; animation: appear 0.4s }
-mark { padding: 0.1em 0.35em; border-radius: 3px; background: var(--selected); color: var(--primary-text); font-weight: 600 }
+mark { display: inline-block; padding: 0.1em 0.35em; border-radius: 3px; background: var(--selected); color: var(--primary-text); font-weight: 600 }
 
 @media print {
   header button, mark { display: none }
