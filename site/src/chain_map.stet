@@ -103,7 +103,7 @@ fn columns(rounds: Int) -> List<Int> {
 // before the next is begun, which keeps the lines from crossing much.
 fn students_involved(results: Results) -> List<Int> {
   var order = Set<Int>()
-  var waiting = results.handovers().map(entry => entry.student) + students_in_ties(results)
+  var waiting = results.handovers.map(entry => entry.student) + students_in_ties(results)
   waiting.reverse()
   while waiting.pop() is some(student) {
     if order.add(student) { waiting.append(receivers_from(results, student).reversed()) }

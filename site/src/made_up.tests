@@ -15,7 +15,7 @@ test "nearly every made-up vote has a chain to follow" {
   chains = List.filled_by(50, seed => {
     var book = example.yearbook()
     recount(edit book, seed)
-    Results(book).handovers().size
+    Results(book).handovers.size
   })
 
   expect chains.count(handovers => handovers >= 2) >= 45

@@ -2,6 +2,7 @@
 import ./results { Results }
 import ./rules/board { Entry, Score }
 import ./rules/clauses { Bar }
+import ./tally
 import ./wording { Article }
 import ./words
 
@@ -85,10 +86,11 @@ pub fn skips(results: Results, title_id: Int, from: [Int], to: [Int]) -> List<Te
   ceiling = from.first().map(student => Int(title.votes_for(student))) else Int.max_value()
   var floor = to.first().map(student => Int(title.votes_for(student))) else 1
   var sentences = List<Text>()
-  for student in results.by_votes(title_id) {
+  passed =
+    results.book.vote.students.filter(student => floor <= title.votes_for(student.id) < ceiling)
+  for student in tally.by_votes(title, passed) {
     votes = title.votes_for(student.id)
     if votes < floor { break }
-    if votes >= ceiling { continue }
     bar = results.book.rules.bar(title, student) else continue
     if bar is :below_minimum(_) { floor = votes }
     sentences.push(

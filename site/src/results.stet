@@ -2,7 +2,6 @@
 import ./rules/awards { Awards }
 import ./rules/board { Entry }
 import ./rules/doubts
-import ./rules/vote { Student }
 import ./words
 import ./yearbook { Yearbook }
 
@@ -14,11 +13,18 @@ pub type Fate =
   | undecided(Int)  // The committee has to choose between this and another of the student's titles.
   | empty
 
-pub type Results { pub readonly book: Yearbook, pub readonly awards: Awards, doubtful: List<Entry> }
+// Each time that a student gives up a title, or a place in a tie for one, is a handover.
+pub type Results {
+  pub readonly book: Yearbook,
+  pub readonly awards: Awards,
+  pub readonly handovers: List<Entry>,
+  doubtful: List<Entry>,
+}
 
 pub fn Results.new(book: Yearbook) -> Results {
   decided = awards.decide(book.vote, book.rules, book.rulings)
-  Results { book, awards: decided, doubtful: doubts.doubtful_winners(decided.board) }
+  handovers = decided.rounds.flat_map(round => round.released)
+  Results { book, awards: decided, handovers, doubtful: doubts.doubtful_winners(decided.board) }
 }
 
 pub fn Results.student_name(self, id: Int) -> Str { @book.vote.student(id).name }
@@ -31,14 +37,6 @@ pub fn Results.title_name(self, id: Int) -> Str { @book.vote.title(id).name }
 
 pub fn Results.votes(self, title: Int, student: Int) -> Int {
   @book.vote.title(title).votes_for(student)
-}
-
-// The whole class, starting with whoever has the most votes for a title.
-pub fn Results.by_votes(self, title_id: Int) -> List<Student> {
-  title = @book.vote.title(title_id)
-  @book.vote.students.sorted_by(
-    student => (-title.votes_for(student.id), words.sort_key(student.name))
-  )
 }
 
 pub fn Results.fate(self, title: Int) -> Fate {
@@ -87,13 +85,10 @@ pub fn Results.kept_instead(self, round: Int, released: Entry) -> List<Entry> {
   @offers(round - 1).filter(offer => offer.is_preferred_to(released) and not gone.has(offer))
 }
 
-// Each time that a student gives up a title, or a place in a tie for one, is a handover.
-pub fn Results.handovers(self) -> List<Entry> { @awards.rounds.flat_map(round => round.released) }
-
 // The line under a title's portrait.
 pub fn Results.caption(self, title: Int) -> Text {
   students = @fate(title).students()
-  givers = @handovers().filter(entry => entry.title == title)
+  givers = @handovers.filter(entry => entry.title == title)
   student = students.first() else {
     return if givers.is_empty() { "Nobody qualifies" } else { "Nobody else qualifies" }
   }

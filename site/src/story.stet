@@ -36,7 +36,7 @@ pub fn gist(results: Results, chapter: Chapter) -> Text {
   "{words.listed(news)}."
 }
 
-fn heading(results: Results, round: Int) -> Text {
+pub fn heading(results: Results, round: Int) -> Text {
   if round == 0 { return "The count" }
   is_ruling = results.awards.rounds[round].ruling is not none
   if is_ruling { "Round {round}: a ruling" } else { "Round {round}" }
@@ -63,7 +63,7 @@ fn summary(results: Results, round: Int) -> Text {
 }
 
 // Returns none if there's nothing to say about the title in this round.
-fn move_in(results: Results, round: Int, title: Int) -> Move? {
+pub fn move_in(results: Results, round: Int, title: Int) -> Move? {
   to = results.leaders(title, round)
   before = if round == 0 { List<Int>() } else { results.leaders(title, round - 1) }
   if round > 0 and to == before { return none }

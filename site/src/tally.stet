@@ -11,10 +11,14 @@ pub type Tone = winning | waiting | in_line | out
 pub data Row { id: Int, name: Text, votes: Votes, share: Text, status: Text, tone: Tone }
 pub Row is fields.Fields
 
+pub fn by_votes(title: Title, students: [Student]) -> List<Student> {
+  students.sorted_by(student => (-title.votes_for(student.id), words.sort_key(student.name)))
+}
+
 pub fn rows(results: Results, title_id: Int) -> List<Row> {
   title = results.book.vote.title(title_id)
   total = title.total()
-  results.by_votes(title_id).map(student => {
+  by_votes(title, results.book.vote.students).map(student => {
     votes = title.votes_for(student.id)
     (status, tone) = standing(results, title, student)
     Row {
@@ -37,7 +41,7 @@ fn standing(results: Results, title: Title, student: Student) -> (Text, Tone) {
     }
   }
 
-  if results.handovers().any(entry => entry.title == title.id and entry.student == student.id) {
+  if results.handovers.any(entry => entry.title == title.id and entry.student == student.id) {
     return ("Gave it up", :out)
   }
 

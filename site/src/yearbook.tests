@@ -79,9 +79,9 @@ test "after any edits, a yearbook reads back and all its handovers are explained
 
   outcome = Results(book)
   moves = story.chapters(outcome).flat_map(chapter => chapter.moves)
-  expect moves.sum(move => move.from.size) == outcome.handovers().size
+  expect moves.sum(move => move.from.size) == outcome.handovers.size
   map = chain_map.lay_out(outcome)
-  for handover in outcome.handovers() {
+  for handover in outcome.handovers {
     expect map.legs.any(leg => leg.title == handover.title and leg.student == handover.student)
   }
 

@@ -40,7 +40,7 @@ pub fn show_tally(title: Int) {
 
 pub view Screens() {
   live tie_count = desk.outcome.awards.ties.size
-  live handover_count = desk.outcome.handovers().size
+  live handover_count = desk.outcome.handovers.size
 
   <section id="results" tabindex="-1" class="sheet results" aria-label="Results">
     <tabs.Tabs

@@ -74,7 +74,7 @@ view Tally(title: Title) {
       if screens.is_narrow { "." } else { ", which is the mark on each bar." }
     </p>
     <History title={title.id}/>
-    if @rows.size >= searchable_size { <data_table.Search table={@table} label="Find a student"/> }
+    if @rows.size >= searchable_size or @table.shown_query.is_filtered() { <data_table.Search table={@table} label="Find a student"/> }
     <data_table.Table
       table={@table}
       label="Votes for {title.name}"
@@ -112,10 +112,9 @@ view Bar(row: Row, needed: Int, scale: Int) {
 
 view History(title: Int) {
   <div class="history">
-    for chapter in story.chapters(desk.outcome) {
-      for move in chapter.moves {
-        if move.title == title { <MoveCard move={move} heading={chapter.heading}/> }
-      }
+    for round in 0..=desk.outcome.last_round() {
+      move = story.move_in(desk.outcome, round, title) else continue
+      <MoveCard move={move} heading={story.heading(desk.outcome, round)}/>
     }
   </div>
 }

@@ -5,12 +5,14 @@ import ../questions { Choice }
 import ../rules/ruling { Ruling, Tie }
 import ./parts { Face, hue_of }
 
-// Each forecast counts the whole vote again, so they're left out when there are very many choices.
-const max_forecasts = 16
+// Each forecast counts the whole vote again. They're left out if they would have to go through more
+// entries than this between them, since every change would then make the page pause.
+const forecast_budget = 3000
 
 pub view Ties() {
   live ties = desk.outcome.awards.ties
-  live has_forecasts = @ties.sum(tie => tie.options.size) <= max_forecasts
+  live choice_count = @ties.sum(tie => tie.options.size)
+  live has_forecasts = @choice_count * desk.outcome.awards.entries.size <= forecast_budget
 
   <div id="ties" tabindex="-1">
     if not @ties.is_empty() {
