@@ -27,8 +27,8 @@ pub fn decide(vote: Vote, rules: Rulebook, rulings: [Ruling]) -> Awards {
   claim scores.are_entries_of(result.entries, vote, rules)
   claim every winner in result.winners { result.entries.has(winner) }
 
-  // A winner never gets past a rival who stands as high by luck. Either the rival has a full hand
-  // of other titles, or the two are level and the committee picked the winner.
+  // If a rival stands as high as a winner, then either the rival has a full hand of other titles,
+  // or the two are level and the committee picked the winner.
   claim every winner in result.winners {
     every rival in result.entries {
       if rival.title == winner.title
@@ -42,6 +42,22 @@ pub fn decide(vote: Vote, rules: Rulebook, rulings: [Ruling]) -> Awards {
 
   claim result.board.limit == rules.limit
   claim every ruling in result.board.rulings { rulings.has(ruling) }
+
+  // An offer is won just when there's room for it and for all that the student likes as much. So
+  // nothing picks between titles that the clauses leave level.
+  claim every entry in result.board.line {
+    result.winners.has(entry)
+      == (result.board.is_offer(entry) and result.board.good_offers(entry) <= rules.limit)
+  }
+
+  // The chain is followed until nothing moves: nobody still leads a title that they must give up.
+  claim every entry in result.board.line {
+    if result.board.is_leader(entry) { result.board.better_offers(entry) < rules.limit }
+  }
+
+  // The committee is asked just when someone at the front of a line hasn't won.
+  claim result.ties.is_empty()
+    == every leader in result.board.leaders() { result.winners.has(leader) }
 
   // No title has two winners.
   claim every winner in result.winners {

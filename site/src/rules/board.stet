@@ -1,7 +1,8 @@
 // Who is still in line for each title, and what follows from that.
 //
 // No name reaches this file, and nothing here depends on the order of a list. Two entries are told
-// apart only by their scores, or by a ruling of the committee's.
+// apart only by their scores, or by a ruling of the committee's. A student has a "full hand" when
+// they're offered as many titles as the limit allows.
 import ./clauses { Limit }
 import ./ruling { Ruling, Tie }
 
@@ -53,6 +54,9 @@ pub fn Entry.is_as_good_as(self, other: Entry) -> Bool {
 // student steps out of a tie for the same reason, which spares the committee a pointless ruling.
 pub fn Board.surplus(self) -> List<Entry> {
   claim every entry in result { @line.has(entry) and @better_offers(entry) >= @limit }
+  claim every entry in @line {
+    if @is_leader(entry) and @better_offers(entry) >= @limit { result.has(entry) }
+  }
 
   offers = @offers()
   @leaders().filter(entry => offers.count(offer => offer.is_preferred_to(entry)) >= @limit)
@@ -65,8 +69,17 @@ pub fn Board.winners(self) -> List<Entry> {
   }
 
   claim every winner in result { @line.has(winner) and @is_offer(winner) }
+  claim every entry in @line {
+    result.has(entry) == (@is_offer(entry) and @good_offers(entry) <= @limit)
+  }
 
   offers = @offers()
+  prove every entry in @line {
+    has_room(offers, @limit, entry) == (@good_offers(entry) <= @limit)
+  } by {
+    counts_good_offers(self, entry)
+  }
+
   offers.filter(entry => has_room(offers, @limit, entry))
 }
 
@@ -105,9 +118,7 @@ pub fn Board.after_ruling(self, ruling: Ruling, released: [Entry]) -> Board {
 
 // The questions that only the committee can answer, once there's no surplus left to pass down.
 pub fn Board.ties(self) -> List<Tie> {
-  claim if result.is_empty() {
-    every leader in @leaders() { @winners().has(leader) }
-  }
+  claim result.is_empty() == every leader in @leaders() { @winners().has(leader) }
 
   claim every tie in result {
     every entry in @line {

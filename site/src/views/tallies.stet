@@ -74,7 +74,9 @@ view Tally(title: Title) {
       if screens.is_narrow { "." } else { ", which is the mark on each bar." }
     </p>
     <History title={title.id}/>
-    if @rows.size >= searchable_size or @table.shown_query.is_filtered() { <data_table.Search table={@table} label="Find a student"/> }
+    if @rows.size >= searchable_size or @table.shown_query.is_filtered() {
+      <data_table.Search table={@table} label="Find a student"/>
+    }
     <data_table.Table
       table={@table}
       label="Votes for {title.name}"

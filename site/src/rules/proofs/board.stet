@@ -257,3 +257,7 @@ pub proof fn Board.has_leader(self, entry: Entry) {
     @has_leader(better)
   }
 }
+
+proof fn counts_good_offers(board: Board, entry: Entry) {
+  claim board.offers().count(offer => offer.is_as_good_as(entry)) == board.good_offers(entry)
+}
