@@ -25,8 +25,7 @@ pub fn follow_chain(entries: [Entry], limit: Limit, rulings: [Ruling]) -> Chain 
   var rounds: List<Round> = [Round { ruling: none, released: [], leaders: board.leaders() }]
   var unused: List<Ruling> = rulings
   loop {
-    invariant board.limit == limit
-    invariant every entry in board.line { entries.has(entry) }
+    // Whoever has left a line had a full hand then, and a hand only gets better.
     invariant every entry in entries { board.line.has(entry) or board.has_full_hand(entry) }
     invariant every ruling in board.rulings { rulings.has(ruling) }
     invariant every ruling in unused { rulings.has(ruling) }

@@ -48,14 +48,7 @@ pub fn entries_for(vote: Vote, rules: Rulebook) -> List<Entry> {
   claim are_entries_of(result, vote, rules)
 
   runners = runners_for(vote, rules)
-  entries = runners.map(runner => runner.entry(rules, runners))
-  prove every at in 0..runners.size {
-    entries[at].title == runners[at].title
-      and entries[at].student == runners[at].student
-      and entries[at].standing.first() == runners[at].votes
-  }
-
-  entries
+  runners.map(runner => runner.entry(rules, runners))
 }
 
 spec fn is_runner_for(runner: Runner, title: Title, student: Student) -> Bool {

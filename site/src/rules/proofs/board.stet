@@ -9,8 +9,8 @@ proof fn count_grows(entries: [Entry], strict: fn(Entry) -> Bool, loose: fn(Entr
   claim entries.count(strict) <= entries.count(loose)
 }
 
-// If any entry passes a test, then one of those that do is liked least, and one most.
-proof fn has_extremes(entries: [Entry], test: fn(Entry) -> Bool) {
+// If any entry passes a test, then one of those that do is liked least.
+proof fn has_least_liked(entries: [Entry], test: fn(Entry) -> Bool) {
   require any entry in entries { test(entry) }
   claim any least in entries {
     test(least) and every entry in entries {
@@ -18,14 +18,8 @@ proof fn has_extremes(entries: [Entry], test: fn(Entry) -> Bool) {
     }
   }
 
-  claim any most in entries {
-    test(most) and every entry in entries {
-      if test(entry) { entry.liking <= most.liking }
-    }
-  }
-
   rest = entries[..entries.size - 1]
-  if rest.any(test) { has_extremes(rest, test) }
+  if rest.any(test) { has_least_liked(rest, test) }
 }
 
 // All of a student's winning titles are as good as the one they like least, and that one has room.
@@ -33,22 +27,7 @@ proof fn winners_fit(offers: [Entry], limit: Limit, student: Int) {
   claim offers.count(entry => has_room(offers, limit, entry) and entry.student == student) <= limit
 
   if offers.any(entry => has_room(offers, limit, entry) and entry.student == student) {
-    has_extremes(offers, entry => has_room(offers, limit, entry) and entry.student == student)
-    if offers.first_where(
-      least => has_room(offers, limit, least)
-        and least.student == student
-        and every entry in offers {
-          if has_room(offers, limit, entry) and entry.student == student {
-            entry.liking >= least.liking
-          }
-        }
-    ) is some(least) {
-      count_grows(
-        offers,
-        entry => has_room(offers, limit, entry) and entry.student == student,
-        offer => offer.is_as_good_as(least),
-      )
-    }
+    has_least_liked(offers, entry => has_room(offers, limit, entry) and entry.student == student)
   }
 }
 
@@ -71,17 +50,6 @@ proof fn surplus_leaves_full_hands(board: Board, released: [Entry], entry: Entry
       offer => board.is_offer(offer) and offer.is_preferred_to(entry),
     )
     surplus_leaves_full_hands(board, released, better)
-    count_grows(
-      board.line,
-      offer => board.is_offer(offer) and offer.is_preferred_to(better) and not released.has(offer),
-      offer => board.is_offer(offer) and offer.is_preferred_to(entry) and not released.has(offer),
-    )
-  } else {
-    count_grows(
-      board.line,
-      offer => board.is_offer(offer) and offer.is_preferred_to(entry),
-      offer => board.is_offer(offer) and offer.is_preferred_to(entry) and not released.has(offer),
-    )
   }
 }
 
@@ -109,10 +77,6 @@ spec fn is_step(before: Board, after: Board, released: [Entry]) -> Bool {
     and every gone in released { before.good_offers_beside(released, gone) >= before.limit }
 }
 
-proof fn count_after_filter(entries: [Entry], keep: fn(Entry) -> Bool, test: fn(Entry) -> Bool) {
-  claim entries.filter(keep).count(test) == entries.count(entry => keep(entry) and test(entry))
-}
-
 // Take any hand of one student's, from some level of liking up. If it's full, it stays full.
 proof fn hand_stays_full(
   before: Board,
@@ -130,11 +94,6 @@ proof fn hand_stays_full(
   require before.line.count(offer => before.is_offer(offer) and in_hand(offer)) >= before.limit
   claim after.line.count(offer => after.is_offer(offer) and in_hand(offer)) >= before.limit
 
-  count_after_filter(
-    before.line,
-    entry => not released.has(entry),
-    offer => after.is_offer(offer) and in_hand(offer),
-  )
   if before.line.first_where(offer => in_hand(offer) and released.has(offer)) is some(gone) {
     count_grows(
       before.line,
@@ -186,7 +145,6 @@ proof fn passing_is_fair(before: Board, after: Board, surplus: [Entry]) {
     if before.is_offer(entry) { after.is_offer(entry) }
   }
 
-  prove is_step(before, after, surplus)
   prove every entry: Entry {
     if before.has_full_hand(entry) { after.has_full_hand(entry) }
   } by {
