@@ -45,6 +45,7 @@ test "the map shows who is involved, what's won and what's tied" with test_tabs 
   // Maya's lane is 79 high and begins at 26. Best Dressed is its second track, and Theo's first.
   expect tab.count(css(`.bend[d="M272 72C296 72 296 128 320 128"]`)) == 1
   expect marks(tab) == (7, 2) and tab.count(css(".dead-end")) == 1
+  expect tab.count(css(".leg.tied")) == 10  // Two students are tied through five columns.
   open_screen(tab, "winners")
   rule(tab, "Pick Marcus Bell")
   open_screen(tab, "handovers")

@@ -48,3 +48,13 @@ test "a ruling takes its place in the story, and the chain goes on from it" {
   expect tab.texts(css(".move h4"))[7..] == ["Most Athletic", "Best Singer"]
   expect tab.texts(css(".move p"))[7] == "It goes to Marcus Bell, with 35 votes."
 }
+
+test "a handover shows the giver's face, and then the receiver's" {
+  tab = open_tab("/")
+  open_screen(tab, "handovers")
+
+  // In the first handover, Maya's portrait has tone 0 and Theo's has tone 1.
+  faces = ".chapter:nth-child(2) .move:first-of-type .face"
+  expect tab.count(css("{faces}:first-child .tone-0")) == 1
+  expect tab.count(css("{faces}:last-child .tone-1")) == 1
+}

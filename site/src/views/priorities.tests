@@ -48,3 +48,19 @@ test "a group that both students are in settles nothing" {
   expect tab.is_visible("Remove clause 5.1")
   expect winner_of(tab, "Most Athletic") == "Lucy Tran and Marcus Bell"
 }
+
+test "the order of the clauses on level votes decides which one settles the tie" {
+  tab = open_tab("/")
+  for clause in [
+    "Whoever has the most votes across all titles",
+    "Whoever qualifies for the fewest titles",
+  ] {
+    tab.click("Add a clause on level votes")
+    tab.click(clause)
+  }
+
+  expect winner_of(tab, "Most Athletic") == "Marcus Bell"
+  tab.focus("Move Whoever qualifies for the fewest titles")
+  for key in ["space", "up", "space"] { tab.press(key) }
+  expect winner_of(tab, "Most Athletic") == "Lucy Tran"
+}

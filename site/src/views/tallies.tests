@@ -85,3 +85,17 @@ test "a title can be added, renamed and removed, but not given a name that's tak
   expect tab.is_visible("Removed Loudest Laugh, and 1 clause about that title.")
   expect tab.is_visible("Name of Funniest") and not tab.is_visible("Remove clause 1.2")
 }
+
+test "the strictest minimum is the one that's needed, until it's removed" {
+  tab = open_tab("/")
+  open_tally(tab, "Funniest")
+  tab.click("Add a minimum")
+  tab.type("Unit in clause 2.2", "% of its votes")
+  enter(tab, "Amount in clause 2.2", "15")
+
+  // 15% of 114 is 17.1, so Dev's 17 votes aren't enough.
+  expect tab.has_text(css(".facts"), "needs at least 18,")
+  expect tab.texts(css(".standing"))[2] == "Below the minimum (2.2)"
+  tab.click("Remove clause 2.2")
+  expect tab.has_text(css(".facts"), "needs at least 10,")
+}

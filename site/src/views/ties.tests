@@ -66,3 +66,15 @@ test "a forecast warns of an empty title, and of another ruling" {
   tab.click("Remove clause 4.1")
   expect tab.texts(css(".choice small"))[1] == "Then 2 titles need another ruling."
 }
+
+test "withdrawing one ruling leaves the others" {
+  tab = open_tab("/")
+  tab.click("Remove clause 4.1")
+  tab.click("Remove clause 4.1")
+  rule(tab, "Pick Lucy Tran")
+  rule(tab, "Keep Funniest")
+  tab.click("Withdraw ruling 2")
+  expect tab.texts(css(".rulings li p"))
+    == ["Lucy Tran goes ahead of Marcus Bell for Most Athletic."]
+  expect tab.texts(css(".tie h3")) == ["Which title does Maya Okafor keep?"]
+}
