@@ -1,6 +1,7 @@
 // The frame of the page.
 import widgets/shortcuts
 import widgets/toasts
+import widgets/tooltips
 import ./desk
 import ./views/cover { Cover }
 import ./views/rulebook { RulebookEditor }
@@ -38,5 +39,6 @@ view Page() {
       <Screens/>
     </main>
     <toasts.ToastList/>
+    <tooltips.Tooltips/>
   </div>
 }

@@ -71,7 +71,7 @@ pub view NameField(kind: Kind, id: Int, name: Str) {
   <input
     class="name-field"
     aria-label="Name of {name}"
-    title="Rename"
+    data-tip="Rename"
     value={name}
     on.change={rename(value)}
   />
@@ -94,7 +94,7 @@ pub view DeleteButton(kind: Kind, id: Int, name: Str) {
   <button
     class="ghost icon small"
     aria-label="Remove {name}"
-    title="Remove {name}"
+    data-tip="Remove {name}"
     on.click={remove()}
   >
     <Icon name={icons.trash_2}/>

@@ -11,7 +11,7 @@ pub view RemoveButton(label: Str, on.remove) {
     type="button"
     class="ghost icon small"
     aria-label={label}
-    title={label}
+    data-tip={label}
     on.click={on.remove()}
   >
     <Icon name={icons.x}/>

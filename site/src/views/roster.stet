@@ -66,7 +66,7 @@ view Person(student: Student) {
     <button
       class="plain"
       aria-label="Redraw {student.name}"
-      title="Draw another portrait"
+      data-tip="Draw another portrait"
       on.click={redraw(student.id)}
     >
       <Face student={student.id}/>

@@ -67,7 +67,7 @@ view Award(title: Title) {
     <h3>
       <button
         class="plain"
-        title="See the votes, and what happened"
+        data-tip="See the votes, and what happened"
         on.click={screens.show_tally(title.id)}
       >
         {title.name}
