@@ -2,9 +2,10 @@
 // ties. The model shares no code with it, and breaks every tie by drawing lots.
 import random
 import ./awards { Awards, decide }
-import ./clauses { Eligibility, Keep, Limit, Minimum, Rulebook, Tiebreak }
+import ./board { Entry }
+import ./clauses { Eligibility, Keep, Limit, Minimum, Rulebook, Scope, Tiebreak }
 import ./doubts
-import ./ruling { Ruling }
+import ./ruling { Ruling, Tie }
 import ./vote { Student, Title, Vote, Votes }
 
 const size = 5
@@ -177,6 +178,92 @@ test "swapping the ids of two students only swaps their awards" (seed: u64) {
 
   expected = winners_of(decide(vote, rules, [])).map(winner => winner.map(id => size - 1 - id))
   expect winners_of(decide(mirrored, rules, [])) == expected
+}
+
+// The new id of each student and each title, by its old one.
+type Renumbering { students: List<Int>, titles: List<Int> }
+
+fn Renumbering.vote(self, take vote: Vote) -> Vote {
+  for edit student in vote.students {
+    student.id = @students[student.id]
+    student.wish = student.wish.map(id => @titles[id])
+  }
+
+  for edit title in vote.titles {
+    title.id = @titles[title.id]
+    title.tally = Map.of(title.tally.keys(), id => (@students[id], title.tally[id]))
+  }
+
+  vote
+}
+
+fn Renumbering.scope(self, scope: Scope) -> Scope {
+  if scope is :title(id) { :title(@titles[id]) } else { scope }
+}
+
+fn Renumbering.rules(self, take rules: Rulebook) -> Rulebook {
+  for edit clause in rules.eligibility { clause.scope = @scope(clause.scope) }
+  for edit clause in rules.minimums { clause.scope = @scope(clause.scope) }
+  rules.keeps =
+    rules.keeps.map(clause => if clause is :named(id) { :named(@titles[id]) } else { clause })
+  rules
+}
+
+fn Renumbering.entries(self, entries: [Entry]) -> Set<Entry> {
+  Set.of(entries.map(entry => Entry {
+    ..entry,
+    title: @titles[entry.title],
+    student: @students[entry.student],
+  }))
+}
+
+fn Renumbering.options(self, tie: Tie, ids: Set<Int>) -> Set<Int> {
+  Set.of(ids.map(id => if tie.subject is :title(_) { @students[id] } else { @titles[id] }))
+}
+
+fn Renumbering.tie(self, tie: Tie) -> Tie {
+  Tie {
+    subject: match tie.subject {
+      :title(id) => :title(@titles[id])
+      :student(id) => :student(@students[id])
+    },
+    options: @options(tie, tie.options),
+    seats: tie.seats,
+  }
+}
+
+fn Renumbering.ruling(self, made: Ruling) -> Ruling {
+  Ruling { tie: @tie(made.tie), chosen: @options(made.tie, made.chosen) }
+}
+
+fn random_ruling(edit rng: random.Rng, ties: [Tie]) -> Ruling {
+  tie = ties[rng.below(ties.size)]
+  var options = tie.options.keys()
+  rng.shuffle(edit options)
+  Ruling { tie, chosen: Set.of(options[..tie.seats]) }
+}
+
+test "new ids and a new order, for students and titles, change no score, round or tie" (seed: u64) {
+  var rng = random.new(seed)
+  (vote, rules) = (random_vote(edit rng), random_rules(edit rng))
+  var ids = List.filled_by(3 * size, id => id)
+  rng.shuffle(edit ids)
+  new = Renumbering { students: ids[..size], titles: ids[size..] }
+  var other = new.vote(vote), rulings = List<Ruling>()
+  rng.shuffle(edit other.students)
+  rng.shuffle(edit other.titles)
+  loop {
+    before = decide(vote, rules, rulings)
+    after = decide(other, new.rules(rules), rulings.map(made => new.ruling(made)))
+    expect Set.of(after.entries) == new.entries(before.entries)
+    expect Set.of(after.winners) == new.entries(before.winners)
+    expect after.rounds.map(round => (Set.of(round.released), Set.of(round.leaders)))
+      == before.rounds.map(round => (new.entries(round.released), new.entries(round.leaders)))
+    expect after.ties.size == before.ties.size
+    expect before.ties.all(tie => after.ties.has(new.tie(tie)))
+    if before.ties.is_empty() { break }
+    rulings.push(random_ruling(edit rng, before.ties))
+  }
 }
 
 test "every ruling is followed, moves nothing final, and brings the end nearer" (seed: u64) {
