@@ -27,6 +27,9 @@ pub fn decide(vote: Vote, rules: Rulebook, rulings: [Ruling]) -> Awards {
   claim scores.are_entries_of(result.entries, vote, rules)
   claim every winner in result.winners { result.entries.has(winner) }
 
+  // The scores are just what the clauses mean, so no name, id or position gets into one.
+  claim if vote.has_distinct_ids() { scores.are_scored_by(result.entries, vote, rules) }
+
   // If a rival stands as high as a winner, then either the rival has a full hand of other titles,
   // or the two are level and the committee picked the winner.
   claim every winner in result.winners {

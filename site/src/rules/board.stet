@@ -4,6 +4,7 @@
 // apart only by their scores, or by a ruling of the committee's. A student has a "full hand" when
 // they're offered as many titles as the limit allows.
 import ./clauses { Limit }
+import ./counting { count_grows, count_shrinks }
 import ./ruling { Ruling, Tie }
 
 part proofs/board
@@ -14,6 +15,11 @@ pub type Score = List<Int>
 // One student who qualifies for one title. `standing` ranks the students within a title, and
 // `liking` ranks the titles that a student could keep.
 pub data Entry { title: Int, student: Int, standing: Score, liking: Score }
+
+// Nobody stands in a title's line twice.
+pub spec fn are_distinct(entries: [Entry]) -> Bool {
+  entries.all_distinct(entry => (entry.title, entry.student))
+}
 
 // `line` has the entries that haven't been given up, and `rulings` those that have been followed.
 pub data Board { limit: Limit, line: List<Entry>, rulings: List<Ruling> = [] }

@@ -1,7 +1,11 @@
 // Finds who qualifies for each title, and scores them by the clauses.
-import ./board { Entry }
-import ./clauses { Keep, Rulebook, Tiebreak, has_minimum, is_eligible }
+import ./board { Entry, are_distinct }
+import ./clauses { Keep, Rulebook, Tiebreak }
+import ./counting
+import ./meaning { qualifies, votes_of }
 import ./vote { Student, Title, Vote }
+
+part proofs/scores
 
 // A student who qualifies for a title, with all that a clause may look at. Names are left out, so
 // that no clause can go by them.
@@ -22,10 +26,6 @@ pub spec fn is_entry_for(entry: Entry, title: Title, student: Student) -> Bool {
     and entry.standing.first() == (title.tally.get(student.id) else 0)
 }
 
-pub spec fn qualifies(rules: Rulebook, title: Title, student: Student) -> Bool {
-  is_eligible(rules, title, student) and has_minimum(rules, title, student)
-}
-
 // There's an entry for everyone who qualifies, and for nobody else.
 pub spec fn are_entries_of(entries: [Entry], vote: Vote, rules: Rulebook) -> Bool {
   every entry in entries {
@@ -44,34 +44,32 @@ pub spec fn are_entries_of(entries: [Entry], vote: Vote, rules: Rulebook) -> Boo
     }
 }
 
+// Both of each entry's scores are just what the clauses mean.
+pub spec fn are_scored_by(entries: [Entry], vote: Vote, rules: Rulebook) -> Bool {
+  every entry in entries {
+    every title in vote.titles {
+      every student in vote.students {
+        if entry.title == title.id and entry.student == student.id {
+          entry.standing == meaning.standing_of(vote, rules, title, student)
+            and entry.liking == meaning.liking_of(vote, rules, title, student)
+        }
+      }
+    }
+  }
+}
+
 pub fn entries_for(vote: Vote, rules: Rulebook) -> List<Entry> {
   claim are_entries_of(result, vote, rules)
+  claim if vote.has_distinct_ids() { are_distinct(result) and are_scored_by(result, vote, rules) }
 
   runners = runners_for(vote, rules)
   runners.map(runner => runner.entry(rules, runners))
 }
 
-spec fn is_runner_for(runner: Runner, title: Title, student: Student) -> Bool {
-  runner.title == title.id
-    and runner.student == student.id
-    and runner.votes == (title.tally.get(student.id) else 0)
-}
-
 fn runners_for(vote: Vote, rules: Rulebook) -> List<Runner> {
-  claim every runner in result {
-    any title in vote.titles {
-      any student in vote.students {
-        is_runner_for(runner, title, student) and qualifies(rules, title, student)
-      }
-    }
-  }
-
-  claim every title in vote.titles {
-    every student in vote.students {
-      if qualifies(rules, title, student) {
-        any runner in result { is_runner_for(runner, title, student) }
-      }
-    }
+  claim are_runners_of(result, vote, rules)
+  claim if vote.has_distinct_ids() {
+    result.all_distinct(runner => (runner.title, runner.student))
   }
 
   var runners = List<Runner>()
@@ -82,15 +80,17 @@ fn runners_for(vote: Vote, rules: Rulebook) -> List<Runner> {
 fn runners_in(vote: Vote, rules: Rulebook, title: Title) -> List<Runner> {
   claim every runner in result {
     any student in vote.students {
-      is_runner_for(runner, title, student) and qualifies(rules, title, student)
+      is_runner_for(runner, vote, title, student) and qualifies(rules, title, student)
     }
   }
 
   claim every student in vote.students {
     if qualifies(rules, title, student) {
-      any runner in result { is_runner_for(runner, title, student) }
+      any runner in result { is_runner_for(runner, vote, title, student) }
     }
   }
+
+  claim if vote.has_distinct_ids() { result.all_distinct(runner => runner.student) }
 
   var runners = List<Runner>()
   for student in vote.students {
@@ -102,6 +102,16 @@ fn runners_in(vote: Vote, rules: Rulebook, title: Title) -> List<Runner> {
 
 fn Runner.entry(self, rules: Rulebook, runners: [Runner]) -> Entry {
   claim result.title == @title and result.student == @student and result.standing.first() == @votes
+  claim every vote: Vote {
+    every title in vote.titles {
+      every student in vote.students {
+        if is_among(self, runners, vote, rules, title, student) {
+          result.standing == meaning.standing_of(vote, rules, title, student)
+            and result.liking == meaning.liking_of(vote, rules, title, student)
+        }
+      }
+    }
+  }
 
   Entry {
     title: @title,
@@ -112,6 +122,8 @@ fn Runner.entry(self, rules: Rulebook, runners: [Runner]) -> Entry {
 }
 
 fn runner_of(vote: Vote, title: Title, student: Student) -> Runner {
+  claim is_runner_for(result, vote, title, student)
+
   Runner {
     title: title.id,
     student: student.id,
@@ -124,6 +136,20 @@ fn runner_of(vote: Vote, title: Title, student: Student) -> Runner {
 }
 
 fn Runner.tiebreak_score(self, clause: Tiebreak, runners: [Runner]) -> Int {
+  claim every vote: Vote {
+    every rules: Rulebook {
+      every title in vote.titles {
+        every student in vote.students {
+          if is_among(self, runners, vote, rules, title, student) {
+            result == meaning.tiebreak_value(vote, rules, student, clause)
+          }
+        }
+      }
+    }
+  } by {
+    chances_match(self, runners, vote, rules, title, student)
+  }
+
   match clause {
     :most_votes_overall => @votes_overall
     :fewest_chances => -runners.count(other => other.student == @student)
@@ -132,6 +158,21 @@ fn Runner.tiebreak_score(self, clause: Tiebreak, runners: [Runner]) -> Int {
 }
 
 fn Runner.keep_score(self, clause: Keep, runners: [Runner]) -> Int {
+  claim every vote: Vote {
+    every rules: Rulebook {
+      every title in vote.titles {
+        every student in vote.students {
+          if is_among(self, runners, vote, rules, title, student) {
+            result == meaning.keep_value(vote, rules, title, student, clause)
+          }
+        }
+      }
+    }
+  } by {
+    shares_match(self, runners, vote, rules, title, student)
+    followers_match(self, runners, vote, rules, title, student)
+  }
+
   match clause {
     :most_votes => @votes
     // Counting the smaller shares ranks them exactly, where a rounded percentage would invent ties.

@@ -18,6 +18,10 @@ pub data Title { key id: Int, name: Text, tally: Map<Int, Votes> = Map() }
 
 pub data Vote { students: List<Student> = [], titles: List<Title> = [] }
 
+pub spec fn Vote.has_distinct_ids(self) -> Bool {
+  @students.all_distinct(student => student.id) and @titles.all_distinct(title => title.id)
+}
+
 pub fn Title.votes_for(self, student: Int) -> Votes { @tally.get(student) else 0 }
 
 // Every vote that was cast counts here, including those for students who can't win.

@@ -1,14 +1,5 @@
 part of board
 
-// A count can't fall when its test is loosened.
-proof fn count_grows(entries: [Entry], strict: fn(Entry) -> Bool, loose: fn(Entry) -> Bool) {
-  require every entry in entries {
-    if strict(entry) { loose(entry) }
-  }
-
-  claim entries.count(strict) <= entries.count(loose)
-}
-
 // If any entry passes a test, then one of those that do is liked least.
 proof fn has_least_liked(entries: [Entry], test: fn(Entry) -> Bool) {
   require any entry in entries { test(entry) }
@@ -51,20 +42,6 @@ proof fn surplus_leaves_full_hands(board: Board, released: [Entry], entry: Entry
     )
     surplus_leaves_full_hands(board, released, better)
   }
-}
-
-proof fn count_shrinks(
-  entries: [Entry],
-  extra: Entry,
-  strict: fn(Entry) -> Bool,
-  loose: fn(Entry) -> Bool,
-) {
-  require every entry in entries {
-    if strict(entry) { loose(entry) }
-  }
-
-  require entries.has(extra), loose(extra), not strict(extra)
-  claim entries.count(strict) < entries.count(loose)
 }
 
 // `after` is `before` without the released entries, and the offers that remain still stand.

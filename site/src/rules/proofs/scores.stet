@@ -1,0 +1,183 @@
+part of scores
+
+spec fn is_runner_for(runner: Runner, vote: Vote, title: Title, student: Student) -> Bool {
+  runner.title == title.id
+    and runner.student == student.id
+    and runner.votes == votes_of(title, student)
+    and runner.votes_cast == title.tally.values().sum()
+    and runner.votes_overall == vote.titles.sum(each => votes_of(each, student))
+    and runner.groups == student.groups
+    and runner.is_wish == (student.wish == title.id)
+}
+
+spec fn are_runners_of(runners: [Runner], vote: Vote, rules: Rulebook) -> Bool {
+  every runner in runners {
+    any title in vote.titles {
+      any student in vote.students {
+        is_runner_for(runner, vote, title, student) and qualifies(rules, title, student)
+      }
+    }
+  }
+    and every title in vote.titles {
+      every student in vote.students {
+        if qualifies(rules, title, student) {
+          any runner in runners { is_runner_for(runner, vote, title, student) }
+        }
+      }
+    }
+}
+
+// The runner is this student's for this title, and `runners` has each of the vote's just once.
+spec fn is_among(
+  runner: Runner,
+  runners: [Runner],
+  vote: Vote,
+  rules: Rulebook,
+  title: Title,
+  student: Student,
+) -> Bool {
+  vote.has_distinct_ids()
+    and are_runners_of(runners, vote, rules)
+    and runners.all_distinct(each => (each.title, each.student))
+    and is_runner_for(runner, vote, title, student)
+}
+
+// A student's runners can be counted by going through the titles instead.
+proof fn count_by_titles(
+  runners: [Runner],
+  vote: Vote,
+  rules: Rulebook,
+  student: Student,
+  runner_test: fn(Runner) -> Bool,
+  title_test: fn(Title) -> Bool,
+) {
+  require vote.has_distinct_ids(), vote.students.has(student), are_runners_of(runners, vote, rules)
+  require runners.all_distinct(each => (each.title, each.student))
+  require every runner in runners {
+    every title in vote.titles {
+      if is_runner_for(runner, vote, title, student) { runner_test(runner) == title_test(title) }
+    }
+  }
+
+  claim runners.count(runner => runner.student == student.id and runner_test(runner))
+    == vote.titles.count(title => qualifies(rules, title, student) and title_test(title))
+
+  counting.count_fits(
+    runners,
+    runner => runner.student == student.id and runner_test(runner),
+    runner => runner.title,
+    vote.titles,
+    title => qualifies(rules, title, student) and title_test(title),
+    title => title.id,
+  )
+  counting.count_fits(
+    vote.titles,
+    title => qualifies(rules, title, student) and title_test(title),
+    title => title.id,
+    runners,
+    runner => runner.student == student.id and runner_test(runner),
+    runner => runner.title,
+  )
+}
+
+proof fn chances_match(
+  runner: Runner,
+  runners: [Runner],
+  vote: Vote,
+  rules: Rulebook,
+  title: Title,
+  student: Student,
+) {
+  require vote.students.has(student), is_among(runner, runners, vote, rules, title, student)
+  claim runners.count(other => other.student == runner.student)
+    == vote.titles.count(each => qualifies(rules, each, student))
+
+  count_by_titles(runners, vote, rules, student, _ => true, _ => true)
+}
+
+proof fn shares_match(
+  runner: Runner,
+  runners: [Runner],
+  vote: Vote,
+  rules: Rulebook,
+  title: Title,
+  student: Student,
+) {
+  require vote.students.has(student), is_among(runner, runners, vote, rules, title, student)
+  claim runners.count(
+    other => other.student == runner.student
+      and runner.votes * other.votes_cast > other.votes * runner.votes_cast
+  ) == meaning.keep_value(vote, rules, title, student, :biggest_share)
+
+  count_by_titles(
+    runners,
+    vote,
+    rules,
+    student,
+    other => runner.votes * other.votes_cast > other.votes * runner.votes_cast,
+    other => meaning.has_bigger_share(student, title, other),
+  )
+}
+
+proof fn followers_match(
+  runner: Runner,
+  runners: [Runner],
+  vote: Vote,
+  rules: Rulebook,
+  title: Title,
+  student: Student,
+) {
+  require any each in vote.titles { identical(each, title) }
+  require vote.students.has(student), is_among(runner, runners, vote, rules, title, student)
+  claim runner.next_best_votes(runners)
+    == vote.students
+      .filter(other => meaning.is_follower(rules, title, student, other))
+      .map(other => votes_of(title, other))
+      .max()
+
+  behind = runners.filter(
+    other => other.title == runner.title
+      and other.student != runner.student
+      and other.votes <= runner.votes
+  )
+  followers = vote.students.filter(other => meaning.is_follower(rules, title, student, other))
+  prove every other in behind {
+    any follower in followers { votes_of(title, follower) == other.votes }
+  } by {
+    has_student(other, runners, vote, rules, title)
+  }
+
+  prove every follower in followers {
+    any other in behind { votes_of(title, follower) == other.votes }
+  } by {
+    has_runner(runners, vote, rules, title, follower)
+  }
+
+  counting.same_max(
+    behind.map(other => other.votes),
+    followers.map(other => votes_of(title, other)),
+  )
+}
+
+proof fn has_student(runner: Runner, runners: [Runner], vote: Vote, rules: Rulebook, title: Title) {
+  require vote.has_distinct_ids(), are_runners_of(runners, vote, rules)
+  require runners.has(runner), runner.title == title.id
+  require any each in vote.titles { identical(each, title) }
+  claim any student in vote.students {
+    student.id == runner.student
+      and votes_of(title, student) == runner.votes
+      and qualifies(rules, title, student)
+  }
+}
+
+proof fn has_runner(
+  runners: [Runner],
+  vote: Vote,
+  rules: Rulebook,
+  title: Title,
+  student: Student,
+) {
+  require are_runners_of(runners, vote, rules), qualifies(rules, title, student)
+  require vote.students.has(student), any each in vote.titles { identical(each, title) }
+  claim any runner in runners { is_runner_for(runner, vote, title, student) }
+}
