@@ -1,5 +1,5 @@
 // Applies a rulebook to a vote. The claims here are the page's promises.
-import ./board { Board, Entry }
+import ./board { Board, Entry, are_distinct }
 import ./chain { Round, follow_chain }
 import ./clauses { Rulebook }
 import ./ruling { Ruling, Tie }
@@ -29,6 +29,12 @@ pub fn decide(vote: Vote, rules: Rulebook, rulings: [Ruling]) -> Awards {
 
   // The scores are just what the clauses mean, so no name, id or position gets into one.
   claim if vote.has_distinct_ids() { scores.are_scored_by(result.entries, vote, rules) }
+
+  // Hands are counted over the line, which has only real entries, and none of them twice.
+  claim every entry in result.board.line { result.entries.has(entry) }
+  claim if vote.has_distinct_ids() {
+    are_distinct(result.entries) and are_distinct(result.board.line)
+  }
 
   // If a rival stands as high as a winner, then either the rival has a full hand of other titles,
   // or the two are level and the committee picked the winner.
@@ -82,6 +88,21 @@ pub fn decide(vote: Vote, rules: Rulebook, rulings: [Ruling]) -> Awards {
     every entry in result.board.line {
       if result.board.is_offer(entry) { result.winners.has(entry) }
     }
+  }
+
+  // Once it's final, nobody can say that they were passed over. Either the title went to someone
+  // who stands as high, or they hold all the awards they may, and like each at least as much.
+  claim every entry in result.entries {
+    if result.ties.is_empty() {
+      result.winners.any(
+        winner => winner.title == entry.title and winner.standing >= entry.standing
+      )
+        or result.winners.count(
+          winner => winner.student == entry.student and winner.liking >= entry.liking
+        ) >= rules.limit
+    }
+  } by {
+    result.board.is_not_passed_over(entry)
   }
 
   entries = scores.entries_for(vote, rules)

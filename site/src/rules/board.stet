@@ -213,6 +213,7 @@ pub spec fn Board.has_full_hand(self, entry: Entry) -> Bool {
 pub spec fn Board.follows_from(self, before: Board) -> Bool {
   @limit == before.limit
     and every entry in @line { before.line.has(entry) }
+    and (are_distinct(@line) or not are_distinct(before.line))
     and every entry in before.line { @line.has(entry) or @has_full_hand(entry) }
     and every entry: Entry {
       if before.has_full_hand(entry) { @has_full_hand(entry) }

@@ -1,5 +1,5 @@
 // Passes each released title down its line, a round at a time, until nothing moves.
-import ./board { Board, Entry }
+import ./board { Board, Entry, are_distinct }
 import ./clauses { Limit }
 import ./ruling { Ruling }
 
@@ -15,6 +15,7 @@ pub fn follow_chain(entries: [Entry], limit: Limit, rulings: [Ruling]) -> Chain 
   claim terminates
   claim result.board.limit == limit and result.board.surplus().is_empty()
   claim every entry in result.board.line { entries.has(entry) }
+  claim if are_distinct(entries) { are_distinct(result.board.line) }
   claim every entry in entries {
     result.board.line.has(entry) or result.board.has_full_hand(entry)
   }
@@ -27,6 +28,7 @@ pub fn follow_chain(entries: [Entry], limit: Limit, rulings: [Ruling]) -> Chain 
   loop {
     // Whoever has left a line had a full hand then, and a hand only gets better.
     invariant every entry in entries { board.line.has(entry) or board.has_full_hand(entry) }
+    invariant if are_distinct(entries) { are_distinct(board.line) }
     invariant every ruling in board.rulings { rulings.has(ruling) }
     invariant every ruling in unused { rulings.has(ruling) }
     decreases board.line.size + unused.size

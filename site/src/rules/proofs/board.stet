@@ -196,3 +196,24 @@ pub proof fn Board.has_leader(self, entry: Entry) {
 proof fn counts_good_offers(board: Board, entry: Entry) {
   claim board.offers().count(offer => offer.is_as_good_as(entry)) == board.good_offers(entry)
 }
+
+// When everyone at the front of a line has won, a full hand is a hand of awards.
+pub proof fn Board.is_not_passed_over(self, entry: Entry) {
+  require every leader in @leaders() { @winners().has(leader) }
+  require @line.has(entry) or @has_full_hand(entry)
+  claim @winners().any(winner => winner.title == entry.title and winner.standing >= entry.standing)
+    or @winners().count(winner => winner.student == entry.student and winner.liking >= entry.liking)
+      >= @limit
+
+  if @line.has(entry) {
+    @has_leader(entry)
+  } else {
+    count_grows(
+      @line,
+      offer => @is_offer(offer) and offer.is_preferred_to(entry),
+      offer => @is_offer(offer) and offer.is_as_good_as(entry),
+    )
+    filter_all(@offers(), offer => has_room(@offers(), @limit, offer))
+    counts_good_offers(self, entry)
+  }
+}
