@@ -68,6 +68,16 @@ pub fn decide(vote: Vote, rules: Rulebook, rulings: [Ruling]) -> Awards {
   claim result.ties.is_empty()
     == every leader in result.board.leaders() { result.winners.has(leader) }
 
+  // Each question lists just those who are tied, with the seats that are left, and none is missing.
+  claim result.board.has_questions(result.ties)
+
+  // No question is empty or pointless: there's always a seat, and more options than seats.
+  claim every tie in result.ties {
+    if vote.has_distinct_ids() { 0 < tie.seats < tie.options.size }
+  } by {
+    result.board.is_a_real_choice(tie)
+  }
+
   // No title has two winners.
   claim every winner in result.winners {
     every other in result.winners {

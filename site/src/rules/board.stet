@@ -125,33 +125,72 @@ pub fn Board.after_ruling(self, ruling: Ruling, released: [Entry]) -> Board {
 // The questions that only the committee can answer, once there's no surplus left to pass down.
 pub fn Board.ties(self) -> List<Tie> {
   claim result.is_empty() == every leader in @leaders() { @winners().has(leader) }
+  claim @has_questions(result)
 
   claim every tie in result {
     every entry in @line {
       if tie.subject == :title(entry.title) { not @is_offer(entry) }
     }
+  } by {
+    open_title_has_no_offer(self, tie, entry)
   }
 
   winners = @winners()
   waiting = @leaders().filter(leader => not winners.has(leader))
   level = waiting.filter(leader => not @is_offer(leader))
   undecided = waiting.filter(leader => @is_offer(leader))
+  prove every entry in @line {
+    if @is_offer(entry) { @is_leader(entry) }
+  }
+
+  prove every entry in @line {
+    if @is_tied(entry) or @is_undecided(entry) { waiting.has(entry) }
+  }
+
+  @ties_for_titles(level) + @ties_for_students(undecided, winners)
+}
+
+fn Board.ties_for_titles(self, level: [Entry]) -> List<Tie> {
+  proved require every entry in level { @line.has(entry) and @is_tied(entry) }
+  proved require every entry in @line {
+    if @is_tied(entry) { level.has(entry) }
+  }
+
+  claim result.is_empty() == level.is_empty() and result.all_distinct(tie => tie.subject)
+  claim every tie in result { tie.subject is :title(_) and @is_open(tie) }
+  claim every entry in level {
+    any tie in result { tie.subject == :title(entry.title) }
+  }
+
   titles = Set.of(level.map(entry => entry.title)).into_list()
-  students = Set.of(undecided.map(entry => entry.student)).into_list()
   prove every title in titles {
-    any leader in level { leader.title == title }
+    any entry in level { entry.title == title }
   }
 
-  prove every leader in level {
-    every entry in @line {
-      if entry.title == leader.title { not @is_offer(entry) }
-    }
-  } by {
-    tie_has_no_offer(self, leader, entry)
-  }
-
+  prove every entry in level { titles.has(entry.title) }
   titles.map(title => tie_for_title(title, level))
-    + students.map(student => tie_for_student(student, undecided, @seats_left(student, winners)))
+}
+
+fn Board.ties_for_students(self, undecided: [Entry], winners: [Entry]) -> List<Tie> {
+  proved require winners == @winners()
+  proved require every entry in undecided { @line.has(entry) and @is_undecided(entry) }
+  proved require every entry in @line {
+    if @is_undecided(entry) { undecided.has(entry) }
+  }
+
+  claim result.is_empty() == undecided.is_empty() and result.all_distinct(tie => tie.subject)
+  claim every tie in result { tie.subject is :student(_) and @is_open(tie) }
+  claim every entry in undecided {
+    any tie in result { tie.subject == :student(entry.student) }
+  }
+
+  students = Set.of(undecided.map(entry => entry.student)).into_list()
+  prove every student in students {
+    any entry in undecided { entry.student == student }
+  }
+
+  prove every entry in undecided { students.has(entry.student) }
+  students.map(student => tie_for_student(student, undecided, @seats_left(student, winners)))
 }
 
 fn Board.seats_left(self, student: Int, winners: [Entry]) -> Int {
@@ -159,11 +198,23 @@ fn Board.seats_left(self, student: Int, winners: [Entry]) -> Int {
 }
 
 fn tie_for_title(title: Int, level: [Entry]) -> Tie {
+  claim result.subject == :title(title) and result.seats == 1
+  claim every student: Int {
+    result.options.has(student)
+      == any entry in level { entry.title == title and entry.student == student }
+  }
+
   students = level.filter(entry => entry.title == title).map(entry => entry.student)
   Tie { subject: :title(title), options: Set.of(students), seats: 1 }
 }
 
 fn tie_for_student(student: Int, undecided: [Entry], seats: Int) -> Tie {
+  claim result.subject == :student(student) and result.seats == seats
+  claim every title: Int {
+    result.options.has(title)
+      == any entry in undecided { entry.title == title and entry.student == student }
+  }
+
   titles = undecided.filter(entry => entry.student == student).map(entry => entry.title)
   Tie { subject: :student(student), options: Set.of(titles), seats }
 }
@@ -180,6 +231,57 @@ pub fn Board.released_by(self, ruling: Ruling) -> List<Entry> {
     entry => ruling.releases(entry.title, entry.student)
       and kept.count(offer => offer.is_as_good_as(entry)) >= @limit
   )
+}
+
+// The student is at the front of the title's line, but not alone.
+pub spec fn Board.is_tied(self, entry: Entry) -> Bool { @is_leader(entry) and not @is_offer(entry) }
+
+// The student is offered the title, but hasn't room for it and all that they like as much.
+pub spec fn Board.is_undecided(self, entry: Entry) -> Bool {
+  @is_offer(entry) and @good_offers(entry) > @limit
+}
+
+// This exact tie stands on the board, with nobody left out of it and nobody added.
+pub spec fn Board.is_open(self, tie: Tie) -> Bool {
+  match tie.subject {
+    :title(title) => tie.seats == 1
+      and (any entry in @line { entry.title == title and @is_tied(entry) })
+      and every student: Int {
+        tie.options.has(student) == any entry in @line {
+          entry.title == title and entry.student == student and @is_tied(entry)
+        }
+      }
+    :student(student) => tie.seats == @limit - @winners().count(winner => winner.student == student)
+      and (any entry in @line { entry.student == student and @is_undecided(entry) })
+      and every title: Int {
+        tie.options.has(title) == any entry in @line {
+          entry.title == title and entry.student == student and @is_undecided(entry)
+        }
+      }
+  }
+}
+
+// Each of the ties is open, and there's one for each title and each student that's waiting.
+pub spec fn Board.has_questions(self, ties: [Tie]) -> Bool {
+  ties.all_distinct(tie => tie.subject)
+    and every tie in ties { @is_open(tie) }
+    and every entry in @line {
+      if @is_tied(entry) {
+        any tie in ties { tie.subject == :title(entry.title) }
+      }
+    }
+    and every entry in @line {
+      if @is_undecided(entry) {
+        any tie in ties { tie.subject == :student(entry.student) }
+      }
+    }
+}
+
+// Nobody leads a title that the clauses would have them give up.
+pub spec fn Board.is_settled(self) -> Bool {
+  every entry in @line {
+    if @is_leader(entry) { @better_offers(entry) < @limit }
+  }
 }
 
 // How many of the titles that a student is offered they would keep ahead of this entry's.

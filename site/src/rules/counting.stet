@@ -79,3 +79,14 @@ pub proof fn same_max(some_numbers: [Int], others: [Int]) {
   require every number in others { some_numbers.has(number) }
   claim some_numbers.max() == others.max()
 }
+
+// A count can be split between two tests, if each item that's counted passes just one of them.
+pub proof fn count_splits<T: Exact>(
+  items: [T],
+  whole: fn(T) -> Bool,
+  one: fn(T) -> Bool,
+  other: fn(T) -> Bool,
+) {
+  require every item in items { Int(whole(item)) == Int(one(item)) + Int(other(item)) }
+  claim items.count(whole) == items.count(one) + items.count(other)
+}

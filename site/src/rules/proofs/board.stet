@@ -170,9 +170,8 @@ proof fn ruling_is_fair(before: Board, after: Board, ruling: Ruling, released: [
   }
 }
 
-proof fn tie_has_no_offer(board: Board, leader: Entry, entry: Entry) {
-  require board.line.has(leader), board.line.has(entry), entry.title == leader.title
-  require board.is_leader(leader), not board.is_offer(leader)
+proof fn open_title_has_no_offer(board: Board, tie: Tie, entry: Entry) {
+  require board.is_open(tie), board.line.has(entry), tie.subject == :title(entry.title)
   claim not board.is_offer(entry)
 }
 
@@ -216,4 +215,120 @@ pub proof fn Board.is_not_passed_over(self, entry: Entry) {
     filter_all(@offers(), offer => has_room(@offers(), @limit, offer))
     counts_good_offers(self, entry)
   }
+}
+
+// Once the clauses can do no more, a student's undecided titles are all level, and the titles that
+// they've won are just those that they prefer.
+proof fn undecided_are_level(board: Board, entry: Entry) {
+  require board.is_settled(), board.line.has(entry), board.is_undecided(entry)
+  claim every other in board.line {
+    if other.student == entry.student and board.is_offer(other) {
+      other.liking >= entry.liking and board.is_undecided(other) == (other.liking == entry.liking)
+    }
+  } by {
+    ranks_beside(board, entry, other)
+  }
+}
+
+proof fn ranks_beside(board: Board, entry: Entry, other: Entry) {
+  require board.is_settled(), board.line.has(entry), board.is_undecided(entry)
+  require board.line.has(other), other.student == entry.student, board.is_offer(other)
+  claim other.liking >= entry.liking and board.is_undecided(other) == (other.liking == entry.liking)
+
+  prove board.is_leader(entry) and board.is_leader(other)
+
+  if other.liking < entry.liking {
+    count_grows(
+      board.line,
+      offer => board.is_offer(offer) and offer.is_as_good_as(entry),
+      offer => board.is_offer(offer) and offer.is_preferred_to(other),
+    )
+  } else if other.liking > entry.liking {
+    count_grows(
+      board.line,
+      offer => board.is_offer(offer) and offer.is_as_good_as(other),
+      offer => board.is_offer(offer) and offer.is_preferred_to(entry),
+    )
+  }
+}
+
+proof fn wins_the_better_offers(board: Board, entry: Entry) {
+  require board.is_settled(), board.line.has(entry), board.is_undecided(entry)
+  claim board.winners().count(winner => winner.student == entry.student)
+    == board.better_offers(entry)
+
+  undecided_are_level(board, entry)
+  prove every offer in board.line {
+    has_room(board.offers(), board.limit, offer) == (board.good_offers(offer) <= board.limit)
+  } by {
+    counts_good_offers(board, offer)
+  }
+
+  count_same(
+    board.line,
+    offer => board.is_offer(offer)
+      and has_room(board.offers(), board.limit, offer)
+      and offer.student == entry.student,
+    offer => board.is_offer(offer) and offer.is_preferred_to(entry),
+  )
+}
+
+pub proof fn Board.is_a_real_choice(self, tie: Tie) {
+  require @is_settled(), are_distinct(@line), @is_open(tie)
+  claim 0 < tie.seats < tie.options.size
+
+  match tie.subject {
+    :title(title) => if @line.first_where(entry => entry.title == title and @is_tied(entry))
+        is some(entry) {
+      if @line.first_where(
+        other => other.title == title and other != entry and not @is_ahead(entry, other)
+      ) is some(other) {
+        prove @is_tied(other) and other.student != entry.student
+        prove tie.options.has(entry.student) and tie.options.has(other.student)
+      }
+    }
+    :student(student) => if @line.first_where(
+      entry => entry.student == student and @is_undecided(entry)
+    ) is some(entry) {
+      wins_the_better_offers(self, entry)
+      seats_are_too_few(self, tie, entry)
+      prove @is_leader(entry)
+    }
+  }
+}
+
+proof fn seats_are_too_few(board: Board, tie: Tie, entry: Entry) {
+  require board.is_settled(),
+    are_distinct(board.line),
+    board.is_open(tie),
+    tie.subject == :student(entry.student)
+  require board.line.has(entry), board.is_undecided(entry)
+  claim board.limit < board.better_offers(entry) + tie.options.size
+
+  undecided_are_level(board, entry)
+  options = tie.options.keys()
+  prove every offer in board.line {
+    if is_level_offer(board, entry, offer) {
+      tie.options.has(offer.title) and options.has(offer.title)
+    }
+  }
+
+  counting.count_fits(
+    board.line,
+    offer => is_level_offer(board, entry, offer),
+    offer => offer.title,
+    options,
+    _ => true,
+    title => title,
+  )
+  counting.count_splits(
+    board.line,
+    offer => board.is_offer(offer) and offer.is_as_good_as(entry),
+    offer => board.is_offer(offer) and offer.is_preferred_to(entry),
+    offer => is_level_offer(board, entry, offer),
+  )
+}
+
+spec fn is_level_offer(board: Board, entry: Entry, offer: Entry) -> Bool {
+  board.is_offer(offer) and offer.student == entry.student and offer.liking == entry.liking
 }
