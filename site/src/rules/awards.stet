@@ -1,6 +1,6 @@
 // Applies a rulebook to a vote. The claims here are the page's promises.
 import ./board { Board, Entry, are_distinct }
-import ./chain { Round, follow_chain }
+import ./chain { Round, follow_chain, tells }
 import ./clauses { Rulebook }
 import ./ruling { Ruling, Tie }
 import ./scores
@@ -14,6 +14,8 @@ pub type Awards {
   pub readonly winners: List<Entry>,
   pub readonly ties: List<Tie>,
 }
+  // The handovers, their explanations and the map are all read from the rounds.
+  claim tells(@rounds, @entries, @board)
 
 pub fn decide(vote: Vote, rules: Rulebook, rulings: [Ruling]) -> Awards {
   claim terminates

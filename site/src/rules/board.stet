@@ -59,9 +59,8 @@ pub fn Entry.is_as_good_as(self, other: Entry) -> Bool {
 // The titles that have to be given up now, because the student has a full hand of better ones. A
 // student steps out of a tie for the same reason, which spares the committee a pointless ruling.
 pub fn Board.surplus(self) -> List<Entry> {
-  claim every entry in result { @line.has(entry) and @better_offers(entry) >= @limit }
-  claim every entry in @line {
-    if @is_leader(entry) and @better_offers(entry) >= @limit { result.has(entry) }
+  claim result == @line.filter(entry => @is_leader(entry) and @better_offers(entry) >= @limit) by {
+    finds_the_surplus(self)
   }
 
   offers = @offers()
@@ -96,7 +95,10 @@ fn has_room(offers: [Entry], limit: Limit, entry: Entry) -> Bool {
 pub fn Board.after_passing(self, surplus: [Entry]) -> Board {
   proved require not surplus.is_empty()
   proved require every entry in surplus { @line.has(entry) and @better_offers(entry) >= @limit }
-  claim result.follows_from(self) and result.rulings == @rulings and result.line.size < @line.size
+  claim result.follows_from(self)
+    and identical(result.rulings, @rulings)
+    and result.line.size < @line.size
+  claim result.line == @line.filter(entry => not surplus.has(entry))
 
   next = Board { ..copy self, line: @line.filter(entry => not surplus.has(entry)) }
   proof passing_is_fair(self, next, surplus)
@@ -113,8 +115,8 @@ pub fn Board.after_ruling(self, ruling: Ruling, released: [Entry]) -> Board {
     ruling.releases(entry.title, entry.student) and @good_offers_beside(released, entry) >= @limit
   }
 
-  claim result.follows_from(self) and result.rulings == @rulings + [ruling]
-  claim result.line.size <= @line.size
+  claim result.follows_from(self) and identical(result.rulings, @rulings + [ruling])
+  claim result.line == @line.filter(entry => not released.has(entry))
 
   line = @line.filter(entry => not released.has(entry))
   next = Board { limit: @limit, line, rulings: copy @rulings + [ruling] }
@@ -223,6 +225,16 @@ fn tie_for_student(student: Int, undecided: [Entry], seats: Int) -> Tie {
 pub fn Board.released_by(self, ruling: Ruling) -> List<Entry> {
   claim every entry in result {
     ruling.releases(entry.title, entry.student) and @good_offers_beside(result, entry) >= @limit
+  } by {
+    counts_kept_offers(self, ruling, result, entry)
+  }
+
+  // A ruling on an open tie always does leave one, so it's followed in full.
+  claim if @is_settled() and @is_open(ruling.tie) {
+    result
+      == @line.filter(entry => @is_offer(entry) and ruling.releases(entry.title, entry.student))
+  } by {
+    finds_the_released(self, ruling)
   }
 
   offers = @offers()

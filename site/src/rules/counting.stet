@@ -90,3 +90,14 @@ pub proof fn count_splits<T: Exact>(
   require every item in items { Int(whole(item)) == Int(one(item)) + Int(other(item)) }
   claim items.count(whole) == items.count(one) + items.count(other)
 }
+
+// Two filters in a row are one filter by both tests.
+pub proof fn filter_twice<T: Exact>(
+  items: [T],
+  first: fn(T) -> Bool,
+  second: fn(T) -> Bool,
+  both: fn(T) -> Bool,
+) {
+  require every item in items { both(item) == (first(item) and second(item)) }
+  claim identical(items.filter(first).filter(second), items.filter(both))
+}

@@ -332,3 +332,113 @@ proof fn seats_are_too_few(board: Board, tie: Tie, entry: Entry) {
 spec fn is_level_offer(board: Board, entry: Entry, offer: Entry) -> Bool {
   board.is_offer(offer) and offer.student == entry.student and offer.liking == entry.liking
 }
+
+// The awards that a student has already won, and the titles that a ruling chooses, fill their hand.
+proof fn ruling_leaves_a_full_hand(board: Board, ruling: Ruling, entry: Entry) {
+  require board.is_settled(), board.is_open(ruling.tie)
+  require board.line.has(entry), board.is_offer(entry), ruling.releases(entry.title, entry.student)
+  claim board.line.count(
+    offer => board.is_offer(offer)
+      and not ruling.releases(offer.title, offer.student)
+      and offer.is_as_good_as(entry)
+  ) >= board.limit
+
+  prove board.is_undecided(entry)
+
+  undecided_are_level(board, entry)
+  wins_the_better_offers(board, entry)
+  prove every offer in board.line {
+    if board.is_offer(offer) and offer.student == entry.student {
+      ruling.tie.options.has(offer.title) == (offer.liking == entry.liking)
+    }
+  }
+
+  chosen = ruling.chosen.keys()
+  prove every title in chosen { ruling.chosen.has(title) and ruling.tie.options.has(title) }
+  counting.count_fits(
+    chosen,
+    _ => true,
+    title => title,
+    board.line,
+    offer => is_level_offer(board, entry, offer) and ruling.chosen.has(offer.title),
+    offer => offer.title,
+  )
+  counting.count_splits(
+    board.line,
+    offer => board.is_offer(offer)
+      and not ruling.releases(offer.title, offer.student)
+      and offer.is_as_good_as(entry),
+    offer => board.is_offer(offer) and offer.is_preferred_to(entry),
+    offer => is_level_offer(board, entry, offer) and ruling.chosen.has(offer.title),
+  )
+}
+
+pub proof fn Board.equal_ties_are_open(self, tie: Tie, same: Tie) {
+  require @is_open(tie), tie == same
+  claim @is_open(same)
+}
+
+proof fn finds_the_surplus(board: Board) {
+  claim board.leaders()
+      .filter(entry => board.offers().count(offer => offer.is_preferred_to(entry)) >= board.limit)
+    == board.line.filter(
+      entry => board.is_leader(entry) and board.better_offers(entry) >= board.limit
+    )
+
+  prove every entry in board.line {
+    board.offers().count(offer => offer.is_preferred_to(entry)) == board.better_offers(entry)
+  }
+
+  counting.filter_twice(
+    board.line,
+    entry => board.is_leader(entry),
+    entry => board.offers().count(offer => offer.is_preferred_to(entry)) >= board.limit,
+    entry => board.is_leader(entry) and board.better_offers(entry) >= board.limit,
+  )
+}
+
+spec fn kept_offers(board: Board, ruling: Ruling, entry: Entry) -> Int {
+  board.offers()
+    .filter(offer => not ruling.releases(offer.title, offer.student))
+    .count(offer => offer.is_as_good_as(entry))
+}
+
+proof fn counts_kept_offers(board: Board, ruling: Ruling, released: [Entry], entry: Entry) {
+  require every gone in released { ruling.releases(gone.title, gone.student) }
+  claim kept_offers(board, ruling, entry) <= board.good_offers_beside(released, entry)
+
+  count_grows(
+    board.line,
+    offer => board.is_offer(offer)
+      and not ruling.releases(offer.title, offer.student)
+      and offer.is_as_good_as(entry),
+    offer => board.is_offer(offer) and offer.is_as_good_as(entry) and not released.has(offer),
+  )
+}
+
+proof fn finds_the_released(board: Board, ruling: Ruling) {
+  require board.is_settled(), board.is_open(ruling.tie)
+  claim board.offers().filter(
+    entry => ruling.releases(entry.title, entry.student)
+      and kept_offers(board, ruling, entry) >= board.limit
+  )
+    == board.line.filter(
+      entry => board.is_offer(entry) and ruling.releases(entry.title, entry.student)
+    )
+
+  prove every entry in board.line {
+    if board.is_offer(entry) and ruling.releases(entry.title, entry.student) {
+      kept_offers(board, ruling, entry) >= board.limit
+    }
+  } by {
+    ruling_leaves_a_full_hand(board, ruling, entry)
+  }
+
+  counting.filter_twice(
+    board.line,
+    entry => board.is_offer(entry),
+    entry => ruling.releases(entry.title, entry.student)
+      and kept_offers(board, ruling, entry) >= board.limit,
+    entry => board.is_offer(entry) and ruling.releases(entry.title, entry.student),
+  )
+}
