@@ -1,6 +1,6 @@
 // Applies a rulebook to a vote. The claims here are the page's promises.
 import ./board { Board, Entry, are_distinct }
-import ./chain { Round, follow_chain, tells }
+import ./chain { Round, follow_chain, is_asked, is_picked_over, rulings_have_rounds, tells }
 import ./clauses { Rulebook }
 import ./ruling { Ruling, Tie }
 import ./scores
@@ -16,6 +16,12 @@ pub type Awards {
 }
   // The handovers, their explanations and the map are all read from the rounds.
   claim tells(@rounds, @entries, @board)
+  // A ruling only counts if it has a round of its own, just before which its exact tie stood.
+  claim every ruling in @board.rulings {
+    any at in 1..@rounds.size {
+      identical(@rounds[at].ruling, some(ruling)) and @rounds[at - 1].board.is_open(ruling.tie)
+    }
+  }
 
 pub fn decide(vote: Vote, rules: Rulebook, rulings: [Ruling]) -> Awards {
   claim terminates
@@ -49,6 +55,30 @@ pub fn decide(vote: Vote, rules: Rulebook, rulings: [Ruling]) -> Awards {
           or (rival.standing == winner.standing and result.board.is_picked(winner))
       }
     }
+  }
+
+  // That pick was made between these very students, and not in some other tie for the title.
+  claim every winner in result.winners {
+    every rival in result.board.line {
+      if vote.has_distinct_ids()
+          and rival.title == winner.title
+          and rival.student != winner.student
+          and rival.standing >= winner.standing {
+        any ruling in result.board.rulings {
+          ruling.tie.subject == :title(winner.title)
+            and ruling.chosen.has(winner.student)
+            and ruling.tie.options.has(rival.student)
+            and not ruling.chosen.has(rival.student)
+        }
+      }
+    }
+  } by {
+    is_picked_over(result.board, winner, rival)
+  }
+
+  // No ruling is ignored, and the committee is never asked what it has already answered.
+  claim if vote.has_distinct_ids() {
+    every ruling in rulings { not result.ties.has(ruling.tie) }
   }
 
   claim result.board.limit == rules.limit
@@ -121,6 +151,11 @@ pub fn decide(vote: Vote, rules: Rulebook, rulings: [Ruling]) -> Awards {
   chain = follow_chain(entries, rules.limit, rulings)
   board = chain.board
   (winners, ties) = (board.winners(), board.ties())
+  proof rulings_have_rounds(chain.rounds, entries, board)
+  prove every ruling in rulings { ties.has(ruling.tie) == board.is_open(ruling.tie) } by {
+    is_asked(board, ties, ruling.tie)
+  }
+
   prove every winner in winners {
     every other in board.line {
       if other.title == winner.title and other != winner { board.is_ahead(winner, other) }

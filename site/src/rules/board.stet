@@ -107,10 +107,7 @@ pub fn Board.after_passing(self, surplus: [Entry]) -> Board {
 }
 
 pub fn Board.after_ruling(self, ruling: Ruling, released: [Entry]) -> Board {
-  proved require every entry in @line {
-    if ruling.tie.subject == :title(entry.title) { not @is_offer(entry) }
-  }
-
+  proved require @is_open(ruling.tie)
   proved require every entry in released {
     ruling.releases(entry.title, entry.student) and @good_offers_beside(released, entry) >= @limit
   }
@@ -120,6 +117,12 @@ pub fn Board.after_ruling(self, ruling: Ruling, released: [Entry]) -> Board {
 
   line = @line.filter(entry => not released.has(entry))
   next = Board { limit: @limit, line, rulings: copy @rulings + [ruling] }
+  prove every entry in @line {
+    if ruling.tie.subject == :title(entry.title) { not @is_offer(entry) }
+  } by {
+    open_title_has_no_offer(self, ruling.tie, entry)
+  }
+
   proof ruling_is_fair(self, next, ruling, released)
   next
 }
@@ -128,14 +131,6 @@ pub fn Board.after_ruling(self, ruling: Ruling, released: [Entry]) -> Board {
 pub fn Board.ties(self) -> List<Tie> {
   claim result.is_empty() == every leader in @leaders() { @winners().has(leader) }
   claim @has_questions(result)
-
-  claim every tie in result {
-    every entry in @line {
-      if tie.subject == :title(entry.title) { not @is_offer(entry) }
-    }
-  } by {
-    open_title_has_no_offer(self, tie, entry)
-  }
 
   winners = @winners()
   waiting = @leaders().filter(leader => not winners.has(leader))
@@ -289,6 +284,30 @@ pub spec fn Board.has_questions(self, ties: [Tie]) -> Bool {
     }
 }
 
+// A ruling that has been followed stays followed. Whoever it picked has the title to themselves for
+// as long as they want it, and was picked from among all who are level with them. A title that it
+// took away stays away.
+pub spec fn Board.obeys(self, ruling: Ruling) -> Bool {
+  0 < ruling.tie.seats < ruling.tie.options.size
+    and every entry in @line { not ruling.releases(entry.title, entry.student) }
+    and every entry in @line {
+      if ruling.picks(entry.title, entry.student) { @is_offer(entry) }
+    }
+    and every entry in @line {
+      every rival in @line {
+        if ruling.picks(entry.title, entry.student)
+            and rival.title == entry.title
+            and rival.standing == entry.standing {
+          ruling.tie.options.has(rival.student)
+        }
+      }
+    }
+}
+
+pub spec fn Board.obeys_all(self) -> Bool {
+  every ruling in @rulings { @obeys(ruling) }
+}
+
 // Nobody leads a title that the clauses would have them give up.
 pub spec fn Board.is_settled(self) -> Bool {
   every entry in @line {
@@ -323,11 +342,15 @@ pub spec fn Board.has_full_hand(self, entry: Entry) -> Bool {
       and any ruling in @rulings { ruling.releases(entry.title, entry.student) })
 }
 
-// Nobody has joined a line, whoever left one had a full hand, and every full hand is still full.
+// Nobody has joined a line, no offer has been taken back, whoever left a line had a full hand, and
+// every full hand is still full.
 pub spec fn Board.follows_from(self, before: Board) -> Bool {
   @limit == before.limit
     and every entry in @line { before.line.has(entry) }
     and (are_distinct(@line) or not are_distinct(before.line))
+    and every entry in @line {
+      if before.is_offer(entry) { @is_offer(entry) }
+    }
     and every entry in before.line { @line.has(entry) or @has_full_hand(entry) }
     and every entry: Entry {
       if before.has_full_hand(entry) { @has_full_hand(entry) }

@@ -100,3 +100,25 @@ test "a ruling doesn't settle a tie that someone has joined since" {
   expect winners_of(chain).is_empty() and chain.board.rulings.is_empty()
   expect chain.board.ties() == [tie_of(:title(funny), [ana, ben, cy])]
 }
+
+test "a ruling doesn't settle a tie that someone has left since" {
+  entries = entries_of([(funny, ana, 9), (funny, ben, 9), (funny, cy, 9), (travel, cy, 20)])
+  chain = follow_chain(entries, 1, [choose(tie_of(:title(funny), [ana, ben, cy]), [ana])])
+  expect winners_of(chain) == [(travel, cy)]
+  expect chain.board.ties() == [tie_of(:title(funny), [ana, ben])]
+}
+
+test "a ruling on one seat doesn't settle the same titles once there are two" {
+  entries = entries_of([(funny, ana, 9), (dressed, ana, 9), (travel, ana, 9)])
+  rulings = [choose(tie_of(:student(ana), [funny, dressed, travel]), [funny])]
+  expect winners_of(follow_chain(entries, 1, rulings)) == [(funny, ana)]
+  expect follow_chain(entries, 2, rulings).board.ties()
+    == [tie_of(:student(ana), [funny, dressed, travel], seats: 2)]
+}
+
+test "of two rulings on one tie, only the earlier is followed" {
+  tie = tie_of(:title(funny), [ana, ben])
+  rulings = [choose(tie, [ben]), choose(tie, [ana]), choose(tie, [ben])]
+  chain = follow_chain(entries_of([(funny, ana, 9), (funny, ben, 9)]), 1, rulings)
+  expect winners_of(chain) == [(funny, ben)] and chain.board.rulings == rulings[..1]
+}
