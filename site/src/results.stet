@@ -1,9 +1,12 @@
 // A yearbook together with how its vote came out, in the terms that the page shows.
 import ./rules/awards { Awards }
-import ./rules/board { Entry }
+import ./rules/board { Board, Entry, are_distinct, surplus_leaves_full_hands }
+import ./rules/counting
 import ./rules/doubts
 import ./words
 import ./yearbook { Yearbook }
+
+part proofs/results
 
 // What became of a title. The numbers are students' ids.
 pub type Fate =
@@ -20,8 +23,20 @@ pub type Results {
   pub readonly handovers: List<Entry>,
   doubtful: List<Entry>,
 }
+  claim if @book.vote.has_distinct_ids() { are_distinct(@awards.entries) }
 
 pub fn Results.new(book: Yearbook) -> Results {
+  claim identical(result.book, book)
+  claim identical(result.awards, awards.decide(book.vote, book.rules, book.rulings))
+
+  // Everyone who has left a line is listed as a handover, and nobody else is.
+  claim every entry: Entry {
+    result.handovers.has(entry)
+      == (result.awards.entries.has(entry) and not result.awards.board.line.has(entry))
+  } by {
+    left_by(result.awards, result.awards.rounds.size - 1, entry)
+  }
+
   decided = awards.decide(book.vote, book.rules, book.rulings)
   handovers = decided.rounds.flat_map(round => round.released)
   Results { book, awards: decided, handovers, doubtful: doubts.doubtful_winners(decided.board) }
@@ -40,6 +55,11 @@ pub fn Results.votes(self, title: Int, student: Int) -> Int {
 }
 
 pub fn Results.fate(self, title: Int) -> Fate {
+  // Each card says what the final board says, and each one that's waiting has its question.
+  claim if @book.vote.has_distinct_ids() { is_fate_of(result, title, @awards) } by {
+    leaders_tell_fate(@awards, title, @leaders(title, @last_round()))
+  }
+
   if @awards.winner_of(title) is some(student) {
     return if @doubtful.any(entry => entry.title == title) {
       :won_for_now(student)
@@ -52,6 +72,25 @@ pub fn Results.fate(self, title: Int) -> Fate {
     [] => :empty
     [student] => :undecided(student)
     students => :tied(Set.of(students))
+  }
+}
+
+spec fn is_fate_of(fate: Fate, title: Int, decided: Awards) -> Bool {
+  match fate {
+    :won(student) | :won_for_now(student) => any winner in decided.winners {
+      winner.title == title and winner.student == student
+    }
+    :tied(students) => any tie in decided.ties {
+      tie.subject == :title(title) and every id: Int { tie.options.has(id) == students.has(id) }
+    }
+    :undecided(student) => any tie in decided.ties {
+      tie.subject == :student(student) and tie.options.has(title)
+    }
+    :empty => every entry in decided.entries {
+      if entry.title == title {
+        not decided.board.line.has(entry) and decided.board.has_full_hand(entry)
+      }
+    }
   }
 }
 
@@ -75,13 +114,40 @@ pub fn Results.leaders(self, title: Int, round: Int) -> List<Int> {
 
 // The leaders who were alone at the front of their lines after a round.
 pub fn Results.offers(self, round: Int) -> List<Entry> {
+  claim if @book.vote.has_distinct_ids() { result == @awards.rounds[round].board.offers() } by {
+    stays_distinct(@awards, round)
+    lone_leaders_are_offers(@awards.rounds[round].board)
+  }
+
   leaders = @awards.rounds[round].leaders
   leaders.filter(leader => leaders.count(other => other.title == leader.title) == 1)
 }
 
 // The titles for whose sake the clauses made a student give one up in a round.
 pub fn Results.kept_instead(self, round: Int, released: Entry) -> List<Entry> {
+  // Each is a title that the student prefers and really keeps, and together they fill a hand.
+  claim every kept in result {
+    if @book.vote.has_distinct_ids() {
+      kept.student == released.student
+        and kept.liking > released.liking
+        and @awards.rounds[round - 1].board.is_offer(kept)
+        and @awards.rounds[round].board.line.has(kept)
+    }
+  }
+
+  claim if @book.vote.has_distinct_ids()
+      and @awards.rounds[round].ruling is none
+      and @awards.rounds[round].released.has(released) {
+    result.size >= @awards.board.limit
+  } by {
+    keeps_a_full_hand(@awards, round, released)
+  }
+
   gone = @awards.rounds[round].released
+  prove if round > 0 {
+    @awards.rounds[round].comes_after(@awards.rounds[round - 1].board)
+  }
+
   @offers(round - 1).filter(offer => offer.is_preferred_to(released) and not gone.has(offer))
 }
 

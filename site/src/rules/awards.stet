@@ -14,6 +14,11 @@ pub type Awards {
   pub readonly winners: List<Entry>,
   pub readonly ties: List<Tie>,
 }
+  claim @winners == @board.winners()
+  // Each question lists just those who are tied, with the seats that are left, and none is missing.
+  claim @board.has_questions(@ties)
+  // Nobody leaves a line without a full hand.
+  claim every entry in @entries { @board.line.has(entry) or @board.has_full_hand(entry) }
   // The handovers, their explanations and the map are all read from the rounds.
   claim tells(@rounds, @entries, @board)
   // A ruling only counts if it has a round of its own, just before which its exact tie stood.
@@ -99,9 +104,6 @@ pub fn decide(vote: Vote, rules: Rulebook, rulings: [Ruling]) -> Awards {
   // The committee is asked just when someone at the front of a line hasn't won.
   claim result.ties.is_empty()
     == every leader in result.board.leaders() { result.winners.has(leader) }
-
-  // Each question lists just those who are tied, with the seats that are left, and none is missing.
-  claim result.board.has_questions(result.ties)
 
   // No question is empty or pointless: there's always a seat, and more options than seats.
   claim every tie in result.ties {

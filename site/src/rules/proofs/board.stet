@@ -23,7 +23,7 @@ proof fn winners_fit(offers: [Entry], limit: Limit, student: Int) {
 }
 
 // Whatever is given up as surplus, the better titles that pushed it out aren't all given up too.
-proof fn surplus_leaves_full_hands(board: Board, released: [Entry], entry: Entry) {
+pub proof fn surplus_leaves_full_hands(board: Board, released: [Entry], entry: Entry) {
   require every gone in released { board.better_offers(gone) >= board.limit }
   require board.better_offers(entry) >= board.limit
   claim board.line.count(
