@@ -29,6 +29,8 @@ pub fn Results.new(book: Yearbook) -> Results {
   claim identical(result.book, book)
   claim identical(result.awards, awards.decide(book.vote, book.rules, book.rulings))
 
+  claim result.doubtful == doubts.doubtful_winners(result.awards.board)
+
   // Everyone who has left a line is listed as a handover, and nobody else is.
   claim every entry: Entry {
     result.handovers.has(entry)
@@ -58,6 +60,11 @@ pub fn Results.fate(self, title: Int) -> Fate {
   // Each card says what the final board says, and each one that's waiting has its question.
   claim if @book.vote.has_distinct_ids() { is_fate_of(result, title, @awards) } by {
     leaders_tell_fate(@awards, title, @leaders(title, @last_round()))
+  }
+
+  // A card only goes without the "Could change" stamp if its winner isn't doubted.
+  claim if result is :won(_) {
+    every entry in @doubtful { entry.title != title }
   }
 
   if @awards.winner_of(title) is some(student) {

@@ -1,6 +1,8 @@
 // Applies a rulebook to a vote. The claims here are the page's promises.
 import ./board { Board, Entry, are_distinct }
-import ./chain { Round, follow_chain, is_asked, is_picked_over, rulings_have_rounds, tells }
+import ./chain {
+  Round, follow_chain, is_asked, is_picked_over, rulings_have_rounds, takes_the_earliest, tells,
+}
 import ./clauses { Rulebook }
 import ./ruling { Ruling, Tie }
 import ./scores
@@ -18,6 +20,7 @@ pub type Awards {
   // Each question lists just those who are tied, with the seats that are left, and none is missing.
   claim @board.has_questions(@ties)
   // Nobody leaves a line without a full hand.
+  claim @board.is_settled()
   claim every entry in @entries { @board.line.has(entry) or @board.has_full_hand(entry) }
   // The handovers, their explanations and the map are all read from the rounds.
   claim tells(@rounds, @entries, @board)
@@ -37,6 +40,7 @@ pub fn decide(vote: Vote, rules: Rulebook, rulings: [Ruling]) -> Awards {
   }
 
   // A title only goes to someone who is eligible for it and has the minimum vote.
+  claim result.entries == scores.entries_for(vote, rules)
   claim scores.are_entries_of(result.entries, vote, rules)
   claim every winner in result.winners { result.entries.has(winner) }
 
@@ -84,6 +88,10 @@ pub fn decide(vote: Vote, rules: Rulebook, rulings: [Ruling]) -> Awards {
   // No ruling is ignored, and the committee is never asked what it has already answered.
   claim if vote.has_distinct_ids() {
     every ruling in rulings { not result.ties.has(ruling.tie) }
+  }
+
+  claim if vote.has_distinct_ids() {
+    result.board.obeys_all() and takes_the_earliest(result.rounds, rulings)
   }
 
   claim result.board.limit == rules.limit

@@ -38,6 +38,7 @@ pub spec fn Round.is_the_count_of(self, entries: [Entry]) -> Bool {
 pub spec fn Round.comes_after(self, before: Board) -> Bool {
   opaque
   @board.line == before.line.filter(entry => not @released.has(entry))
+    and @board.follows_from(before)
     and if @ruling is some(ruling) {
       before.is_settled()
         and before.is_open(ruling.tie)

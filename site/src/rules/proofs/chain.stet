@@ -2,7 +2,7 @@ part of chain
 
 proof fn round_keeps_rulings(before: Board, round: Round) {
   require are_distinct(before.line), before.obeys_all()
-  require round.comes_after(before), round.board.follows_from(before)
+  require round.comes_after(before)
   claim round.board.obeys_all()
 
   prove every ruling in before.rulings { round.board.obeys(ruling) }
