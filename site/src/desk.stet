@@ -26,6 +26,9 @@ pub live is_unreadable = @store.is_unreadable
 pub live can_undo = @history.can_undo()
 pub live can_redo = @history.can_redo()
 
+// Each edit is proved to keep the ids distinct. This also covers what a view changes by itself.
+tested claim saved.is_sound(@book)
+
 pub fn change<R: Owned, E>(make_change: pure fn(edit Yearbook) -> R fails E) -> R fails E {
   before = copy @outcome
   made = @store.change(make_change)

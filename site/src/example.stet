@@ -22,6 +22,8 @@ const best_dressed = 22
 const travel = 23
 
 pub fn yearbook() -> Yearbook {
+  claim result.has_sound_ids()
+
   rules = Rulebook {
     eligibility: [
       Eligibility { scope: :every_title, access: :only, who: :group("Seniors") },

@@ -11,6 +11,8 @@ const star_appeal = 4.0
 
 // The old rulings go, because they were about the old votes.
 pub fn recount(edit book: Yearbook, seed: Int) {
+  claim if (old book).has_sound_ids() { book.has_sound_ids() }
+
   if book.vote.students.is_empty() { return }
   var rng = random.new(seed)
   star = book.vote.students[rng.below(book.vote.students.size)].id

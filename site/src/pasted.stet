@@ -66,6 +66,8 @@ fn line_from(cells: [Text], number: Int) -> Line {
 
 // Each title that's named gets a new tally, and the others keep theirs. New names are added.
 pub fn apply(edit book: Yearbook, lines: [Line]) {
+  claim if (old book).has_sound_ids() { book.has_sound_ids() }
+
   var titles = Map.of(book.vote.titles, title => (words.sort_key(title.name), title.id))
   var students = Map.of(book.vote.students, student => (words.sort_key(student.name), student.id))
   named = Set.of(lines.map(line => words.sort_key(line.title)))

@@ -5,12 +5,16 @@ import ./rules/ruling { Tie }
 import ./yearbook { Yearbook }
 
 pub fn read(text: Str) -> Yearbook? {
+  claim if result is some(book) { book.has_sound_ids() }
+
   book = try json.try_decode<Yearbook>(text)
   if is_sound(book) { book } else { none }
 }
 
 // No id or ordered clause appears twice, and every id that's mentioned belongs to something.
 pub fn is_sound(book: Yearbook) -> Bool {
+  claim if result { book.has_sound_ids() }
+
   (vote, rules) = (book.vote, book.rules)
   known = Ids {
     students: Set.of(vote.students.map(student => student.id)),

@@ -16,6 +16,13 @@ pub data Yearbook {
 
 pub Yearbook is Json
 
+// Several of the rules rest on this, so each edit below is proved to keep it.
+pub spec fn Yearbook.has_sound_ids(self) -> Bool {
+  @vote.has_distinct_ids()
+    and (every student in @vote.students { student.id < @next_id })
+    and every title in @vote.titles { title.id < @next_id }
+}
+
 // Every group that a student is in, or that a clause still names.
 pub fn Yearbook.groups(self) -> List<Text> {
   var names = Set.of(@vote.students.flat_map(student => student.groups))
@@ -57,6 +64,8 @@ fn Yearbook.title(self, id: Int) -> edit Title {
 }
 
 pub fn Yearbook.add_title(edit self, typed: Str) -> Int {
+  claim if (old self).has_sound_ids() { @has_sound_ids() }
+
   name = checked_name(typed, @vote.titles.map(title => title.name))
   id = @new_id()
   @vote.titles.push(Title { id, name })
@@ -64,6 +73,8 @@ pub fn Yearbook.add_title(edit self, typed: Str) -> Int {
 }
 
 pub fn Yearbook.add_student(edit self, typed: Str) -> Int {
+  claim if (old self).has_sound_ids() { @has_sound_ids() }
+
   name = checked_name(typed, @vote.students.map(student => student.name))
   id = @new_id()
   @vote.students.push(Student { id, name, look: id })
@@ -71,16 +82,22 @@ pub fn Yearbook.add_student(edit self, typed: Str) -> Int {
 }
 
 pub fn Yearbook.rename_title(edit self, id: Int, typed: Str) {
+  claim if (old self).has_sound_ids() { @has_sound_ids() }
+
   others = @vote.titles.filter(title => title.id != id).map(title => title.name)
   @title(id).name = checked_name(typed, others)
 }
 
 pub fn Yearbook.rename_student(edit self, id: Int, typed: Str) {
+  claim if (old self).has_sound_ids() { @has_sound_ids() }
+
   others = @vote.students.filter(student => student.id != id).map(student => student.name)
   @student(id).name = checked_name(typed, others)
 }
 
 pub fn Yearbook.set_votes(edit self, title: Int, student: Int, votes: Votes) {
+  claim if (old self).has_sound_ids() { @has_sound_ids() }
+
   edit tally = @title(title).tally
   if votes == 0 { tally.swap_remove(student) } else { tally[student] = votes }
 }
@@ -88,6 +105,8 @@ pub fn Yearbook.set_votes(edit self, title: Int, student: Int, votes: Votes) {
 // A group that's already known keeps its spelling, so that "seniors" meets a clause about
 // "Seniors".
 pub fn Yearbook.set_groups(edit self, student: Int, typed: [Text]) {
+  claim if (old self).has_sound_ids() { @has_sound_ids() }
+
   var known = @groups(), chosen = Set<Text>()
   for text in typed {
     name = unicode.trim(text)
@@ -99,12 +118,22 @@ pub fn Yearbook.set_groups(edit self, student: Int, typed: [Text]) {
   @student(student).groups = chosen.into_list()
 }
 
-pub fn Yearbook.set_wish(edit self, student: Int, title: Int?) { @student(student).wish = title }
+pub fn Yearbook.set_wish(edit self, student: Int, title: Int?) {
+  claim if (old self).has_sound_ids() { @has_sound_ids() }
 
-pub fn Yearbook.redraw(edit self, student: Int) { @student(student).look += 1 }
+  @student(student).wish = title
+}
+
+pub fn Yearbook.redraw(edit self, student: Int) {
+  claim if (old self).has_sound_ids() { @has_sound_ids() }
+
+  @student(student).look += 1
+}
 
 // The clauses, wishes and rulings that name a title go with it.
 pub fn Yearbook.remove_title(edit self, id: Int) {
+  claim if (old self).has_sound_ids() { @has_sound_ids() }
+
   @vote.titles.retain(title => title.id != id)
   for edit student in @vote.students {
     if student.wish == id { student.wish = none }
@@ -118,6 +147,8 @@ pub fn Yearbook.remove_title(edit self, id: Int) {
 
 // The votes, clauses and rulings that name a student go with them.
 pub fn Yearbook.remove_student(edit self, id: Int) {
+  claim if (old self).has_sound_ids() { @has_sound_ids() }
+
   @vote.students.retain(student => student.id != id)
   for edit title in @vote.titles { title.tally.swap_remove(id) }
   @rules.eligibility.retain(clause => clause.who != :student(id))
