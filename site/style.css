@@ -89,5 +89,6 @@ h2, h3 { font-family: var(--font-heading) }
   :root { --paper: #fff; --table: #fff }
   .cover, .beside, [role="tablist"], .choices, .rulings button { display: none !important }
   .desk { display: block; padding: 0 }
-  .sheet { box-shadow: none }
+  /* If only its padding ran over, Chromium would move all the cards to a second sheet. */
+  .sheet { padding-bottom: 0; box-shadow: none }
 }

@@ -31,3 +31,8 @@ text { fill: var(--foreground); font-size: 13px }
 @keyframes draw {
   from { stroke-dashoffset: 1.05 }
 }
+
+/* Paper doesn't scroll, so a long map shrinks to fit. */
+@media print {
+  .scroller > svg { min-width: 0 !important }
+}

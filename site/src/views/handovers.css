@@ -47,3 +47,7 @@ h4 { margin: 0; color: var(--title-ink); font: italic 700 1.02rem var(--font-hea
   .move { grid-template-columns: minmax(0, 1fr) }
   .faces { justify-content: start }
 }
+
+@media print {
+  .controls :is(button, input) { display: none }
+}

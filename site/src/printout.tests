@@ -1,0 +1,61 @@
+// What a printout has on it. test/printout.mjs checks how that falls on real sheets.
+import test_tabs { css, open_tab }
+import ./helpers { enter, open_screen, rule, winners }
+
+with test_tabs
+
+const card_parts = ".award :is(h3, .name, .caption, .stamp)"
+
+test "a printout has every card and open tie that the screen has, and nothing to press" {
+  tab = open_tab("/")
+  tab.set_dark_mode(each(false, true))
+  tab.click("Remove clause 4.1")
+  tab.click("Remove clause 4.1")
+  tab.click("Copy the minutes")
+  cards = tab.texts(css(card_parts))
+  expect tab.texts(css("mark")).size > 0 and tab.screen().contains("Copied the winners")
+
+  tab.resize(720, 1000)
+  tab.set_printing(true)
+  expect tab.texts(css(card_parts)) == cards
+  expect tab.texts(css(".award .stamp")) == [
+    "Needs a ruling", "Needs a ruling", "Needs a ruling", "Could change", "Could change",
+    "Could change", "Tied", "Could change", "Could change", "Could change",
+  ]
+  expect tab.texts(css(".tie h3"))
+    == ["Who gets Most Athletic?", "Which title does Maya Okafor keep?"]
+  expect tab.texts(css(".standing-line")) == ["6 of 10 titles awarded and 4 waiting on a ruling."]
+  expect tab.texts(css("button, input, select")) == tab.texts(css(".award h3"))
+  expect tab.texts(css("mark")).is_empty() and not tab.screen().contains("Copied the winners")
+  expect not tab.overflows_horizontally(css("html, .award :is(h3, p)"))
+}
+
+test "a printout lists the rulings, and says which isn't in use" {
+  tab = open_tab("/")
+  rule(tab, "Pick Marcus Bell")
+  tab.set_printing(true)
+  expect winners(tab)[6..8] == ["Marcus Bell", "Dev Patel"] and tab.count(css(".stamp")) == 0
+  expect tab.texts(css(".rulings li")) == ["Marcus Bell goes ahead of Lucy Tran for Most Athletic."]
+  expect tab.texts(css("button, input, select")) == tab.texts(css(".award h3"))
+
+  tab.set_printing(false)
+  tab.click("Add a clause on level votes")
+  tab.click("Whoever qualifies for the fewest titles")
+  tab.set_printing(true)
+  expect winners(tab)[6..8] == ["Lucy Tran", "Marcus Bell"]
+  expect tab.texts(css(".rulings small"))
+    == ["Not in use, because this exact tie doesn’t come up now."]
+}
+
+test "a printout of the handovers has every explanation, and the whole map" {
+  tab = open_tab("/")
+  rule(tab, "Pick Marcus Bell")
+  open_screen(tab, "handovers")
+  tab.resize(640, 1000)
+  explanations = tab.texts(css(".move p"))
+  expect explanations.size == 9 and tab.overflows_horizontally(css(".scroller"))
+  tab.set_printing(true)
+  expect tab.texts(css(".move p")) == explanations
+  expect not tab.overflows_horizontally(css("html, .scroller"))
+  expect tab.texts(css("button, input, select")).is_empty()
+}
