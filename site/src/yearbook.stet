@@ -134,6 +134,15 @@ pub fn Yearbook.redraw(edit self, student: Int) {
 pub fn Yearbook.remove_title(edit self, id: Int) {
   claim if (old self).has_sound_ids() { @has_sound_ids() }
 
+  // Every other title, clause and ruling stays as it was.
+  spec before = old self
+  claim @vote.titles == before.vote.titles.filter(title => title.id != id)
+  claim @rules.eligibility == before.rules.eligibility.filter(clause => clause.scope != :title(id))
+  claim @rules.minimums == before.rules.minimums.filter(clause => clause.scope != :title(id))
+  claim @rules.keeps == before.rules.keeps.filter(clause => clause != :named(id))
+  claim @rules.limit == before.rules.limit and @rules.tiebreaks == before.rules.tiebreaks
+  claim @rulings == before.rulings.filter(ruling => not is_about(ruling, id))
+
   @vote.titles.retain(title => title.id != id)
   for edit student in @vote.students {
     if student.wish == id { student.wish = none }
@@ -149,10 +158,23 @@ pub fn Yearbook.remove_title(edit self, id: Int) {
 pub fn Yearbook.remove_student(edit self, id: Int) {
   claim if (old self).has_sound_ids() { @has_sound_ids() }
 
+  // Every other student, clause and ruling stays as it was.
+  spec before = old self
+  claim @vote.students == before.vote.students.filter(student => student.id != id)
+  claim @rules == Rulebook { ..before.rules, eligibility: @rules.eligibility }
+  claim @rules.eligibility == before.rules.eligibility.filter(clause => clause.who != :student(id))
+  claim @rulings == before.rulings.filter(ruling => not is_about(ruling, id))
+
   @vote.students.retain(student => student.id != id)
   for edit title in @vote.titles { title.tally.swap_remove(id) }
   @rules.eligibility.retain(clause => clause.who != :student(id))
   @forget_rulings_on(id)
+}
+
+spec fn is_about(ruling: Ruling, id: Int) -> Bool {
+  ruling.tie.options.has(id) or match ruling.tie.subject {
+    :title(subject) | :student(subject) => subject == id
+  }
 }
 
 fn Yearbook.forget_rulings_on(edit self, id: Int) {

@@ -23,6 +23,13 @@ test "a group takes the spelling that's already in use" {
   expect book.vote.student(12).groups == ["Seniors", "Chess"]
 }
 
+test "removing a student takes away their votes, and nobody else's" {
+  var book = example.yearbook()
+  book.remove_student(1)
+  expect book.vote.titles.map(title => title.tally)
+    == example.yearbook().vote.titles.map(title => title.tally.filter((student, _) => student != 1))
+}
+
 type Step =
   | add_student
   | add_title
