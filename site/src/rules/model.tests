@@ -10,7 +10,7 @@ import ./vote { Student, Title, Vote, Votes }
 
 const size = 5
 
-fn random_vote(edit rng: random.Rng) -> Vote {
+pub fn random_vote(edit rng: random.Rng) -> Vote {
   var vote = Vote {}
   for id in 0..size {
     groups: List<Text> = if rng.below(2) == 0 { ["Band"] } else { [] }
@@ -23,7 +23,7 @@ fn random_vote(edit rng: random.Rng) -> Vote {
   vote
 }
 
-fn random_rules(edit rng: random.Rng) -> Rulebook {
+pub fn random_rules(edit rng: random.Rng) -> Rulebook {
   var keeps: List<Keep> = [
     :most_votes, :biggest_share, :biggest_lead, :own_wish, :last_in_line, :named(2),
   ]
@@ -236,7 +236,7 @@ fn Renumbering.ruling(self, made: Ruling) -> Ruling {
   Ruling { tie: @tie(made.tie), chosen: @options(made.tie, made.chosen) }
 }
 
-fn random_ruling(edit rng: random.Rng, ties: [Tie]) -> Ruling {
+pub fn random_ruling(edit rng: random.Rng, ties: [Tie]) -> Ruling {
   tie = ties[rng.below(ties.size)]
   var options = tie.options.keys()
   rng.shuffle(edit options)

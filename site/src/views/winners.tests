@@ -1,4 +1,6 @@
-import test_tabs { css, open_tab }
+import json
+import test_tabs { css, open_blank_tab, open_tab }
+import ../example
 import ../helpers { rule, winners }
 
 with test_tabs
@@ -70,4 +72,29 @@ test "the minutes have the winners, the open tie, the rulebook and the handovers
   ]
 
   expect lines.count(line => line.contains("gives it up")) == 6
+}
+
+test "a tie of four names all four, though the frame only has room for three" {
+  var book = example.yearbook()
+  book.set_votes(27, 6, 35)
+  book.set_votes(27, 10, 35)
+  tab = open_blank_tab()
+  tab.store(:local, "yearbook", json.encode(book))
+  tab.visit("/")
+  expect winners(tab)[6] == "Dev Patel, Lucy Tran, Marcus Bell and Omar Haddad"
+  expect tab.texts(css(".choice strong"))
+    == ["Pick Dev Patel", "Pick Lucy Tran", "Pick Marcus Bell", "Pick Omar Haddad"]
+}
+
+test "the minutes don't give a student titles that they still have to choose between" {
+  tab = open_tab("/")
+  tab.click("Remove clause 4.1")
+  tab.click("Remove clause 4.1")
+  tab.click("Copy the minutes")
+  copied = tab.copied() else panic("nothing was copied")
+  expect copied.lines()[1..4] == [
+    "Funniest: waiting on a ruling about Maya Okafor",
+    "Best Dressed: waiting on a ruling about Maya Okafor",
+    "Most Likely to Travel the World: waiting on a ruling about Maya Okafor",
+  ]
 }
