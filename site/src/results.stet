@@ -122,7 +122,6 @@ pub fn Results.leaders(self, title: Int, round: Int) -> List<Int> {
 // The leaders who were alone at the front of their lines after a round.
 pub fn Results.offers(self, round: Int) -> List<Entry> {
   claim if @book.vote.has_distinct_ids() { result == @awards.rounds[round].board.offers() } by {
-    stays_distinct(@awards, round)
     lone_leaders_are_offers(@awards.rounds[round].board)
   }
 

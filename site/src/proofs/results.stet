@@ -4,10 +4,7 @@ proof fn stays_distinct(decided: Awards, round: Int) {
   require are_distinct(decided.entries), 0 <= round < decided.rounds.size
   claim are_distinct(decided.rounds[round].board.line)
 
-  if round > 0 {
-    stays_distinct(decided, round - 1)
-    prove decided.rounds[round].comes_after(decided.rounds[round - 1].board)
-  }
+  if round > 0 { stays_distinct(decided, round - 1) }
 }
 
 // Those who have been released up to a round are those who are missing from its board.
@@ -65,12 +62,6 @@ proof fn is_offer_if_alone(board: Board, entry: Entry) {
         other => other.title == entry.title and other != entry and not board.is_ahead(entry, other)
       ) is some(rival) {
     prove board.is_leader(rival)
-    counting.count_shrinks(
-      board.line,
-      rival,
-      other => other == entry,
-      other => board.is_leader(other) and other.title == entry.title,
-    )
   }
 }
 
@@ -111,9 +102,6 @@ proof fn leaders_tell_fate(decided: Awards, title: Int, students: [Int]) {
     }
 
     prove every entry in leaders { board.line.has(entry) and students.has(entry.student) }
-    prove every id in students {
-      any entry in leaders { entry.student == id }
-    }
 
     prove every id: Int {
       students.has(id) == any entry in board.line {
@@ -129,8 +117,6 @@ proof fn keeps_a_full_hand(decided: Awards, round: Int, released: Entry) {
   claim decided.rounds[round - 1].board.offers().count(
     offer => offer.is_preferred_to(released) and not decided.rounds[round].released.has(offer)
   ) >= decided.board.limit
-
-  prove decided.rounds[round].comes_after(decided.rounds[round - 1].board)
 
   surplus_leaves_full_hands(
     decided.rounds[round - 1].board,

@@ -117,11 +117,6 @@ pub fn Board.after_ruling(self, ruling: Ruling, released: [Entry]) -> Board {
 
   line = @line.filter(entry => not released.has(entry))
   next = Board { limit: @limit, line, rulings: copy @rulings + [ruling] }
-  prove every entry in @line {
-    if ruling.tie.subject == :title(entry.title) { not @is_offer(entry) }
-  } by {
-    open_title_has_no_offer(self, ruling.tie, entry)
-  }
 
   proof ruling_is_fair(self, next, ruling, released)
   next
@@ -140,10 +135,6 @@ pub fn Board.ties(self) -> List<Tie> {
     if @is_offer(entry) { @is_leader(entry) }
   }
 
-  prove every entry in @line {
-    if @is_tied(entry) or @is_undecided(entry) { waiting.has(entry) }
-  }
-
   @ties_for_titles(level) + @ties_for_students(undecided, winners)
 }
 
@@ -160,11 +151,6 @@ fn Board.ties_for_titles(self, level: [Entry]) -> List<Tie> {
   }
 
   titles = Set.of(level.map(entry => entry.title)).into_list()
-  prove every title in titles {
-    any entry in level { entry.title == title }
-  }
-
-  prove every entry in level { titles.has(entry.title) }
   titles.map(title => tie_for_title(title, level))
 }
 

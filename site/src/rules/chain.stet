@@ -1,7 +1,6 @@
 // Passes each released title down its line, a round at a time, until nothing moves.
 import ./board { Board, Entry, are_distinct }
 import ./clauses { Limit }
-import ./counting
 import ./ruling { Ruling, Tie }
 
 part proofs/chain
@@ -109,12 +108,6 @@ pub fn follow_chain(entries: [Entry], limit: Limit, rulings: [Ruling]) -> Chain 
       released = board.released_by(ruling)
       board = board.after_ruling(ruling, released)
       rounds.push(round_for(board, ruling, released))
-      proof counting.count_shrinks(
-        rulings,
-        ruling,
-        each => not board.rulings.has(each),
-        each => not before.rulings.has(each),
-      )
     }
 
     prove if are_distinct(entries) { board.obeys_all() } by {

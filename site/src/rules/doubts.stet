@@ -28,11 +28,9 @@ fn entries_at_risk(board: Board) -> List<Entry> {
 
   var may_go = List<Entry>(), remaining = copy board
   loop {
-    invariant may_go == board.line.filter(entry => may_go.has(entry))
+    // Whatever is doubted stays doubted, so each pass doubts more until one finds nothing new.
     invariant every entry in may_go { is_crowded(board, may_go, entry) }
-    invariant identical(remaining.rulings, board.rulings)
     invariant every entry in remaining.line { board.line.has(entry) }
-    invariant every entry in board.line { remaining.line.has(entry) or may_go.has(entry) }
     decreases board.line.size - may_go.size
 
     // A title may reach anyone who is only behind students that may give it up.

@@ -2,7 +2,6 @@
 // the code that it judges. No name or position is read here, and an id is only compared with
 // another.
 import ./clauses { Keep, Rulebook, Tiebreak, has_minimum, is_eligible }
-import ./counting
 import ./vote { Student, Title, Vote }
 
 pub spec fn votes_of(title: Title, student: Student) -> Int { title.tally.get(student.id) else 0 }
@@ -104,11 +103,6 @@ pub proof fn twin_titles_are_level(
     each => is_follower(rules, one, student, each),
     each => is_follower(rules, other, student, each),
   )
-  prove every clause in rules.keeps {
-    keep_value(vote, rules, one, student, clause) == keep_value(vote, rules, other, student, clause)
-  } by {
-    cases clause
-  }
 }
 
 // A share is scored by counting the student's smaller ones, which ranks them as the fractions do.
@@ -126,59 +120,18 @@ pub proof fn shares_rank_exactly(
     == (keep_value(vote, rules, title, student, :biggest_share)
       > keep_value(vote, rules, other, student, :biggest_share))
 
+  // Whichever share is the bigger also beats every share that the other one beats.
   if has_bigger_share(student, title, other) {
     prove every each in vote.titles {
       if qualifies(rules, each, student) and has_bigger_share(student, other, each) {
         has_bigger_share(student, title, each)
       }
-    } by {
-      shares_are_ordered(student, title, other, each)
     }
-
-    counting.count_shrinks(
-      vote.titles,
-      other,
-      each => qualifies(rules, each, student) and has_bigger_share(student, other, each),
-      each => qualifies(rules, each, student) and has_bigger_share(student, title, each),
-    )
   } else {
     prove every each in vote.titles {
       if qualifies(rules, each, student) and has_bigger_share(student, title, each) {
         has_bigger_share(student, other, each)
       }
-    } by {
-      shares_are_ordered(student, other, title, each)
     }
-
-    counting.count_grows(
-      vote.titles,
-      each => qualifies(rules, each, student) and has_bigger_share(student, title, each),
-      each => qualifies(rules, each, student) and has_bigger_share(student, other, each),
-    )
   }
-}
-
-proof fn shares_are_ordered(student: Student, high: Title, middle: Title, low: Title) {
-  require votes_of(high, student) > 0, votes_of(middle, student) > 0, votes_of(low, student) > 0
-  require not has_bigger_share(student, middle, high), has_bigger_share(student, middle, low)
-  claim has_bigger_share(student, high, low)
-
-  fractions_are_ordered(
-    votes_of(high, student),
-    high.tally.values().sum(),
-    votes_of(middle, student),
-    middle.tally.values().sum(),
-    votes_of(low, student),
-    low.tally.values().sum(),
-  )
-}
-
-// If a/b >= c/d > e/f, then a/b > e/f.
-proof fn fractions_are_ordered(a: Int, b: Int, c: Int, d: Int, e: Int, f: Int) {
-  require a > 0, c > 0, e > 0, a * d >= c * b, c * f > e * d
-  claim a * f > e * b
-
-  prove a * (c * f) > a * (e * d)
-  prove e * (a * d) >= e * (c * b)
-  prove c * (a * f) > c * (e * b)
 }

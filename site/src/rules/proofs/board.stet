@@ -77,12 +77,6 @@ proof fn hand_stays_full(
       offer => before.is_offer(offer) and offer.is_as_good_as(gone) and not released.has(offer),
       offer => not released.has(offer) and after.is_offer(offer) and in_hand(offer),
     )
-  } else {
-    count_grows(
-      before.line,
-      offer => before.is_offer(offer) and in_hand(offer),
-      offer => not released.has(offer) and after.is_offer(offer) and in_hand(offer),
-    )
   }
 }
 
@@ -168,11 +162,6 @@ proof fn ruling_is_fair(before: Board, after: Board, ruling: Ruling, released: [
     )
     hands_stay_full(before, after, released, gone)
   }
-}
-
-proof fn open_title_has_no_offer(board: Board, tie: Tie, entry: Entry) {
-  require board.is_open(tie), board.line.has(entry), tie.subject == :title(entry.title)
-  claim not board.is_offer(entry)
 }
 
 // A line that has anyone in it has someone at its front.
@@ -406,14 +395,6 @@ spec fn kept_offers(board: Board, ruling: Ruling, entry: Entry) -> Int {
 proof fn counts_kept_offers(board: Board, ruling: Ruling, released: [Entry], entry: Entry) {
   require every gone in released { ruling.releases(gone.title, gone.student) }
   claim kept_offers(board, ruling, entry) <= board.good_offers_beside(released, entry)
-
-  count_grows(
-    board.line,
-    offer => board.is_offer(offer)
-      and not ruling.releases(offer.title, offer.student)
-      and offer.is_as_good_as(entry),
-    offer => board.is_offer(offer) and offer.is_as_good_as(entry) and not released.has(offer),
-  )
 }
 
 proof fn finds_the_released(board: Board, ruling: Ruling) {

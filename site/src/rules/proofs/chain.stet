@@ -49,7 +49,6 @@ proof fn goes_ahead(before: Board, after: Board, ruling: Ruling, entry: Entry, r
   claim after.is_ahead(entry, rival)
   claim rival.standing != entry.standing or ruling.tie.options.has(rival.student)
 
-  prove rival.student != entry.student
   prove not before.is_offer(rival)
   prove not before.is_picked(entry) and not before.is_picked(rival)
   prove not ruling.chosen.has(rival.student)
@@ -112,10 +111,7 @@ proof fn rulings_so_far(rounds: [Round], entries: [Entry], board: Board, last: I
     }
   }
 
-  if last > 0 {
-    rulings_so_far(rounds, entries, board, last - 1)
-    prove rounds[last].comes_after(rounds[last - 1].board)
-  }
+  if last > 0 { rulings_so_far(rounds, entries, board, last - 1) }
 }
 
 pub proof fn is_picked_over(board: Board, winner: Entry, rival: Entry) {
@@ -128,12 +124,5 @@ pub proof fn is_picked_over(board: Board, winner: Entry, rival: Entry) {
       and ruling.chosen.has(winner.student)
       and ruling.tie.options.has(rival.student)
       and not ruling.chosen.has(rival.student)
-  }
-
-  prove board.is_ahead(winner, rival)
-
-  if board.rulings.first_where(ruling => ruling.picks(winner.title, winner.student))
-      is some(ruling) {
-    prove board.obeys(ruling)
   }
 }

@@ -40,15 +40,6 @@ proof fn finds_the_crowded(board: Board, remaining: Board, may_go: [Entry]) {
     remaining.is_leader(entry) == is_reachable(board, may_go, entry)
   }
 
-  filter_same(
-    board.line,
-    entry => remaining.is_leader(entry),
-    entry => is_reachable(board, may_go, entry),
-  )
-  prove every entry in board.line {
-    reachable.count(other => other.is_as_good_as(entry)) == rivals(board, may_go, entry)
-  }
-
   counting.filter_twice(
     board.line,
     entry => remaining.is_leader(entry),
@@ -76,11 +67,6 @@ proof fn doubt_grows(board: Board, may_go: [Entry], crowded: [Entry]) {
   claim if crowded.size == may_go.size { is_worst_case(board, may_go) }
 
   filter_same(board.line, entry => is_crowded(board, may_go, entry), entry => crowded.has(entry))
-  counting.count_grows(
-    board.line,
-    entry => may_go.has(entry),
-    entry => is_crowded(board, may_go, entry),
-  )
   if board.line.first_where(entry => is_crowded(board, may_go, entry) and not may_go.has(entry))
       is some(extra) {
     counting.count_shrinks(
@@ -110,18 +96,11 @@ proof fn starts_the_same(now: Awards, later: Awards, rulings: [Ruling], so_far: 
   if at > 0 {
     starts_the_same(now, later, rulings, so_far, at - 1)
     before = now.rounds[at - 1].board
-    prove now.rounds[at].comes_after(before)
     prove every ruling in rulings { not later.board.is_open(ruling.tie) } by {
       is_asked(later.board, later.ties, ruling.tie)
     }
 
     prove not identical(before, later.board)
-    prove at < later.rounds.size
-    prove later.rounds[at].comes_after(before)
-    prove (now.rounds[at].ruling is none) == (later.rounds[at].ruling is none)
-    prove identical(now.rounds[at].ruling, later.rounds[at].ruling)
-    prove now.rounds[at].released == later.rounds[at].released
-    prove identical(now.rounds[at].board.rulings, later.rounds[at].board.rulings)
   }
 }
 
@@ -133,16 +112,6 @@ spec fn is_foreseen(board: Board, first: Board, may_go: [Entry]) -> Bool {
       first.line.has(entry) and (board.is_offer(entry) or not first.is_offer(entry))
     }
     and every entry in first.line { board.line.has(entry) or may_go.has(entry) }
-}
-
-proof fn leaders_are_reachable(board: Board, first: Board, may_go: [Entry], entry: Entry) {
-  require first.obeys_all(), is_foreseen(board, first, may_go)
-  require board.line.has(entry), board.is_leader(entry)
-  claim is_reachable(first, may_go, entry)
-
-  prove every other in first.line {
-    if first.is_picked(other) { first.is_offer(other) }
-  }
 }
 
 // An entry that's at the front of its line is crowded if too many others there are as good.
@@ -159,8 +128,6 @@ proof fn counts_rivals(board: Board, first: Board, may_go: [Entry], entry: Entry
 
   prove every other in board.line {
     if board.is_leader(other) { is_reachable(first, may_go, other) }
-  } by {
-    leaders_are_reachable(board, first, may_go, other)
   }
 
   counting.count_fits(
@@ -170,11 +137,6 @@ proof fn counts_rivals(board: Board, first: Board, may_go: [Entry], entry: Entry
     first.line,
     other => is_reachable(first, may_go, other) and other.is_as_good_as(entry),
     other => other.title,
-  )
-  counting.count_grows(
-    board.line,
-    other => board.is_offer(other) and other.is_as_good_as(entry),
-    other => board.is_leader(other) and other.is_as_good_as(entry),
   )
   counting.count_shrinks(
     board.line,

@@ -143,41 +143,14 @@ proof fn followers_match(
   followers = vote.students.filter(other => meaning.is_follower(rules, title, student, other))
   prove every other in behind {
     any follower in followers { votes_of(title, follower) == other.votes }
-  } by {
-    has_student(other, runners, vote, rules, title)
   }
 
   prove every follower in followers {
     any other in behind { votes_of(title, follower) == other.votes }
-  } by {
-    has_runner(runners, vote, rules, title, follower)
   }
 
   counting.same_max(
     behind.map(other => other.votes),
     followers.map(other => votes_of(title, other)),
   )
-}
-
-proof fn has_student(runner: Runner, runners: [Runner], vote: Vote, rules: Rulebook, title: Title) {
-  require vote.has_distinct_ids(), are_runners_of(runners, vote, rules)
-  require runners.has(runner), runner.title == title.id
-  require any each in vote.titles { identical(each, title) }
-  claim any student in vote.students {
-    student.id == runner.student
-      and votes_of(title, student) == runner.votes
-      and qualifies(rules, title, student)
-  }
-}
-
-proof fn has_runner(
-  runners: [Runner],
-  vote: Vote,
-  rules: Rulebook,
-  title: Title,
-  student: Student,
-) {
-  require are_runners_of(runners, vote, rules), qualifies(rules, title, student)
-  require vote.students.has(student), any each in vote.titles { identical(each, title) }
-  claim any runner in runners { is_runner_for(runner, vote, title, student) }
 }
