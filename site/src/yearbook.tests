@@ -30,6 +30,13 @@ test "removing a student takes away their votes, and nobody else's" {
     == example.yearbook().vote.titles.map(title => title.tally.filter((student, _) => student != 1))
 }
 
+test "removing a title takes away the wishes for it, and no others" {
+  var book = example.yearbook()
+  book.set_wish(2, 22)
+  book.remove_title(23)
+  expect book.vote.students[..2].map(student => student.wish) == [none, some(22)]
+}
+
 type Step =
   | add_student
   | add_title
