@@ -1,4 +1,5 @@
 import ./example
+import ./results { Results }
 import ./saved
 
 test "commas, semicolons and tabs all do, with or without a header" {
@@ -32,4 +33,12 @@ test "whatever can be read can be applied" (cells: List<(Text, Text, Votes, Text
   var book = example.yearbook()
   apply(edit book, lines)
   expect saved.is_sound(book)
+}
+
+test "a stray space in a name doesn't win a student a second award" {
+  var book = Yearbook {}
+  book.rules.keeps = [:most_votes]
+  apply(edit book, read("Funniest,Ana Reyes,9\nKindest,Ana  Reyes,7\nKindest,Ben Cole,4"))
+  outcome = Results(book)
+  expect book.vote.titles.map(title => outcome.holders(title.id)) == ["Ana Reyes", "Ben Cole"]
 }
