@@ -47,7 +47,7 @@ fn is_header(cells: [Text]) -> Bool {
 }
 
 fn line_from(cells: [Text], number: Int) -> Line {
-  if cells.size < 3 or cells[0].is_empty() or cells[1].is_empty() {
+  if cells.size < 3 or words.is_blank(cells[0]) or words.is_blank(cells[1]) {
     fail BadLine { number, reason: "needs a title, a student and a number of votes" }
   }
 
@@ -68,8 +68,10 @@ fn line_from(cells: [Text], number: Int) -> Line {
 pub fn apply(edit book: Yearbook, lines: [Line]) {
   claim if (old book).has_sound_ids() { book.has_sound_ids() }
 
-  var titles = Map.of(book.vote.titles, title => (words.sort_key(title.name), title.id))
-  var students = Map.of(book.vote.students, student => (words.sort_key(student.name), student.id))
+  // If a saved yearbook has two names that read alike, the earlier one gets the votes.
+  var titles = Map.of(book.vote.titles.reversed(), title => (words.sort_key(title.name), title.id))
+  var students =
+    Map.of(book.vote.students.reversed(), student => (words.sort_key(student.name), student.id))
   named = Set.of(lines.map(line => words.sort_key(line.title)))
   for edit title in book.vote.titles {
     if named.has(words.sort_key(title.name)) { title.tally.clear() }

@@ -7,7 +7,22 @@ pub fn listed(items: [Text]) -> Text {
   "{items[..items.size - 1].join(", ")} and {items[items.size - 1]}"
 }
 
-pub fn sort_key(name: Str) -> Text { unicode.name_key(name) }
+// Names that read alike have the same key. A page draws any run of spaces as one, and each keyboard
+// has its own apostrophe and hyphen.
+pub fn sort_key(name: Str) -> Text {
+  var plain = ""
+  for letter in name.chars {
+    match letter {
+      '‘' | '’' | 'ʼ' => plain.add("'")
+      '\u{2010}'..='\u{2015}' => plain.add("-")
+      else => if not unicode.is_default_ignorable(letter) { plain.push_char(letter) }
+    }
+  }
+
+  unicode.name_key(unicode.words(plain).join(" "))
+}
+
+pub fn is_blank(name: Str) -> Bool { sort_key(name).is_empty() }
 
 pub fn is_same_name(name: Str, other: Str) -> Bool { sort_key(name) == sort_key(other) }
 

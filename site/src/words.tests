@@ -1,5 +1,7 @@
 // Names that a reader can't tell apart have to be one name, wherever they're typed or pasted.
+import ./example
 import ./pasted { Line }
+import ./saved
 import ./yearbook { NameProblem, Yearbook }
 
 // The ways in which a keyboard, a phone or a spreadsheet may write each part of one name.
@@ -50,4 +52,14 @@ test "a name that can't be seen is blank" {
   expect pasted.read("Funniest,{name},1") fails _
   book.set_groups(book.add_student("Ana"), [name])
   expect book.groups().is_empty()
+}
+
+test "a yearbook that was saved with two spellings of a name keeps to the first" {
+  var book = example.yearbook()
+  book.vote.students[11].name = "Ivy  Chen"
+  book.vote.students[0].groups = ["Yearbook  staff"]
+  expect saved.is_sound(book)
+  pasted.apply(edit book, pasted.read("Funniest,Ivy Chen,50,Band"))
+  expect book.vote.titles[0].votes_for(11) == 50
+  expect book.vote.student(11).groups == ["Seniors", "Yearbook staff", "Band"]
 }

@@ -41,9 +41,9 @@ pub type NameProblem = blank | taken(Text)
 
 // Explanations go by name, so two students or two titles can't share one.
 fn checked_name(typed: Str, others: [Text]) -> Text {
-  name = unicode.trim(typed)
-  if name.is_empty() { fail NameProblem.blank }
-  if others.first_where(other => words.is_same_name(other, name)) is some(other) {
+  (name, key) = (unicode.trim(typed), words.sort_key(typed))
+  if words.is_blank(name) { fail NameProblem.blank }
+  if others.first_where(other => words.sort_key(other) == key) is some(other) {
     fail NameProblem.taken(other)
   }
 
@@ -103,16 +103,19 @@ pub fn Yearbook.set_votes(edit self, title: Int, student: Int, votes: Votes) {
 }
 
 // A group that's already known keeps its spelling, so that "seniors" meets a clause about
-// "Seniors".
+// "Seniors". A saved yearbook may have two spellings of one group, so an exact match comes first.
 pub fn Yearbook.set_groups(edit self, student: Int, typed: [Text]) {
   claim if (old self).has_sound_ids() { @has_sound_ids() }
 
   var known = @groups(), chosen = Set<Text>()
   for text in typed {
     name = unicode.trim(text)
-    if name.is_empty() { continue }
-    known.push(name)
-    chosen.add(known.first_where(group => words.is_same_name(group, name)) else name)
+    if words.is_blank(name) { continue }
+    spelling = known.first_where(group => group == name)
+      else known.first_where(group => words.is_same_name(group, name))
+      else name
+    chosen.add(spelling)
+    known.push(spelling)
   }
 
   @student(student).groups = chosen.into_list()
