@@ -69,3 +69,12 @@ test "a released title is left empty before it goes below the minimum" {
   awards = decide(vote_of([[40, 0, 0], [30, 9, 0], [20, 0, 10]]), rules, [])
   expect [0, 1, 2].map(title => awards.winner_of(title)) == [some(ana), none, some(cy)]
 }
+
+test "a title can't be passed back to a student who went first on level votes" {
+  // Ben goes ahead of Ana for title 1, and gives it up for title 2. That leaves Ana last in line.
+  vote = vote_of([[20, 0, 18], [9, 9, 0], [0, 30, 0]])
+  keep = each(Keep.last_in_line, :biggest_lead)
+  rules = Rulebook { keeps: [keep, :most_votes], tiebreaks: [:in_group("Seniors")] }
+  awards = decide(vote, rules, [])
+  expect [0, 1, 2].map(title => awards.winner_of(title)) == [some(cy), some(ana), some(ben)]
+}
