@@ -36,7 +36,7 @@ pub spec fn keep_value(
   student: Student,
   clause: Keep,
 ) -> Int {
-  followers = vote.students.filter(other => is_follower(rules, title, student, other))
+  followers = vote.students.filter(other => is_follower(vote, rules, title, student, other))
   match clause {
     :most_votes => votes_of(title, student)
     :biggest_share => vote.titles.count(
@@ -50,11 +50,17 @@ pub spec fn keep_value(
   }
 }
 
-// Someone else who qualifies for the title, and has no more votes for it than the student has.
-pub spec fn is_follower(rules: Rulebook, title: Title, student: Student, other: Student) -> Bool {
+// Someone else who qualifies for the title, and isn't ahead of the student in its line.
+pub spec fn is_follower(
+  vote: Vote,
+  rules: Rulebook,
+  title: Title,
+  student: Student,
+  other: Student,
+) -> Bool {
   other.id != student.id
     and qualifies(rules, title, other)
-    and votes_of(title, other) <= votes_of(title, student)
+    and standing_of(vote, rules, title, other) <= standing_of(vote, rules, title, student)
 }
 
 pub spec fn has_bigger_share(student: Student, title: Title, other: Title) -> Bool {
@@ -100,8 +106,8 @@ pub proof fn twin_titles_are_level(
 
   filter_same(
     vote.students,
-    each => is_follower(rules, one, student, each),
-    each => is_follower(rules, other, student, each),
+    each => is_follower(vote, rules, one, student, each),
+    each => is_follower(vote, rules, other, student, each),
   )
 }
 

@@ -60,7 +60,7 @@ fn Model.qualifies(self, title: Int, student: Int) -> Bool {
   votes >= max(1, flat.amount)
 }
 
-fn Model.standing(self, title: Int, student: Int) -> List<F64> {
+fn Model.rank(self, title: Int, student: Int) -> List<F64> {
   everyone = List.filled_by(size, id => id)
   scores = @rules.tiebreaks.map(clause => match clause {
     :most_votes_overall => F64(everyone.sum(each => @votes(each, student)))
@@ -68,14 +68,19 @@ fn Model.standing(self, title: Int, student: Int) -> List<F64> {
     :in_group(_) => if @is_in_band(student) { 1.0 } else { 0.0 }
   })
 
-  [F64(@votes(title, student))] + scores + [@lots[title * size + student]]
+  [F64(@votes(title, student))] + scores
+}
+
+fn Model.standing(self, title: Int, student: Int) -> List<F64> {
+  @rank(title, student) + [@lots[title * size + student]]
 }
 
 fn Model.liking(self, title: Int, student: Int) -> List<F64> {
   votes = @votes(title, student)
   var next = 0
   for other in 0..size {
-    if other != student and @qualifies(title, other) and @votes(title, other) <= votes {
+    is_ahead = is_higher(@rank(title, other), @rank(title, student))
+    if other != student and @qualifies(title, other) and not is_ahead {
       next = max(next, @votes(title, other))
     }
   }

@@ -58,9 +58,28 @@ pub spec fn are_scored_by(entries: [Entry], vote: Vote, rules: Rulebook) -> Bool
   }
 }
 
+// A title only moves down its line. So it has somebody to pass to just when another entry stands no
+// higher, and the clause that's meant to keep it from going empty has to go by that.
+pub spec fn finds_the_last_in_line(entries: [Entry], rules: Rulebook) -> Bool {
+  every entry in entries {
+    every at in 0..rules.keeps.size {
+      if rules.keeps[at] == :last_in_line {
+        can_pass = any other in entries {
+          other.title == entry.title
+            and other.student != entry.student
+            and other.standing <= entry.standing
+        }
+
+        entry.liking.get(at) == Int(not can_pass)
+      }
+    }
+  }
+}
+
 pub fn entries_for(vote: Vote, rules: Rulebook) -> List<Entry> {
   claim are_entries_of(result, vote, rules)
   claim if vote.has_distinct_ids() { are_distinct(result) and are_scored_by(result, vote, rules) }
+  claim finds_the_last_in_line(result, rules)
 
   runners = runners_for(vote, rules)
   runners.map(runner => runner.entry(rules, runners))

@@ -131,7 +131,7 @@ proof fn followers_match(
   require vote.students.has(student), is_among(runner, runners, vote, rules, title, student)
   claim runner.next_best_votes(runners)
     == vote.students
-      .filter(other => meaning.is_follower(rules, title, student, other))
+      .filter(other => meaning.is_follower(vote, rules, title, student, other))
       .map(other => votes_of(title, other))
       .max()
 
@@ -140,7 +140,7 @@ proof fn followers_match(
       and other.student != runner.student
       and other.votes <= runner.votes
   )
-  followers = vote.students.filter(other => meaning.is_follower(rules, title, student, other))
+  followers = vote.students.filter(other => meaning.is_follower(vote, rules, title, student, other))
   prove every other in behind {
     any follower in followers { votes_of(title, follower) == other.votes }
   }
