@@ -1,5 +1,5 @@
 // Finds who qualifies for each title, and scores them by the clauses.
-import ./board { Entry, are_distinct }
+import ./board { Entry, Score, are_distinct }
 import ./clauses { Keep, Rulebook, Tiebreak }
 import ./counting
 import ./meaning { qualifies, votes_of }
@@ -7,15 +7,14 @@ import ./vote { Student, Title, Vote }
 
 part proofs/scores
 
-// A student who qualifies for a title, with all that a clause may look at. Names are left out, so
-// that no clause can go by them.
+// A student who qualifies for a title, with all that a keep clause may look at. Names are left out,
+// so that no clause can go by them.
 data Runner {
   title: Int,
   student: Int,
   votes: Int,
   votes_cast: Int,
-  votes_overall: Int,
-  groups: List<Text>,
+  standing: Score,
   is_wish: Bool,
 }
 
@@ -99,13 +98,13 @@ fn runners_for(vote: Vote, rules: Rulebook) -> List<Runner> {
 fn runners_in(vote: Vote, rules: Rulebook, title: Title) -> List<Runner> {
   claim every runner in result {
     any student in vote.students {
-      is_runner_for(runner, vote, title, student) and qualifies(rules, title, student)
+      is_runner_for(runner, vote, rules, title, student) and qualifies(rules, title, student)
     }
   }
 
   claim every student in vote.students {
     if qualifies(rules, title, student) {
-      any runner in result { is_runner_for(runner, vote, title, student) }
+      any runner in result { is_runner_for(runner, vote, rules, title, student) }
     }
   }
 
@@ -113,14 +112,14 @@ fn runners_in(vote: Vote, rules: Rulebook, title: Title) -> List<Runner> {
 
   var runners = List<Runner>()
   for student in vote.students {
-    if rules.bar(title, student) is none { runners.push(runner_of(vote, title, student)) }
+    if rules.bar(title, student) is none { runners.push(runner_of(vote, rules, title, student)) }
   }
 
   runners
 }
 
 fn Runner.entry(self, rules: Rulebook, runners: [Runner]) -> Entry {
-  claim result.title == @title and result.student == @student and result.standing.first() == @votes
+  claim result.title == @title and result.student == @student and result.standing == @standing
   claim every vote: Vote {
     every title in vote.titles {
       every student in vote.students {
@@ -135,44 +134,32 @@ fn Runner.entry(self, rules: Rulebook, runners: [Runner]) -> Entry {
   Entry {
     title: @title,
     student: @student,
-    standing: [@votes] + rules.tiebreaks.map(clause => @tiebreak_score(clause, runners)),
+    standing: @standing,
     liking: rules.keeps.map(clause => @keep_score(clause, runners)),
   }
 }
 
-fn runner_of(vote: Vote, title: Title, student: Student) -> Runner {
-  claim is_runner_for(result, vote, title, student)
+fn runner_of(vote: Vote, rules: Rulebook, title: Title, student: Student) -> Runner {
+  claim is_runner_for(result, vote, rules, title, student)
 
+  votes = Int(title.votes_for(student.id))
   Runner {
     title: title.id,
     student: student.id,
-    votes: title.votes_for(student.id),
+    votes,
     votes_cast: title.total(),
-    votes_overall: vote.titles.sum(each => each.votes_for(student.id)),
-    groups: student.groups,
+    standing: [votes] + rules.tiebreaks.map(clause => tiebreak_score(vote, rules, student, clause)),
     is_wish: student.wish == title.id,
   }
 }
 
-fn Runner.tiebreak_score(self, clause: Tiebreak, runners: [Runner]) -> Int {
-  claim every vote: Vote {
-    every rules: Rulebook {
-      every title in vote.titles {
-        every student in vote.students {
-          if is_among(self, runners, vote, rules, title, student) {
-            result == meaning.tiebreak_value(vote, rules, student, clause)
-          }
-        }
-      }
-    }
-  } by {
-    chances_match(self, runners, vote, rules, title, student)
-  }
+fn tiebreak_score(vote: Vote, rules: Rulebook, student: Student, clause: Tiebreak) -> Int {
+  claim result == meaning.tiebreak_value(vote, rules, student, clause)
 
   match clause {
-    :most_votes_overall => @votes_overall
-    :fewest_chances => -runners.count(other => other.student == @student)
-    :in_group(name) => Int(@groups.has(name))
+    :most_votes_overall => vote.titles.sum(title => title.votes_for(student.id))
+    :fewest_chances => -vote.titles.count(title => rules.bar(title, student) is none)
+    :in_group(name) => Int(student.groups.has(name))
   }
 }
 
@@ -210,7 +197,9 @@ fn Runner.has_bigger_share(self, other: Runner) -> Bool {
 // The most votes among the others who qualify for the title and aren't ahead of this runner.
 fn Runner.next_best_votes(self, runners: [Runner]) -> Int? {
   runners
-    .filter(other => other.title == @title and other.student != @student and other.votes <= @votes)
+    .filter(
+      other => other.title == @title and other.student != @student and other.standing <= @standing
+    )
     .map(other => other.votes)
     .max()
 }

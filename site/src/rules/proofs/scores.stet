@@ -1,12 +1,17 @@
 part of scores
 
-spec fn is_runner_for(runner: Runner, vote: Vote, title: Title, student: Student) -> Bool {
+spec fn is_runner_for(
+  runner: Runner,
+  vote: Vote,
+  rules: Rulebook,
+  title: Title,
+  student: Student,
+) -> Bool {
   runner.title == title.id
     and runner.student == student.id
     and runner.votes == votes_of(title, student)
     and runner.votes_cast == title.tally.values().sum()
-    and runner.votes_overall == vote.titles.sum(each => votes_of(each, student))
-    and runner.groups == student.groups
+    and runner.standing == meaning.standing_of(vote, rules, title, student)
     and runner.is_wish == (student.wish == title.id)
 }
 
@@ -14,14 +19,14 @@ spec fn are_runners_of(runners: [Runner], vote: Vote, rules: Rulebook) -> Bool {
   every runner in runners {
     any title in vote.titles {
       any student in vote.students {
-        is_runner_for(runner, vote, title, student) and qualifies(rules, title, student)
+        is_runner_for(runner, vote, rules, title, student) and qualifies(rules, title, student)
       }
     }
   }
     and every title in vote.titles {
       every student in vote.students {
         if qualifies(rules, title, student) {
-          any runner in runners { is_runner_for(runner, vote, title, student) }
+          any runner in runners { is_runner_for(runner, vote, rules, title, student) }
         }
       }
     }
@@ -39,7 +44,7 @@ spec fn is_among(
   vote.has_distinct_ids()
     and are_runners_of(runners, vote, rules)
     and runners.all_distinct(each => (each.title, each.student))
-    and is_runner_for(runner, vote, title, student)
+    and is_runner_for(runner, vote, rules, title, student)
 }
 
 // A student's runners can be counted by going through the titles instead.
@@ -55,7 +60,9 @@ proof fn count_by_titles(
   require runners.all_distinct(each => (each.title, each.student))
   require every runner in runners {
     every title in vote.titles {
-      if is_runner_for(runner, vote, title, student) { runner_test(runner) == title_test(title) }
+      if is_runner_for(runner, vote, rules, title, student) {
+        runner_test(runner) == title_test(title)
+      }
     }
   }
 
@@ -78,21 +85,6 @@ proof fn count_by_titles(
     runner => runner.student == student.id and runner_test(runner),
     runner => runner.title,
   )
-}
-
-proof fn chances_match(
-  runner: Runner,
-  runners: [Runner],
-  vote: Vote,
-  rules: Rulebook,
-  title: Title,
-  student: Student,
-) {
-  require vote.students.has(student), is_among(runner, runners, vote, rules, title, student)
-  claim runners.count(other => other.student == runner.student)
-    == vote.titles.count(each => qualifies(rules, each, student))
-
-  count_by_titles(runners, vote, rules, student, _ => true, _ => true)
 }
 
 proof fn shares_match(
@@ -138,7 +130,7 @@ proof fn followers_match(
   behind = runners.filter(
     other => other.title == runner.title
       and other.student != runner.student
-      and other.votes <= runner.votes
+      and other.standing <= runner.standing
   )
   followers = vote.students.filter(other => meaning.is_follower(vote, rules, title, student, other))
   prove every other in behind {
