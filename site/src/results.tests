@@ -6,7 +6,7 @@ import ./rules/model { random_rules, random_ruling, random_vote }
 import ./story
 
 // A random yearbook, in which the committee has made up to three rulings.
-fn random_results(seed: u64) -> Results {
+pub fn random_results(seed: u64) -> Results {
   var rng = random.new(seed)
   var book = Yearbook { vote: random_vote(edit rng), rules: random_rules(edit rng) }
   for _ in 0..rng.below(4) {
