@@ -42,7 +42,35 @@ pub fn of_keep(results: Results, clause: Int) -> Text {
     )
   }
 
-  if decided == 0 { no_effect } else { "Decides {decided.with_noun("handover", "handovers")}" }
+  if decided > 0 {
+    return "Decides {decided.with_noun("handover", "handovers")}"
+  }
+
+  ranked = students_ranked_by(results, clause).size
+  if ranked == 0 { no_effect } else { "Ranks titles for {ranked.with_noun("student", "students")}" }
+}
+
+// Without moving a title, a keep clause can still decide whether a student stays in a tie, or which
+// of their titles are safe. So these are the students who lead in too many, two of which it orders.
+fn students_ranked_by(results: Results, clause: Int) -> Set<Int> {
+  var students = Set<Int>()
+  rounds = results.awards.rounds
+  for at, round in rounds {
+    for entry in round.leaders {
+      // The order of the titles that go together in the next round doesn't matter.
+      if rounds.get(at + 1) is some(next) and next.ruling is none and next.released.has(entry) {
+        continue
+      }
+
+      own = round.leaders.filter(other => other.student == entry.student)
+      is_ranked = own.any(
+        other => other.liking != entry.liking and reasons.keep_clause(entry, other) == clause
+      )
+      if is_ranked and own.size > results.book.rules.limit { students.add(entry.student) }
+    }
+  }
+
+  students
 }
 
 pub fn of_tiebreak(results: Results, clause: Int) -> Text {

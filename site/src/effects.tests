@@ -9,7 +9,7 @@ test "a keep clause is needed if it keeps a student in a tie, though it decides 
   before = Results(book)
   _ = book.rules.keeps.remove(0)
   expect before.awards.ties.size == 1 and Results(book).awards.ties.is_empty()
-  expect of_keep(before, 0) != no_effect
+  expect of_keep(before, 0) == "Ranks titles for 1 student" and of_keep(before, 1) == no_effect
 }
 
 test "a clause that's called not needed can go, and no winner or question changes" (seed: u64) {
