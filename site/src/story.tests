@@ -53,3 +53,10 @@ test "a student who holds something better steps out of a tie" {
   expect sentences_of(book).has("Marcus Bell steps out of the tie to keep Best Singer.")
   expect sentences_of(book).has("It passes to Lucy Tran, with 35 votes.")
 }
+
+test "a student who has to choose between two titles isn't said to keep both" {
+  var book = example.yearbook()
+  book.rules.keeps = [:most_votes]
+  book.set_votes(22, 1, 48)
+  expect sentences_of(book).has("Maya Okafor gives it up to keep one of Funniest and Best Dressed.")
+}
