@@ -50,6 +50,21 @@ test "following the story's moves leads to the cards, and each move names its st
   for title, students in holders { expect students == Set.of(outcome.fate(title).students()) }
 }
 
+test "a student who gives up a title is said to keep just as many as the limit" (seed: u64) {
+  outcome = random_results(seed)
+  moves = story.chapters(outcome).flat_map(chapter => chapter.moves)
+  for sentence in moves.flat_map(move => move.sentences) {
+    kept = sentence.cut_text(" to keep ").1 else continue
+    (count, choices) = kept.cut_text(" of ")
+    said = match choices {
+      none => kept.split_text("Title ").list().size - 1
+      some(_) => count.to_int() else Int(count == "one")
+    }
+
+    expect said == outcome.book.rules.limit
+  }
+}
+
 fn student_at(map: ChainMap, y: Int) -> Int {
   map.lanes.first_where(lane => lane.top <= y < lane.top + lane.height)?.student
     else panic("that's in no lane")
