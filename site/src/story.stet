@@ -93,8 +93,11 @@ fn departure(results: Results, round: Int, entry: Entry) -> List<Text> {
     return ["{leaves}, by the committee’s ruling."]
   }
 
-  kept = results.kept_instead(round, entry)
-  ["{leaves} to keep {words.listed(kept.map(other => results.title_name(other.title)))}."]
+  // If some of the better titles are level, there may be more of them than there's room for.
+  (kept, limit) = (results.kept_instead(round, entry), results.book.rules.limit)
+  how_many = if kept.size == limit { "" } else if limit == 1 { "one of " } else { "{limit} of " }
+  titles = words.listed(kept.map(other => results.title_name(other.title)))
+  ["{leaves} to keep {how_many}{titles}."]
     + kept.map(other => reasons.why_kept(results, other, entry))
 }
 
