@@ -42,3 +42,9 @@ test "a stray space in a name doesn't win a student a second award" {
   outcome = Results(book)
   expect book.vote.titles.map(title => outcome.holders(title.id)) == ["Ana Reyes", "Ben Cole"]
 }
+
+test "a nickname in quotation marks can be pasted, and so can a homeroom's number" {
+  expect read("Funniest\tRobert \"Bobby\" Lee\t12")[0].student == "Robert \"Bobby\" Lee"
+  expect read("Funniest, \"Lee, Ana\", 12")[0].student == "Lee, Ana"
+  expect read("Funniest\tAna\t12\t204")[0].groups == ["204"]
+}
