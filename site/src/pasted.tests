@@ -23,6 +23,43 @@ test "a count with a thousands comma isn't taken for a small count and a group" 
   expect read("Funniest,Ana,1,200") fails BadLine { number: 1, .. }
 }
 
+const samples: List<Text> = [
+  "Ana",
+  "Lee, Ana",
+  "Robert \"Bobby\" Lee",
+  "\"Bobby\" Lee",
+  "Band; Choir",
+  "204",
+  "2027",
+  "Votes",
+]
+
+// A spreadsheet copies its cells as they are, with tabs between. A file that it saves quotes them.
+test "whatever a spreadsheet copies or saves is read back as it was" (
+  rows: List<(u8, Votes, List<u8>)>,
+) {
+  separator: csv.Separator = each('\t', ';', ',')
+  var writer = csv.Writer.for_programs(separator), copied = "", expected = List<Line>()
+  for at, (student, votes, picks) in rows {
+    groups = picks.map(pick => samples[Int(pick) % samples.size])
+    line = Line {
+      title: "Title {at}",
+      student: samples[Int(student) % samples.size],
+      votes,
+      groups,
+    }
+
+    // Between commas, "1,204" can't be told from a count with a comma in it.
+    if separator == ',' and groups.first() == "204" { continue }
+    row = [line.title, line.student, "{votes}"] + groups
+    writer.write_row(row)
+    copied.add("{row.join("\t")}\n")
+    expected.push(line)
+  }
+
+  expect read(if separator == '\t' { copied } else { writer.take_text() }) == expected
+}
+
 test "whatever can be read can be applied" (cells: List<(Text, Text, Votes, Text)>) {
   var writer = csv.Writer.for_programs(',')
   for (title, student, votes, group) in cells {
