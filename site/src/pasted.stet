@@ -11,13 +11,32 @@ pub data Line { title: Text, student: Text, votes: Votes, groups: List<Text> }
 
 pub data BadLine { number: Int, reason: Text }
 
+// A spreadsheet copies a nickname's quotation marks as they are, and people type a space after a
+// comma.
+const leniency = csv.Leniency { quotes: :allow_stray, trim_around_quotes: true }
+
+const usual_separators: List<csv.Separator> = [',', ';']
+
 pub fn read(text: Str) -> List<Line> {
-  var reader = csv.reader(text, if text.has('\t') { '\t' } else { csv.guess_separator(text) })
+  likeliest: csv.Separator = if text.has('\t') { '\t' } else { csv.guess_separator(text) }
+  read_with(text, likeliest) catch problem {
+    // The guess goes by a header, and can be wrong if there's none.
+    for other in usual_separators {
+      return read_with(text, other) catch _ { continue }
+    }
+
+    fail problem
+  }
+}
+
+fn read_with(text: Str, separator: csv.Separator) -> List<Line> {
+  repaired = csv.repair(text, separator, leniency)
+  var reader = csv.reader(repaired, separator)
   var lines = List<Line>(), seen = Set<(Text, Text)>()
   while next_row(edit reader) {
     cells = reader.row.map(cell => "{unicode.trim(cell)}")
     if cells.all(cell => cell.is_empty()) or (lines.is_empty() and is_header(cells)) { continue }
-    line = line_from(cells, reader.line)
+    line = line_from(cells, reader.line, separator)
 
     // Adding the two up, or taking either, would be a guess that could change a winner.
     if not seen.add((words.sort_key(line.title), words.sort_key(line.student))) {
@@ -46,7 +65,7 @@ fn is_header(cells: [Text]) -> Bool {
   cells.size > 2 and words.sort_key(cells[2]) is "votes" | "count"
 }
 
-fn line_from(cells: [Text], number: Int) -> Line {
+fn line_from(cells: [Text], number: Int, separator: csv.Separator) -> Line {
   if cells.size < 3 or words.is_blank(cells[0]) or words.is_blank(cells[1]) {
     fail BadLine { number, reason: "needs a title, a student and a number of votes" }
   }
@@ -57,7 +76,7 @@ fn line_from(cells: [Text], number: Int) -> Line {
   }
 
   // "1,200" between commas would otherwise be one vote, for a student in the group "200".
-  if cells.size > 3 and cells[3].size == 3 and cells[3].to_int() is not none {
+  if separator == ',' and cells.size > 3 and cells[3].size == 3 and cells[3].to_int() is not none {
     fail BadLine { number, reason: "seems to have a comma inside its number of votes" }
   }
 

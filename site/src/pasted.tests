@@ -10,6 +10,11 @@ test "commas, semicolons and tabs all do, with or without a header" {
   expect read("Funniest\tLee, Ana\t12\tSeniors")[0].student == "Lee, Ana"
 }
 
+test "a comma in a cell isn't taken for the separator when there's no header" {
+  lines = read("Funniest;Ana;3;Band, Choir\nKindest;Ana;2;Band;Chess, Go")
+  expect lines.map(line => line.groups) == [["Band, Choir"], ["Band", "Chess, Go"]]
+}
+
 test "a mistake is refused with its line, even on the first" {
   expect read("Funniest,Ana,1O") fails BadLine { number: 1, .. }
   expect read("Funniest,Ana,1\n\nFunniest,Ben") fails BadLine { number: 3, .. }
