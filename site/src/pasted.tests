@@ -90,3 +90,13 @@ test "a nickname in quotation marks can be pasted, and so can a homeroom's numbe
   expect read("Funniest, \"Lee, Ana\", 12")[0].student == "Lee, Ana"
   expect read("Funniest\tAna\t12\t204")[0].groups == ["204"]
 }
+
+test "the preview says who joins a group, and shows up a group that's new" {
+  lines =
+    read("Funniest\tDev Patel\t50\tyearbook staff\nFunniest\tLucy Tran\t9\tBand, Yearbook staff")
+  expect preview(example.yearbook(), lines) == [
+    "Replaces the votes for Funniest.",
+    "Adds Lucy Tran to a new group, “Band, Yearbook staff”.",
+    "Adds Dev Patel to Yearbook staff.",
+  ]
+}
