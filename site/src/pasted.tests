@@ -100,3 +100,53 @@ test "the preview says who joins a group, and shows up a group that's new" {
     "Adds Dev Patel to Yearbook staff.",
   ]
 }
+
+test "a paste sets just the votes in its lines, and its preview names all that it changes" (
+  rows: List<(u8, u8, Votes, List<u8>)>,
+) {
+  before = example.yearbook()
+  titles = before.vote.titles[..2].map(title => title.name) + ["Kindest"]
+  students = before.vote.students[..3].map(student => student.name) + ["Ana Reyes"]
+  groups = before.groups() + ["Chess"]
+  lines = Map
+    .of(
+      rows,
+      ((title, student, votes, picks)) => (
+        (title % 3, student % 4),
+        Line {
+          title: titles[title % 3],
+          student: students[student % 4],
+          votes,
+          groups: picks.map(pick => groups[Int(pick) % groups.size]),
+        },
+      ),
+    )
+    .values()
+
+  var after = copy before
+  apply(edit after, lines)
+  told = preview(before, lines)
+  expect after.rules == before.rules
+  for at, title in after.vote.titles {
+    own = lines.filter(line => line.title == title.name)
+    if own.is_empty() {
+      expect title == before.vote.titles[at]
+      continue
+    }
+
+    expect told.any(sentence => sentence.contains(title.name))
+    for student in after.vote.students {
+      expect title.votes_for(student.id)
+        == (own.first_where(line => line.student == student.name)?.votes else 0)
+    }
+  }
+
+  for at, student in after.vote.students {
+    had = before.vote.students.get(at)?.groups else []
+    given = lines.filter(line => line.student == student.name).flat_map(line => line.groups)
+    about = told.filter(sentence => sentence.contains(student.name))
+    expect Set.of(student.groups) == Set.of(had + given)
+    expect at < before.vote.students.size or not about.is_empty()
+    expect given.all(group => had.has(group) or about.any(sentence => sentence.contains(group)))
+  }
+}
