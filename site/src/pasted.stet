@@ -123,6 +123,22 @@ pub fn preview(book: Yearbook, lines: [Line]) -> List<Text> {
     .map(title => title.name)
     .filter(name => lines.any(line => words.is_same_name(line.title, name)))
   [("Replaces the votes for", replaced), ("New titles:", titles), ("New students:", students)]
-    .filter(((_, names)) => not names.is_empty())
-    .map(((lead, names)) => "{lead} {words.listed(names)}.")
+      .filter(((_, names)) => not names.is_empty())
+      .map(((lead, names)) => "{lead} {words.listed(names)}.")
+    + group_changes(book, after)
+}
+
+// A group can decide who is eligible, so nobody joins one unannounced.
+fn group_changes(before: Yearbook, after: Yearbook) -> List<Text> {
+  known = before.groups()
+  old_groups = Map.of(before.vote.students, student => (student.id, student.groups))
+  after.groups().filter_map(group => {
+    joining = after.vote.students.filter(
+      student => student.groups.has(group)
+        and not (old_groups.get(student.id)?.has(group) else false)
+    )
+    if joining.is_empty() { return none }
+    named = if known.has(group) { group } else { "a new group, “{group}”" }
+    "Adds {words.listed(joining.map(student => student.name))} to {named}."
+  })
 }

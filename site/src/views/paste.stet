@@ -40,7 +40,7 @@ pub view PasteButton() {
             value={edit @text}
           ></textarea>
           <small>
-            "Give a title, a student and their votes on each line, and then any groups that the student is in."
+            "Give a title, a student and their votes on each line, and then any groups that the student is in, each in a cell of its own."
           </small>
         </label>
         <div class="preview" role="status">

@@ -17,8 +17,12 @@ test "pasted lines replace the titles they name, and add whoever is new" {
   tab.type(field, "funniest, dev patel, 11\nBest Laugh, Ana Reyes, 20, seniors")
   tab.click("Cancel")
   tab.click("Paste tallies")
-  expect tab.texts(css(".preview p"))
-    == ["Replaces the votes for Funniest.", "New titles: Best Laugh.", "New students: Ana Reyes."]
+  expect tab.texts(css(".preview p")) == [
+    "Replaces the votes for Funniest.",
+    "New titles: Best Laugh.",
+    "New students: Ana Reyes.",
+    "Adds Ana Reyes to Seniors.",
+  ]
   tab.click("Use these tallies")
   open_screen(tab, "winners")
   expect winners(tab)[..2] == ["Dev Patel", "Maya Okafor"]
