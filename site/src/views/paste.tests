@@ -48,3 +48,15 @@ test "a blank yearbook says what to do on every tab, and can be filled by pastin
   open_screen(tab, "winners")
   expect tab.texts(css(".tie h3")) == ["Which title does Ana keep?"]
 }
+
+test "lines that haven't been used yet are still there after a look at any other tab" {
+  tab = open_tab("/")
+  open_screen(tab, "tallies")
+  tab.click("Paste tallies")
+  tab.type(field, "Funniest, Dev Patell, 11")
+  tab.press("escape")
+  open_screen(tab, each("roster", "winners", "handovers"))
+  open_screen(tab, "tallies")
+  tab.click("Paste tallies")
+  expect tab.value(field) == "Funniest, Dev Patell, 11"
+}
