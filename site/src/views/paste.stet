@@ -6,17 +6,18 @@ import ../pasted { Line }
 
 type Reading = lines(List<Line>) | problem(Text)
 
-fn reading_of(text: Str) -> Reading {
-  :lines(pasted.read(text) catch bad { return :problem("Line {bad.number} {bad.reason}.") })
+// The text outlasts the dialog and its tab, so that a stray click or a look at the class loses
+// nothing.
+var text = ""
+
+fn reading_of(typed: Str) -> Reading {
+  :lines(pasted.read(typed) catch bad { return :problem("Line {bad.number} {bad.reason}.") })
 }
 
 fn use_lines(lines: [Line]) { desk.change(book => pasted.apply(edit book, lines)) }
 
 pub view PasteButton() {
   var is_open = false
-
-  // The text outlasts the dialog, so that a stray click outside it loses nothing.
-  var text = ""
   live reading = reading_of(@text)
   live lines = if @reading is :lines(found) { found } else { List<Line>() }
 
