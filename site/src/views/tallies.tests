@@ -99,3 +99,15 @@ test "the strictest minimum is the one that's needed, until it's removed" {
   tab.click("Remove clause 2.2")
   expect tab.has_text(css(".facts"), "needs at least 10,")
 }
+
+test "three presses in one place give three votes to one student" {
+  tab = open_tab("/")
+  open_tally(tab, "Funniest")
+  for _ in 0..3 {
+    field = css("tbody tr:last-child input")
+    tab.type(field, "{(tab.value(field).to_int() else 0) + 1}")
+    tab.press("enter")
+  }
+
+  expect tab.value("Votes for Theo Lindqvist") == "3" and tab.value("Votes for Priya Raman") == "0"
+}
