@@ -111,3 +111,19 @@ test "three presses in one place give three votes to one student" {
 
   expect tab.value("Votes for Theo Lindqvist") == "3" and tab.value("Votes for Priya Raman") == "0"
 }
+
+type Corrections = List<(u8, u8)> where it.size <= 4
+
+test "no correction moves a row, whichever heading was pressed" (corrections: Corrections) {
+  tab = open_tab("/")
+  open_tally(tab, "Funniest")
+  if tab.texts(css("th button")).get(each(0..3)) is some(heading) {
+    tab.click(css("th button", text: heading))
+  }
+
+  names = tab.texts(css(".person"))
+  for (row, votes) in corrections {
+    enter(tab, "Votes for {names[Int(row) % names.size]}", "{votes}")
+    expect tab.texts(css(".person")) == names
+  }
+}
