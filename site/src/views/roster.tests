@@ -10,7 +10,7 @@ test "a new student can only win once they're in the right group" {
   expect tab.value("New student") == ""
   open_screen(tab, "tallies")
   enter(tab, "Votes for Zoë Adams", "60")
-  expect tab.texts(css(".standing"))[0] == "Not eligible (1.1)"
+  expect tab.texts(css(".standing")).last() == "Not eligible (1.1)"
   open_screen(tab, "roster")
   enter(tab, "Groups of Zoë Adams", "seniors")
   open_screen(tab, "winners")

@@ -18,9 +18,8 @@ var chosen: Int? = none
 
 pub fn choose(title: Int) { @chosen = title }
 
-fn set_votes(title: Int, student: Int, votes: Votes?) {
-  desk.change(book => book.set_votes(title, student, votes else 0))
-}
+// A tally as its own fields last left it, and the place of each student's row.
+data Corrected { tally: Map<Int, Votes>, places: Map<Int, Int> }
 
 pub view Tallies() {
   live titles = desk.book.vote.titles
@@ -47,12 +46,20 @@ pub view Tallies() {
 }
 
 view Tally(title: Title) {
-  live rows = tally.rows(desk.outcome, title.id)
+  // The rows stay put while counts are corrected, or the next press would land on someone else.
+  var corrected: Corrected? = none
+  live by_votes = tally.rows(desk.outcome, title.id)
+  live rows = if @corrected is some(last) and last.tally == title.tally {
+    @by_votes.sorted_by(row => last.places.get(row.id) else last.places.size)
+  } else {
+    @by_votes
+  }
+
   live needed = tally.votes_needed(desk.outcome, title)
-  live scale = max(@needed, @rows.first()?.votes else 0)
+  live scale = max(@needed, @by_votes.first()?.votes else 0)
   live columns = [
     data_table.column("name", "Student"),
-    data_table.column("votes", "Votes", searchable: false),
+    data_table.column("votes", "Votes", sortable: false, searchable: false),
     data_table.column(
       "share",
       "Share",
@@ -63,6 +70,14 @@ view Tally(title: Title) {
     data_table.column("status", "Standing", sortable: false),
   ]
   live table = data_table.table(@rows, row => "{row.id}", @columns)
+
+  fn set_votes(student: Int, votes: Votes?) {
+    var places = Map<Int, Int>()
+    for at, row in @rows { places[row.id] = at }
+    id = title.id
+    desk.change(book => book.set_votes(id, student, votes else 0))
+    @corrected = Corrected { tally: desk.book.vote.title(id).tally, places }
+  }
 
   <section class="tally" style.--hue={hue_of(title.id)} aria-label="Tally for {title.name}">
     <header>
@@ -91,7 +106,7 @@ view Tally(title: Title) {
             min="0"
             aria-label="Votes for {row.name}"
             value={some(row.votes)}
-            on.change={set_votes(title.id, row.id, value)}
+            on.change={set_votes(row.id, value)}
           />
           "share" => <Bar row={row} needed={@needed} scale={@scale}/>
           else => <span class="standing {row.tone.name}">{row.status}</span>

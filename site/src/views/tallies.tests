@@ -1,3 +1,4 @@
+import random
 import test_tabs { BrowserTab, css, open_tab }
 import ../helpers { enter, open_screen, rule, winner_of, winners }
 
@@ -112,9 +113,10 @@ test "three presses in one place give three votes to one student" {
   expect tab.value("Votes for Theo Lindqvist") == "3" and tab.value("Votes for Priya Raman") == "0"
 }
 
-type Corrections = List<(u8, u8)> where it.size <= 4
-
-test "no correction moves a row, whichever heading was pressed" (corrections: Corrections) {
+// Opening the page is slow, so this makes one long run in place of many short ones.
+test "no correction moves a row, whichever heading was pressed" {
+  set_time_limit(2m)
+  var rng = random.new(1)
   tab = open_tab("/")
   open_tally(tab, "Funniest")
   if tab.texts(css("th button")).get(each(0..3)) is some(heading) {
@@ -122,8 +124,18 @@ test "no correction moves a row, whichever heading was pressed" (corrections: Co
   }
 
   names = tab.texts(css(".person"))
-  for (row, votes) in corrections {
-    enter(tab, "Votes for {names[Int(row) % names.size]}", "{votes}")
+  for _ in 0..12 {
+    enter(tab, "Votes for {names[rng.below(names.size)]}", "{rng.below(6) * 12}")
     expect tab.texts(css(".person")) == names
   }
+}
+
+test "a corrected tally is put back in order when it's opened again, or changed from elsewhere" {
+  tab = open_tab("/")
+  open_tally(tab, "Funniest")
+  enter(tab, "Votes for Theo Lindqvist", "96")
+  enter(tab, "Votes for Sofia Marquez", "1")
+  expect tab.count(css(`.bar.winning[style*="100%"]`)) == 1
+  for step in each(["Undo"][..], ["Best Dressed", "Funniest"][..]) { tab.click(step) }
+  expect tab.texts(css(".person"))[..2] == ["Theo Lindqvist", "Maya Okafor"]
 }
