@@ -1,5 +1,6 @@
-import test_tabs { css, open_tab }
+import test_tabs { BrowserTab, css, open_tab }
 import ../helpers { enter, open_screen, rule, winners }
+import ../saved
 
 with test_tabs
 
@@ -21,4 +22,54 @@ test "one press of Make up a vote doesn't cost the committee its real count" {
   tab.reload()
   open_screen(tab, "tallies")
   expect tab.value("Votes for Ben Carter") == "777"
+}
+
+type Work = count | paste | ruling | clause | student
+type Command = make_up | example | blank
+
+fn enter_work(tab: BrowserTab, work: Work) {
+  match work {
+    :count => {
+      open_screen(tab, "tallies")
+      enter(tab, "Votes for Ben Carter", "777")
+    }
+    :paste => {
+      open_screen(tab, "tallies")
+      tab.click("Paste tallies")
+      tab.type("Lines from a spreadsheet", "Kindest, Ben Carter, 12")
+      tab.click("Use these tallies")
+    }
+    :ruling => tab.click(css(".tie:first-of-type .choice:first-child strong"))
+    :clause => enter(tab, "Awards per student", "2")
+    :student => {
+      open_screen(tab, "roster")
+      enter(tab, "New student", "Zoë Adams")
+    }
+  }
+}
+
+fn press(tab: BrowserTab, command: Command) {
+  if command != :make_up { tab.click("Start over") }
+  tab.click(match command {
+    :make_up => "Make up a vote"
+    :example => "With the example class"
+    :blank => "With a blank yearbook"
+  })
+}
+
+test "no command saves over anything that the committee has entered, without a yes" {
+  (work, command) = (Work.all[each(0..5)], Command.all[each(0..3)])
+  tab = open_tab("/")
+  enter_work(tab, work)
+  before = saved_book(tab)
+  press(tab, command)
+  var after = saved_book(tab)
+
+  // Here only the example's own votes are replaced.
+  if command == :make_up and work is :clause | :student { after.vote.titles = before.vote.titles }
+  expect after == before
+}
+
+fn saved_book(tab: BrowserTab) -> Yearbook {
+  saved.read(tab.stored(:local, "yearbook") else "") else panic("nothing is saved")
 }
