@@ -1,4 +1,5 @@
 // The frame of the page.
+import widgets/dialog
 import widgets/shortcuts
 import widgets/toasts
 import widgets/tooltips
@@ -38,6 +39,7 @@ view Page() {
       if not screens.is_narrow { <div class="sheet beside"><RulebookEditor/></div> }
       <Screens/>
     </main>
+    <dialog.ConfirmDialog/>
     <toasts.ToastList/>
     <tooltips.Tooltips/>
   </div>

@@ -19,6 +19,7 @@ test "undo and redo go a step at a time, by button or by key" {
   second = winners(tab)
   tab.click("Start over")
   tab.click("With a blank yearbook")
+  tab.click("Replace")
   expect winners(tab).is_empty()
   tab.click("Undo")
   expect winners(tab) == second and second != first

@@ -9,6 +9,10 @@ test "a made-up vote replaces the tallies and the rulings, until it's undone" {
   rule(tab, "Pick Lucy Tran")
   before = winners(tab)
   tab.click("Make up a vote")
+  tab.click("Cancel")
+  expect winners(tab) == before
+  tab.click("Make up a vote")
+  tab.click("Replace")
   expect winners(tab) != before and tab.count(css(".rulings")) == 0
   tab.click("Undo")
   expect winners(tab) == before and tab.count(css(".rulings")) == 1
@@ -22,6 +26,20 @@ test "one press of Make up a vote doesn't cost the committee its real count" {
   tab.reload()
   open_screen(tab, "tallies")
   expect tab.value("Votes for Ben Carter") == "777"
+}
+
+test "nothing is asked when only the example's votes, or made-up ones, would go" {
+  tab = open_tab("/")
+  for limit in ["2", "3"] {
+    enter(tab, "Awards per student", limit)
+    before = saved_book(tab)
+    tab.click("Make up a vote")
+    expect saved_book(tab).vote != before.vote and not tab.is_visible("Replace")
+  }
+
+  enter_work(tab, :count)
+  tab.click("Make up a vote")
+  expect tab.is_visible("Replace")
 }
 
 type Work = count | paste | ruling | clause | student
