@@ -15,6 +15,17 @@ async function print(paper, scheme = "light") {
   return sheetsOf(Buffer.from(data, "base64"));
 }
 
+// Chromium turns dark mode off as it prints. This is what a browser that didn't would print in.
+async function inksOf(screen, scheme) {
+  const features = [{ name: "prefers-color-scheme", value: scheme }];
+  await inPage((name) => document.querySelector(`[data-screen=${name}]`).click(), screen);
+  await send("Emulation.setEmulatedMedia", { media: "print", features });
+  await inPage(() => document.getAnimations().forEach((animation) => animation.finish()));
+  return inPage(() => [
+    ...new Set([...document.querySelectorAll("main *")].map((part) => getComputedStyle(part).color)),
+  ]);
+}
+
 // Each card is on one sheet and no other, and the cards begin on the first sheet.
 function expectCards(sheets, cards) {
   const places = cards.map((card) => {
@@ -65,6 +76,11 @@ try {
   }
 
   assert.deepEqual(await print(a4, "dark"), await print(a4), "dark mode should print the same");
+
+  for (const screen of ["winners", "rulebook", "handovers", "tallies", "roster"]) {
+    const [dark, light] = [await inksOf(screen, "dark"), await inksOf(screen, "light")];
+    assert.deepEqual(dark, light, `${screen} should print in the same ink in dark mode`);
+  }
 
   const large = yearGroup(40);
   const cards = large.vote.titles.map((title, at) => `${title.name} Student ${at + 1} 7 votes`);
