@@ -86,7 +86,7 @@ h2, h3 { font-family: var(--font-heading) }
 
 /* A printout is just the tab that's open. */
 @media print {
-  :root { --paper: #fff; --table: #fff }
+  :root { color-scheme: light; --paper: #fff; --table: #fff }
   .cover, .beside, [role="tablist"], .choices, .rulings button { display: none !important }
   .desk { display: block; padding: 0 }
   /* If only its padding ran over, Chromium would move all the cards to a second sheet. */
