@@ -21,3 +21,15 @@ pub fn rule(tab: BrowserTab, choice: Str) { tab.click(css(".choice strong", text
 pub fn open_screen(tab: BrowserTab, name: Str) {
   tab.click(css("[role=tab]:has([data-screen={name}])"))
 }
+
+pub fn paste_tallies(tab: BrowserTab, lines: Str) {
+  open_screen(tab, "tallies")
+  tab.click("Paste tallies")
+  tab.type("Lines from a spreadsheet", lines)
+  tab.click("Use these tallies")
+}
+
+pub fn choose_tally(tab: BrowserTab, title: Str) {
+  open_screen(tab, "tallies")
+  tab.click(css(".chips button", text: title))
+}
