@@ -1,6 +1,7 @@
 // Made-up votes are marked, and no result goes out without a notice of them.
+import random
 import test_tabs { BrowserTab, css, open_tab }
-import ../helpers { open_screen, paste_tallies }
+import ../helpers { choose_tally, enter, open_screen, paste_tallies }
 
 with test_tabs
 
@@ -50,4 +51,73 @@ test "the titles that a paste leaves made up are marked, even after a reload" {
   tab.reload()
   expect_notice(tab, "9 of 10 titles have made-up votes. Don’t publish these results.")
   expect marked_cards(tab) == tab.texts(css(".award h3"))[1..]
+}
+
+type Step = make_up | paste | vouch | correct | rename | add_title | remove_title | remove_student
+
+// What the committee knows of its own titles, without asking the page.
+type Known { titles: List<Text>, made_up: Set<Text> }
+
+fn Known.take_step(edit self, tab: BrowserTab, step: Step, at: Int, number: Int) {
+  (title, new_name) = (copy @titles[at], "Title {number}")
+  choose_tally(tab, title)
+  expect tab.has_text(css(".tally"), "Made-up votes") == @made_up.has(title)
+  match step {
+    :make_up => {
+      tab.click("Make up a vote")
+      if tab.is_visible("Replace") { tab.click("Replace") }
+      @made_up = Set.of(@titles)
+    }
+    :paste => {
+      paste_tallies(tab, "{title}, Dev Patel, {200 + number}")
+      @made_up.swap_remove(title)
+    }
+    :vouch => if @made_up.swap_remove(title) { tab.click("These are the real votes") }
+    :correct => enter(tab, "Votes for Dev Patel", "{200 + number}")
+    :rename => {
+      enter(tab, "Name of {title}", new_name)
+      @titles[at] = new_name
+      if @made_up.swap_remove(title) { @made_up.add(new_name) }
+    }
+    :add_title => {
+      enter(tab, "New title", new_name)
+      @titles.push(new_name)
+    }
+    :remove_title => {
+      tab.click("Remove {title}")
+      @made_up.swap_remove(@titles.remove(at))
+    }
+    :remove_student => {
+      student = tab.texts(css(".person")).first_where(name => name != "Dev Patel") else return
+      open_screen(tab, "roster")
+      tab.click("Remove {student}")
+    }
+  }
+}
+
+fn Known.expect_shown(self, tab: BrowserTab) {
+  expect_notice(tab, notice_for(@made_up.size, titles: @titles.size))
+  expect marked_cards(tab) == @titles.filter(title => @made_up.has(title))
+}
+
+// Opening the page is slow, so this makes a few long runs in place of many short ones.
+test "after any edits, undone or reloaded, the marks and the notice tell just what's made up" {
+  set_time_limit(2m)
+  var rng = random.new(each(0..3))
+  var steps = Step.all[..] + Step.all
+  rng.shuffle(edit steps)
+  tab = open_tab("/")
+  var known = Known { titles: tab.texts(css(".award h3")), made_up: Set() }
+  for number, step in [Step.make_up] + steps {
+    before = copy known
+    known.take_step(tab, step, rng.below(known.titles.size), number)
+    if known != before {
+      tab.click("Undo")
+      before.expect_shown(tab)
+      tab.click("Redo")
+    }
+
+    if rng.below(4) == 0 { tab.reload() }
+    known.expect_shown(tab)
+  }
 }
