@@ -86,6 +86,14 @@ try {
   const cards = large.vote.titles.map((title, at) => `${title.name} Student ${at + 1} 7 votes`);
   await visit(large);
   for (const paper of [letter, a4]) expectCards(await print(paper), cards);
+
+  large.vote.titles.at(-1).is_made_up = true;
+  await visit(large);
+  for (const screen of ["winners", "handovers"]) {
+    await inPage((name) => document.querySelector(`[data-screen=${name}]`).click(), screen);
+    const [first] = await print(a4);
+    assert.match(first.text, /^1of40titleshasmade-upvotes/, `${screen} should begin with the notice`);
+  }
 } finally {
   await close();
 }

@@ -1,6 +1,6 @@
 // Makes up a vote, for trying a rulebook on tallies that it wasn't written for.
 import random { Rng }
-import ./rules/vote { Student, Votes }
+import ./rules/vote { Student, Vote, Votes }
 import ./yearbook { Yearbook }
 
 const voters = 110
@@ -12,12 +12,29 @@ const star_appeal = 4.0
 // The old rulings go, because they were about the old votes.
 pub fn recount(edit book: Yearbook, seed: Int) {
   claim if (old book).has_sound_ids() { book.has_sound_ids() }
+  claim if not book.vote.students.is_empty() {
+    every title in book.vote.titles { title.is_made_up }
+  }
 
   if book.vote.students.is_empty() { return }
   var rng = random.new(seed)
   star = book.vote.students[rng.below(book.vote.students.size)].id
-  for edit title in book.vote.titles { title.tally = tally(book.vote.students, star, edit rng) }
+  for edit title in book.vote.titles {
+    title.replace_tally(tally(book.vote.students, star, edit rng), is_made_up: true)
+  }
+
   book.rulings.clear()
+}
+
+// Made-up votes can move a real title too, so this goes ahead of all the results.
+pub fn notice(vote: Vote) -> Text? {
+  claim (result is none) == every title in vote.titles { not title.is_made_up }
+
+  marked = vote.titles.count(title => title.is_made_up)
+  if marked == 0 { return none }
+  (titles, verb) =
+    (vote.titles.size.with_noun("title", "titles"), if marked == 1 { "has" } else { "have" })
+  "{marked} of {titles} {verb} made-up votes. Don’t publish these results."
 }
 
 fn tally(students: [Student], star: Int, edit rng: Rng) -> Map<Int, Votes> {

@@ -1,4 +1,5 @@
 // The whole decision as plain text, for the committee's records.
+import ./made_up
 import ./questions
 import ./results { Results }
 import ./story
@@ -7,6 +8,13 @@ import ./words
 import ./yearbook { Yearbook }
 
 pub fn write(results: Results) -> Text {
+  claim if made_up.notice(results.book.vote) is some(notice) { result.starts_with(notice) }
+
+  text = decision(results)
+  if made_up.notice(results.book.vote) is some(notice) { "{notice}\n\n{text}" } else { text }
+}
+
+fn decision(results: Results) -> Text {
   sections: List<(Text, List<Text>)> = [
     ("WINNERS", results.book.vote.titles.map(title => "{title.name}: {winner(results, title.id)}")),
     (

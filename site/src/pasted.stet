@@ -93,7 +93,7 @@ pub fn apply(edit book: Yearbook, lines: [Line]) {
     Map.of(book.vote.students.reversed(), student => (words.sort_key(student.name), student.id))
   named = Set.of(lines.map(line => words.sort_key(line.title)))
   for edit title in book.vote.titles {
-    if named.has(words.sort_key(title.name)) { title.tally.clear() }
+    if named.has(words.sort_key(title.name)) { title.replace_tally(Map(), is_made_up: false) }
   }
 
   for line in lines {

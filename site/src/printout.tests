@@ -1,6 +1,6 @@
 // What a printout has on it. test/printout.mjs checks how that falls on real sheets.
 import test_tabs { css, open_tab }
-import ./helpers { enter, open_screen, rule, winners }
+import ./helpers { enter, open_screen, paste_tallies, rule, winners }
 
 with test_tabs
 
@@ -58,4 +58,17 @@ test "a printout of the handovers has every explanation, and the whole map" {
   expect tab.texts(css(".move p")) == explanations
   expect not tab.overflows_horizontally(css("html, .scroller"))
   expect tab.texts(css("button, input, select")).is_empty()
+}
+
+test "both printouts begin with the notice of made-up votes, and the cards keep their marks" {
+  tab = open_tab("/")
+  tab.click("Make up a vote")
+  paste_tallies(tab, "Funniest, Dev Patel, 30")
+  tab.reload()
+  (screen, marks) = each(("winners", 9), ("handovers", 0))
+  open_screen(tab, screen)
+  tab.set_printing(true)
+  expect tab.screen().lines()[..2]
+    == ["at /", "9 of 10 titles have made-up votes. Don’t publish these results."]
+  expect tab.texts(css(".award .badge")) == List<Text>.filled(marks, "Made-up votes")
 }

@@ -102,6 +102,12 @@ pub fn Yearbook.set_votes(edit self, title: Int, student: Int, votes: Votes) {
   if votes == 0 { tally.swap_remove(student) } else { tally[student] = votes }
 }
 
+pub fn Yearbook.take_as_real(edit self, title: Int) {
+  claim if (old self).has_sound_ids() { @has_sound_ids() }
+
+  @title(title).is_made_up = false
+}
+
 // A group that's already known keeps its spelling, so that "seniors" meets a clause about
 // "Seniors". A saved yearbook may have two spellings of one group, so an exact match comes first.
 pub fn Yearbook.set_groups(edit self, student: Int, typed: [Text]) {

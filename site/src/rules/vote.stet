@@ -14,7 +14,7 @@ pub data Student {
 }
 
 // `tally` has the votes for each student, by id.
-pub data Title { key id: Int, name: Text, tally: Map<Int, Votes> = Map() }
+pub data Title { key id: Int, name: Text, tally: Map<Int, Votes> = Map(), is_made_up: Bool = false }
 
 pub data Vote { students: List<Student> = [], titles: List<Title> = [] }
 
@@ -23,6 +23,11 @@ pub spec fn Vote.has_distinct_ids(self) -> Bool {
 }
 
 pub fn Title.votes_for(self, student: Int) -> Votes { @tally.get(student) else 0 }
+
+// Nothing of the old count outlasts this.
+pub fn Title.replace_tally(edit self, take tally: Map<Int, Votes>, is_made_up: Bool) {
+  self = Title { id: @id, name: @name, tally, is_made_up }
+}
 
 // Every vote that was cast counts here, including those for students who can't win.
 pub fn Title.total(self) -> Int {

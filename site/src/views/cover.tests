@@ -42,6 +42,15 @@ test "nothing is asked when only the example's votes, or made-up ones, would go"
   expect tab.is_visible("Replace")
 }
 
+test "votes that were called real aren't replaced without a question" {
+  tab = open_tab("/")
+  tab.click("Make up a vote")
+  open_screen(tab, "tallies")
+  tab.click("These are the real votes")
+  tab.click("Make up a vote")
+  expect tab.is_visible("Replace")
+}
+
 type Work = count | paste | ruling | clause | student
 type Command = make_up | example | blank
 

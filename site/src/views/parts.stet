@@ -18,6 +18,10 @@ pub view RemoveButton(label: Str, on.remove) {
   </button>
 }
 
+pub view MadeUpMark() {
+  <span class="badge danger">"Made-up votes"</span>
+}
+
 // A small round portrait, in the color of the title round it if there is one.
 pub view Face(student: Int) {
   <span class="face"><Portrait look={desk.book.vote.student(student).look}/></span>

@@ -1,6 +1,7 @@
 // The tabs beside the rulebook.
 import widgets/tabs
 import ../desk
+import ../made_up
 import ./handovers { Handovers }
 import ./roster { Roster }
 import ./rulebook { RulebookEditor }
@@ -59,6 +60,9 @@ pub view Screens() {
       }
     </tabs.Tabs>
     <tabs.Panel id="screens">
+      if @screen is :winners | :handovers and made_up.notice(desk.book.vote) is some(notice) {
+        <p class="alert danger notice" role="alert">{notice}</p>
+      }
       match @screen {
         :winners => { <Ties/><Winners/><Rulings/> }
         :rulebook => <RulebookEditor/>

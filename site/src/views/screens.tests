@@ -1,7 +1,7 @@
 // Made-up votes are marked, and no result goes out without a notice of them.
 import random
 import test_tabs { BrowserTab, css, open_tab }
-import ../helpers { choose_tally, enter, open_screen, paste_tallies }
+import ../helpers { choose_tally, enter, open_screen, paste_tallies, winners }
 
 with test_tabs
 
@@ -51,6 +51,31 @@ test "the titles that a paste leaves made up are marked, even after a reload" {
   tab.reload()
   expect_notice(tab, "9 of 10 titles have made-up votes. Don’t publish these results.")
   expect marked_cards(tab) == tab.texts(css(".award h3"))[1..]
+}
+
+test "a mark outlasts a correction, and goes when the votes are called real or pasted over" {
+  tab = open_tab("/")
+  tab.click("Make up a vote")
+  paste_tallies(tab, "Funniest, Dev Patel, 30")
+  choose_tally(tab, "Best Dressed")
+  enter(tab, "Votes for Dev Patel", "77")
+  expect_notice(tab, notice_for(9))
+  before = winners(tab)
+
+  choose_tally(tab, "Best Dressed")
+  tab.click("These are the real votes")
+  expect not tab.is_visible("Made-up votes") and not tab.is_visible("These are the real votes")
+  expect_notice(tab, notice_for(8))
+  expect winners(tab) == before
+  tab.click("Undo")
+  expect_notice(tab, notice_for(9))
+
+  for done, title in marked_cards(tab) {
+    paste_tallies(tab, "{title}, Dev Patel, 12")
+    expect_notice(tab, notice_for(8 - done))
+  }
+
+  expect marked_cards(tab).is_empty()
 }
 
 type Step = make_up | paste | vouch | correct | rename | add_title | remove_title | remove_student

@@ -26,6 +26,7 @@ header {
 }
 
 .facts { margin: 0 0 0.6rem; color: var(--muted-foreground) }
+.remark { margin: 0 0 0.6rem }
 .person { --face-size: 1.75rem; display: flex; align-items: center; gap: 0.5rem }
 input[type="number"] { width: 5rem; min-height: 1.9rem; height: 1.9rem }
 

@@ -7,7 +7,7 @@ import ../tally { Row }
 import ../words
 import ./handovers { MoveCard }
 import ./names { AddForm, DeleteButton, NameField }
-import ./parts { Face, hue_of }
+import ./parts { Face, MadeUpMark, hue_of }
 import ./paste { PasteButton }
 import ./screens
 
@@ -17,6 +17,8 @@ pub const searchable_size = 16
 var chosen: Int? = none
 
 pub fn choose(title: Int) { @chosen = title }
+
+fn take_as_real(title: Int) { desk.change(book => book.take_as_real(title)) }
 
 // A tally as its own fields last left it, and the place of each student's row.
 data Corrected { tally: Map<Int, Votes>, places: Map<Int, Int> }
@@ -84,6 +86,12 @@ view Tally(title: Title) {
       <NameField kind={:title} id={title.id} name={title.name}/>
       <DeleteButton kind={:title} id={title.id} name={title.name}/>
     </header>
+    if title.is_made_up {
+      <p class="row remark">
+        <MadeUpMark/>
+        <button class="small" on.click={take_as_real(title.id)}>"These are the real votes"</button>
+      </p>
+    }
     <p class="facts">
       "{words.votes(title.total())} cast. A winner needs at least {@needed}"
       if screens.is_narrow { "." } else { ", which is the mark on each bar." }

@@ -52,6 +52,7 @@ p { margin: 0 }
 .name { margin-top: 0.2rem; font-weight: 600; line-height: 1.25 }
 .vacant .name { color: var(--muted-foreground) }
 .caption { margin-top: 0.1rem; color: var(--muted-foreground); font-size: 0.78rem; line-height: 1.3 }
+.made-up { margin-top: 0.3rem }
 
 /* The title's button covers its whole card. */
 h3 button { position: static; display: inline; padding: 0; background: none; color: inherit; font: inherit; text-align: center }

@@ -6,7 +6,7 @@ import ../minutes
 import ../results { Results }
 import ../rules/vote { Title }
 import ../words
-import ./parts { hue_of }
+import ./parts { MadeUpMark, hue_of }
 import ./portrait { Portrait, Silhouette }
 import ./screens
 
@@ -77,6 +77,7 @@ view Award(title: Title) {
       if @students.is_empty() { "Left empty" } else { {desk.outcome.holders(title.id)} }
     </p>
     <p class="caption">{desk.outcome.caption(title.id)}</p>
+    if title.is_made_up { <p class="made-up"><MadeUpMark/></p> }
     if desk.moved.has(title.id) and desk.previous is some(before) {
       <p class="was"><mark>{past_of(before, title.id)}</mark></p>
     }
