@@ -1,5 +1,5 @@
 // What the page tests share.
-import test_tabs { BrowserTab, css }
+import test_tabs { BrowserTab, css, open_tab }
 
 // The name under each portrait, in the order of the titles.
 pub fn winners(tab: BrowserTab) -> List<Text> { tab.texts(css(".award .name")) }
@@ -27,6 +27,16 @@ pub fn paste_tallies(tab: BrowserTab, lines: Str) {
   tab.click("Paste tallies")
   tab.type("Lines from a spreadsheet", lines)
   tab.click("Use these tallies")
+}
+
+// A blank yearbook with these tallies, open at its winners.
+pub fn open_with(lines: Str) -> BrowserTab {
+  tab = open_tab("/")
+  tab.click("Start over")
+  tab.click("With a blank yearbook")
+  paste_tallies(tab, lines)
+  open_screen(tab, "winners")
+  tab
 }
 
 pub fn choose_tally(tab: BrowserTab, title: Str) {

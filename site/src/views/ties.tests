@@ -1,5 +1,5 @@
 import test_tabs { css, open_tab }
-import ../helpers { enter, rule, winner_of, winners }
+import ../helpers { enter, open_screen, open_with, paste_tallies, rule, winner_of, winners }
 
 with test_tabs
 
@@ -77,4 +77,24 @@ test "withdrawing one ruling leaves the others" {
   expect tab.texts(css(".rulings li p"))
     == ["Lucy Tran goes ahead of Marcus Bell for Most Athletic."]
   expect tab.texts(css(".tie h3")) == ["Which title does Maya Okafor keep?"]
+}
+
+test "a ruling only settles the tie that was seen, and counts again when its votes come back" {
+  tab = open_with("Funniest,Ana,5\nFunniest,Ben,5\nFunniest,Cy,2")
+  rule(tab, "Pick Ana")
+  paste_tallies(tab, "Funniest,Ana,41\nFunniest,Ben,41\nFunniest,Cy,12")
+  open_screen(tab, "winners")
+  expect winners(tab) == ["Ana and Ben"] and tab.texts(css(".tie h3")) == ["Who gets Funniest?"]
+  expect tab.texts(css(".lapsed span")) == ["Ana goes ahead of Ben for Funniest."]
+  expect tab.texts(css(".lapsed small"))
+    == ["Not in use, because the votes have changed. It was made at 5 votes each."]
+
+  rule(tab, "Pick Ben")
+  expect winners(tab) == ["Ben"]
+  paste_tallies(tab, "Funniest,Ana,5\nFunniest,Ben,5\nFunniest,Cy,3")
+  open_screen(tab, "winners")
+  expect winners(tab) == ["Ana"] and tab.count(css(".tie")) == 0
+  expect tab.texts(css(".lapsed span")) == ["Ben goes ahead of Ana for Funniest."]
+  expect tab.texts(css(".lapsed small"))
+    == ["Not in use, because the votes have changed. It was made at 41 votes each."]
 }
