@@ -85,6 +85,11 @@ pub fn decide(vote: Vote, rules: Rulebook, rulings: [Ruling]) -> Awards {
     is_picked_over(result.board, winner, rival)
   }
 
+  // A ruling never settles a tie whose votes differ from those that the committee saw.
+  claim every ruling in result.board.rulings {
+    if vote.has_distinct_ids() { ruling.was_made_on(vote) }
+  }
+
   // No ruling is ignored, and the committee is never asked what it has already answered.
   claim if vote.has_distinct_ids() {
     every ruling in rulings { not result.ties.has(ruling.tie) }
