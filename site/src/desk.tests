@@ -1,6 +1,7 @@
 import json
 import test_tabs { css, open_blank_tab, open_tab, role }
 import ./helpers { enter, winners }
+import ./rules/ruling { Ruling, Tie }
 
 with test_tabs
 
@@ -39,10 +40,15 @@ test "two tabs build on each other's changes, and neither can undo the other's" 
 
 test "a damaged yearbook gives way to the example, with a warning" {
   var damaged = example.yearbook()
-  match each(0..4) {
+  match each(0..5) {
     0 => damaged.vote.students[1].id = 1
     1 => damaged.rules.keeps.push(:named(99))
     2 => damaged.vote.titles[0].tally[99] = 500
+    3 => {
+      tie = Tie { subject: :title(27), options: Set.of([8, 9]), seats: 1 }
+      damaged.rulings.push(Ruling(tie, Set.of([8]), damaged.vote))
+      damaged.rulings[0].votes.swap_remove(9)
+    }
     else => damaged.next_id = 3
   }
 

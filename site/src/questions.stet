@@ -45,10 +45,28 @@ pub fn verdict(results: Results, ruling: Ruling) -> Text {
   }
 }
 
+pub fn why_unused(results: Results, ruling: Ruling) -> Text {
+  if ruling.is_current(results.book.vote) {
+    return "Not in use, because this exact tie doesn’t come up now."
+  }
+
+  counts = ruling.votes.values()
+  figures = if counts.all(count => count == counts[0]) {
+    "{words.votes(counts[0])} each"
+  } else {
+    words.listed(
+      choices(results, ruling.tie)
+        .map(choice => "{words.votes(ruling.votes[choice.id])} for {choice.name}")
+    )
+  }
+
+  "Not in use, because the votes have changed. It was made at {figures}."
+}
+
 // What a choice would do beyond giving its own title to its own student.
 pub fn consequences(results: Results, tie: Tie, choice: Choice) -> Text {
   var book = copy results.book
-  book.rulings.push(Ruling { tie, chosen: Set.of([choice.id]) })
+  book.rulings.push(Ruling(tie, Set.of([choice.id]), book.vote))
   after = Results(book)
   moved = after.moved_since(results)
     .filter(title => title != choice.title or after.awards.winner_of(title) != choice.student)

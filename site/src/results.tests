@@ -11,7 +11,7 @@ pub fn random_results(seed: u64) -> Results {
   var book = Yearbook { vote: random_vote(edit rng), rules: random_rules(edit rng) }
   for _ in 0..rng.below(4) {
     ties = Results(book).awards.ties
-    if not ties.is_empty() { book.rulings.push(random_ruling(edit rng, ties)) }
+    if not ties.is_empty() { book.rulings.push(random_ruling(edit rng, ties, book.vote)) }
   }
 
   Results(book)

@@ -1,14 +1,21 @@
 // Reads a yearbook back from the browser's storage, where anything may have happened to it.
 import json
 import ./rules/clauses { Scope }
-import ./rules/ruling { Tie }
+import ./rules/ruling { Ruling, Tie }
 import ./yearbook { Yearbook }
 
 pub fn read(text: Str) -> Yearbook? {
   claim if result is some(book) { book.has_sound_ids() }
 
-  book = try json.try_decode<Yearbook>(text)
-  if is_sound(book) { book } else { none }
+  var book = try json.try_decode<Yearbook>(text)
+  if not is_sound(book) { return none }
+
+  // A ruling that was saved without its votes is taken as made on the ones that were saved with it.
+  for edit ruling in book.rulings {
+    if ruling.votes.is_empty() { ruling.votes = ruling.tie.votes_in(book.vote) }
+  }
+
+  book
 }
 
 // No id or ordered clause appears twice, and every id that's mentioned belongs to something.
@@ -32,7 +39,11 @@ pub fn is_sound(book: Yearbook) -> Bool {
     and rules.keeps.all(clause => clause is not :named(id) or known.titles.has(id))
     and Set.of(rules.keeps).size == rules.keeps.size
     and Set.of(rules.tiebreaks).size == rules.tiebreaks.size
-    and book.rulings.all(ruling => known.has_tie(ruling.tie))
+    and book.rulings.all(ruling => known.has_tie(ruling.tie) and has_sound_votes(ruling))
+}
+
+fn has_sound_votes(ruling: Ruling) -> Bool {
+  ruling.votes.is_empty() or Set.of(ruling.votes.keys()) == ruling.tie.options
 }
 
 type Ids { students: Set<Int>, titles: Set<Int> }

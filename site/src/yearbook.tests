@@ -3,7 +3,9 @@ import ./chain_map
 import ./example
 import ./questions
 import ./results { Results }
+import ./rules/chain
 import ./rules/clauses { Eligibility, Minimum }
+import ./rules/scores
 import ./saved
 import ./story
 
@@ -79,7 +81,7 @@ fn take_step(edit book: Yearbook, step: Step, pick: Int) {
     :drop_keeps => book.rules.keeps.clear()
     :raise_limit => book.rules.limit = book.rules.limit % 3 + 1
     :rule => if Results(book).awards.ties.last() is some(tie) {
-      book.rulings.push(Ruling { tie, chosen: Set.of(tie.options.keys()[..tie.seats]) })
+      book.rulings.push(Ruling(tie, Set.of(tie.options.keys()[..tie.seats]), book.vote))
     }
   }
 }
@@ -100,4 +102,18 @@ test "after any edits, a yearbook reads back and all its handovers are explained
   }
 
   for made in book.rulings { expect not questions.verdict(outcome, made).is_empty() }
+}
+
+test "a yearbook whose rulings were saved without their votes has the winners that it had" (
+  steps: List<(Step, u8)>,
+) {
+  var book = example.yearbook()
+  for (step, pick) in steps { take_step(edit book, step, pick) }
+  for edit made in book.rulings { made.votes.clear() }
+  opened = saved.read(json.encode(book).replace(`,"votes":[]`, "")) else panic("it wasn't read")
+
+  // Every ruling went into the chain then, whatever its votes.
+  before =
+    chain.follow_chain(scores.entries_for(book.vote, book.rules), book.rules.limit, book.rulings)
+  expect Results(opened).awards.winners == before.board.winners()
 }

@@ -4,7 +4,7 @@ import ./chain {
   Round, follow_chain, is_asked, is_picked_over, rulings_have_rounds, takes_the_earliest, tells,
 }
 import ./clauses { Rulebook }
-import ./ruling { Ruling, Tie }
+import ./ruling { Ruling, Tie, filter_keeps_current }
 import ./scores
 import ./vote { Vote }
 
@@ -86,17 +86,16 @@ pub fn decide(vote: Vote, rules: Rulebook, rulings: [Ruling]) -> Awards {
   }
 
   // A ruling never settles a tie whose votes differ from those that the committee saw.
-  claim every ruling in result.board.rulings {
-    if vote.has_distinct_ids() { ruling.was_made_on(vote) }
-  }
+  claim every ruling in result.board.rulings { ruling.was_made_on(vote) }
 
-  // No ruling is ignored, and the committee is never asked what it has already answered.
-  claim if vote.has_distinct_ids() {
-    every ruling in rulings { not result.ties.has(ruling.tie) }
+  // No other ruling is ignored, and the committee is never asked what it has already answered.
+  claim every ruling in rulings {
+    if vote.has_distinct_ids() and ruling.was_made_on(vote) { not result.ties.has(ruling.tie) }
   }
 
   claim if vote.has_distinct_ids() {
-    result.board.obeys_all() and takes_the_earliest(result.rounds, rulings)
+    result.board.obeys_all()
+      and takes_the_earliest(result.rounds, rulings.filter(ruling => ruling.is_current(vote)))
   }
 
   claim result.board.limit == rules.limit
@@ -163,11 +162,16 @@ pub fn decide(vote: Vote, rules: Rulebook, rulings: [Ruling]) -> Awards {
   }
 
   entries = scores.entries_for(vote, rules)
-  chain = follow_chain(entries, rules.limit, rulings)
+  current = rulings.filter(ruling => ruling.is_current(vote))
+  chain = follow_chain(entries, rules.limit, current)
   board = chain.board
   (winners, ties) = (board.winners(), board.ties())
   proof rulings_have_rounds(chain.rounds, entries, board)
-  prove every ruling in rulings { ties.has(ruling.tie) == board.is_open(ruling.tie) } by {
+  prove every ruling in board.rulings { rulings.has(ruling) and ruling.was_made_on(vote) } by {
+    filter_keeps_current(rulings, vote, ruling)
+  }
+
+  prove every ruling in current { ties.has(ruling.tie) == board.is_open(ruling.tie) } by {
     is_asked(board, ties, ruling.tie)
   }
 

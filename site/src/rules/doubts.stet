@@ -64,5 +64,8 @@ pub proof fn undoubted_winners_stay(
 
   claim later.winners.has(winner)
 
-  safe_winner_stays(now, later, rulings, so_far, winner)
+  spec current = rulings.filter(ruling => ruling.is_current(vote))
+  spec earlier = rulings[..so_far].filter(ruling => ruling.is_current(vote))
+  prove earlier.size <= current.size and identical(earlier, current[..earlier.size])
+  safe_winner_stays(now, later, current, earlier.size, winner)
 }

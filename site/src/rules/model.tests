@@ -237,15 +237,15 @@ fn Renumbering.tie(self, tie: Tie) -> Tie {
   }
 }
 
-fn Renumbering.ruling(self, made: Ruling) -> Ruling {
-  Ruling { tie: @tie(made.tie), chosen: @options(made.tie, made.chosen) }
+fn Renumbering.ruling(self, made: Ruling, renumbered: Vote) -> Ruling {
+  Ruling(@tie(made.tie), @options(made.tie, made.chosen), renumbered)
 }
 
-pub fn random_ruling(edit rng: random.Rng, ties: [Tie]) -> Ruling {
+pub fn random_ruling(edit rng: random.Rng, ties: [Tie], vote: Vote) -> Ruling {
   tie = ties[rng.below(ties.size)]
   var options = tie.options.keys()
   rng.shuffle(edit options)
-  Ruling { tie, chosen: Set.of(options[..tie.seats]) }
+  Ruling(tie, Set.of(options[..tie.seats]), vote)
 }
 
 test "new ids and a new order, for students and titles, change no score, round or tie" (seed: u64) {
@@ -259,7 +259,7 @@ test "new ids and a new order, for students and titles, change no score, round o
   rng.shuffle(edit other.titles)
   loop {
     before = decide(vote, rules, rulings)
-    after = decide(other, new.rules(rules), rulings.map(made => new.ruling(made)))
+    after = decide(other, new.rules(rules), rulings.map(made => new.ruling(made, other)))
     expect Set.of(after.entries) == new.entries(before.entries)
     expect Set.of(after.winners) == new.entries(before.winners)
     expect after.rounds.map(round => (Set.of(round.released), Set.of(round.leaders)))
@@ -267,7 +267,7 @@ test "new ids and a new order, for students and titles, change no score, round o
     expect after.ties.size == before.ties.size
     expect before.ties.all(tie => after.ties.has(new.tie(tie)))
     if before.ties.is_empty() { break }
-    rulings.push(random_ruling(edit rng, before.ties))
+    rulings.push(random_ruling(edit rng, before.ties, vote))
   }
 }
 
@@ -280,11 +280,35 @@ test "every ruling is followed, moves nothing final, and brings the end nearer" 
     expect 0 < tie.seats < tie.options.size and rulings.size < 2 * size * size
     var options = tie.options.keys()
     rng.shuffle(edit options)
-    rulings.push(Ruling { tie, chosen: Set.of(options[..tie.seats]) })
+    rulings.push(Ruling(tie, Set.of(options[..tie.seats]), vote))
     doubtful = doubts.doubtful_winners(awards.board)
     next = decide(vote, rules, rulings)
     expect next.board.rulings == rulings and not next.ties.has(tie)
     expect awards.winners.all(winner => doubtful.has(winner) or next.winners.has(winner))
     awards = next
+  }
+}
+
+test "a recount sets aside just the rulings whose own counts it changes" (seed: u64) {
+  var rng = random.new(seed)
+  (vote, rules) = (random_vote(edit rng), random_rules(edit rng))
+  ties = decide(vote, rules, []).ties
+  if ties.is_empty() { return }
+  made = random_ruling(edit rng, ties, vote)
+
+  // Raising all of a title's counts together leaves its students level.
+  var recounted = copy vote
+  (title, student) = (rng.below(size), rng.below(2 * size))
+  raised = if student < size { [student][..] } else { List.filled_by(size, id => id) }
+  for id in raised { recounted.titles[title].tally[id] += 1 }
+  is_touched = match made.tie.subject {
+    :title(id) => id == title and raised.any(each => made.tie.options.has(each))
+    :student(id) => raised.has(id) and made.tie.options.has(title)
+  }
+
+  (unruled, ruled) = (decide(recounted, rules, []), decide(recounted, rules, [made]))
+  expect ruled.board.rulings.has(made) == (unruled.ties.has(made.tie) and not is_touched)
+  if is_touched {
+    expect ruled.ties == unruled.ties and ruled.winners == unruled.winners
   }
 }

@@ -22,7 +22,13 @@ pub view Ties() {
           "The committee must break {if @ties.size == 1 { "a tie" } else { "{@ties.size} ties" }}"
         </h2>
         // If a tie changes in any way, what was ticked in it is forgotten.
-        for tie in @ties key (tie.subject, tie.seats, tie.options.keys()) {
+        for tie in @ties
+            key (
+              tie.subject,
+              tie.seats,
+              tie.options.keys(),
+              tie.votes_in(desk.book.vote).values(),
+            ) {
           <Question tie={tie} has_forecasts={@has_forecasts and tie.seats == 1}/>
         }
       </section>
@@ -36,7 +42,7 @@ view Question(tie: Tie, has_forecasts: Bool) {
   fn choose(id: Int) {
     if not @ticked.add(id) { @ticked.swap_remove(id) }
     if @ticked.size < tie.seats { return }
-    made = Ruling { tie, chosen: replace(edit @ticked, Set()) }
+    made = Ruling(tie, replace(edit @ticked, Set()), desk.book.vote)
     desk.change(book => book.rulings.push(made))
   }
 
@@ -80,7 +86,7 @@ pub view Rulings() {
             <p>
               <span>{questions.verdict(desk.outcome, made)}</span>
               if not desk.outcome.awards.board.rulings.has(made) {
-                <small>"Not in use, because this exact tie doesn’t come up now."</small>
+                <small>{questions.why_unused(desk.outcome, made)}</small>
               }
             </p>
             <button

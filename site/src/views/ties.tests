@@ -1,5 +1,7 @@
-import test_tabs { css, open_tab }
-import ../helpers { enter, open_screen, open_with, paste_tallies, rule, winner_of, winners }
+import test_tabs { BrowserTab, css, open_blank_tab, open_tab }
+import ../helpers {
+  choose_tally, enter, open_screen, open_with, paste_tallies, rule, winner_of, winners,
+}
 
 with test_tabs
 
@@ -97,4 +99,59 @@ test "a ruling only settles the tie that was seen, and counts again when its vot
   expect tab.texts(css(".lapsed span")) == ["Ben goes ahead of Ana for Funniest."]
   expect tab.texts(css(".lapsed small"))
     == ["Not in use, because the votes have changed. It was made at 41 votes each."]
+}
+
+fn correct(tab: BrowserTab, title: Str, student: Str, votes: Int) {
+  choose_tally(tab, title)
+  enter(tab, "Votes for {student}", "{votes}")
+  open_screen(tab, "winners")
+}
+
+test "a ruling on a student's titles goes by that student's counts, and nobody else's" {
+  tab = open_with("Funniest,Ana,9\nFunniest,Ben,4\nKindest,Ana,7\nKindest,Cy,3")
+  rule(tab, "Keep Kindest")
+  expect winners(tab) == ["Ben", "Ana"]
+  correct(tab, "Funniest", "Ben", 5)
+  expect winners(tab) == ["Ben", "Ana"] and tab.count(css(".lapsed, .tie")) == 0
+
+  correct(tab, "Funniest", "Ana", 60)
+  expect tab.texts(css(".stamp")) == ["Needs a ruling", "Needs a ruling"]
+  expect tab.texts(css(".tie h3")) == ["Which title does Ana keep?"]
+  expect tab.texts(css(".lapsed small")) == [
+    "Not in use, because the votes have changed. It was made at 9 votes for Funniest and 7 votes for Kindest.",
+  ]
+
+  tab.click("Undo")
+  expect winners(tab) == ["Ben", "Ana"] and tab.count(css(".lapsed, .tie")) == 0
+  tab.click("Redo")
+  expect tab.count(css(".lapsed")) == 1 and tab.count(css(".tie")) == 1
+}
+
+// The page wrote this before rulings had votes.
+const older_save = `{"vote":{"students":[{"id":2,"name":"Ana","groups":[],"look":2},`
+  + `{"id":3,"name":"Ben","groups":[],"look":3},{"id":4,"name":"Cy","groups":[],"look":4}],`
+  + `"titles":[{"id":1,"name":"Funniest","tally":[[2,5],[3,5],[4,2]]}]},`
+  + `"rules":{"eligibility":[],"minimums":[],"limit":1,"keeps":[],"tiebreaks":[]},`
+  + `"rulings":[{"tie":{"subject":{"title":1},"options":[2,3],"seats":1},"chosen":[2]}],`
+  + `"next_id":5}`
+
+test "an older save's ruling is taken as made on the votes in that save" {
+  tab = open_blank_tab()
+  tab.store(:local, "yearbook", older_save)
+  tab.visit("/")
+  expect winners(tab) == ["Ana"] and tab.count(css(".alert, .award .badge")) == 0
+  correct(tab, "Funniest", "Ana", 6)
+  correct(tab, "Funniest", "Ben", 6)
+  tab.reload()
+  expect tab.texts(css(".tie h3")) == ["Who gets Funniest?"]
+  expect tab.has_text(css(".lapsed small"), "It was made at 5 votes each.")
+}
+
+test "what was ticked in a tie is forgotten if another tab changes its votes" {
+  one = open_with("Funniest,Ana,9\nKindest,Ana,7\nTallest,Ana,5")
+  enter(one, "Awards per student", "2")
+  rule(one, "Keep Tallest")
+  expect one.count(css(".choice[aria-pressed=true]")) == 1
+  correct(open_tab("/"), "Funniest", "Ana", 60)
+  expect one.count(css(".choice")) == 3 and one.count(css(".choice[aria-pressed=true]")) == 0
 }
