@@ -1,5 +1,5 @@
-import test_tabs { css, open_tab }
-import ../helpers { enter, open_screen, rule, winner_of, winners }
+import test_tabs { BrowserTab, css, open_tab }
+import ../helpers { enter, open_screen, open_with, rule, winner_of, winners }
 
 with test_tabs
 
@@ -48,4 +48,27 @@ test "a student's votes and rulings go with them, and Undo brings it all back" {
   expect winners(tab)[6..8] == ["Lucy Tran", "Dev Patel"] and tab.count(css(".rulings")) == 0
   tab.click("Undo")
   expect winners(tab)[6..8] == ["Marcus Bell", "Dev Patel"]
+}
+
+fn remove(tab: BrowserTab, student: Str) {
+  open_screen(tab, "roster")
+  tab.click("Remove {student}")
+  open_screen(tab, "winners")
+}
+
+// Ana had 20 of the 25 votes for Funniest, which needs half of them, and has left the school.
+fn open_without_ana() -> BrowserTab {
+  tab = open_with("Funniest,Ana,20\nFunniest,Ben,3\nFunniest,Cy,2")
+  tab.click("Add a minimum")
+  tab.type("Unit in clause 2.1", "% of its votes")
+  enter(tab, "Amount in clause 2.1", "50")
+  remove(tab, "Ana")
+  tab
+}
+
+test "removing a student doesn't lower the minimum" {
+  tab = open_without_ana()
+  expect winners(tab) == ["Left empty"]
+  tab.reload()
+  expect winners(tab) == ["Left empty"]
 }
