@@ -1,7 +1,7 @@
 // Everything that a committee has entered, and the ways to change its class and its titles.
 import json { Json }
 import unicode
-import ./rules/clauses { Rulebook }
+import ./rules/clauses { Rulebook, has_minimum }
 import ./rules/ruling { Ruling }
 import ./rules/vote { Student, Title, Vote, Votes }
 import ./words
@@ -173,6 +173,16 @@ pub fn Yearbook.remove_student(edit self, id: Int) {
   claim @rules == Rulebook { ..before.rules, eligibility: @rules.eligibility }
   claim @rules.eligibility == before.rules.eligibility.filter(clause => clause.who != :student(id))
   claim @rulings == before.rulings.filter(ruling => not is_about(ruling, id))
+
+  // Everyone else meets just the minimums that they met before, and has the share that they had.
+  claim @vote.titles.size == before.vote.titles.size
+  claim every at, title in before.vote.titles {
+    every student in @vote.students {
+      has_minimum(@rules, @vote.titles[at], student) == has_minimum(before.rules, title, student)
+        and @vote.titles[at].votes_for(student.id) == title.votes_for(student.id)
+        and @vote.titles[at].total() == title.total()
+    }
+  }
 
   @vote.students.retain(student => student.id != id)
   for edit title in @vote.titles { title.tally.swap_remove(id) }
