@@ -4,8 +4,10 @@ import ./saved
 
 test "a made-up vote counts every voter once in each title, and leaves the rules alone" (
   seed: Int,
+  has_removal: Bool,
 ) {
   var book = example.yearbook()
+  if has_removal { book.remove_student(1) }
   recount(edit book, seed)
   expect book.vote.titles.all(title => title.total() == voters) and saved.is_sound(book)
   expect book.rules == example.yearbook().rules

@@ -150,3 +150,10 @@ test "a paste sets just the votes in its lines, and its preview names all that i
     expect given.all(group => had.has(group) or about.any(sentence => sentence.contains(group)))
   }
 }
+
+test "a paste replaces the votes for removed students in just the titles that it names" {
+  var book = example.yearbook()
+  book.remove_student(1)
+  apply(edit book, read("Best Dressed,Dev Patel,3"))
+  expect book.vote.titles[..3].map(title => title.removed_votes()) == [48, 0, 37]
+}

@@ -108,6 +108,12 @@ pub fn Yearbook.take_as_real(edit self, title: Int) {
   @title(title).is_made_up = false
 }
 
+pub fn Yearbook.discard_removed_votes(edit self, title: Int) {
+  claim if (old self).has_sound_ids() { @has_sound_ids() }
+
+  @title(title).removed.clear()
+}
+
 // A group that's already known keeps its spelling, so that "seniors" meets a clause about
 // "Seniors". A saved yearbook may have two spellings of one group, so an exact match comes first.
 pub fn Yearbook.set_groups(edit self, student: Int, typed: [Text]) {
@@ -163,7 +169,7 @@ pub fn Yearbook.remove_title(edit self, id: Int) {
   @forget_rulings_on(id)
 }
 
-// The votes, clauses and rulings that name a student go with them.
+// The clauses and rulings that name a student go with them.
 pub fn Yearbook.remove_student(edit self, id: Int) {
   claim if (old self).has_sound_ids() { @has_sound_ids() }
 
@@ -180,12 +186,12 @@ pub fn Yearbook.remove_student(edit self, id: Int) {
     every student in @vote.students {
       has_minimum(@rules, @vote.titles[at], student) == has_minimum(before.rules, title, student)
         and @vote.titles[at].votes_for(student.id) == title.votes_for(student.id)
-        and @vote.titles[at].total() == title.total()
+        and @vote.titles[at].votes_cast() == title.votes_cast()
     }
   }
 
   @vote.students.retain(student => student.id != id)
-  for edit title in @vote.titles { title.tally.swap_remove(id) }
+  for edit title in @vote.titles { title.remove_student(id) }
   @rules.eligibility.retain(clause => clause.who != :student(id))
   @forget_rulings_on(id)
 }

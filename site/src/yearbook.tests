@@ -25,11 +25,25 @@ test "a group takes the spelling that's already in use" {
   expect book.vote.student(12).groups == ["Seniors", "Chess"]
 }
 
-test "removing a student takes away their votes, and nobody else's" {
+test "removing a student sets their votes apart, and nobody else's" {
   var book = example.yearbook()
   book.remove_student(1)
   expect book.vote.titles.map(title => title.tally)
     == example.yearbook().vote.titles.map(title => title.tally.filter((student, _) => student != 1))
+  expect book.vote.titles.map(title => title.removed_votes()) == [48, 41, 37, 21, 0, 0, 0, 0, 0, 0]
+
+  book.discard_removed_votes(22)
+  expect book.vote.titles[..3].map(title => title.total()) == [114, 71, 112]
+}
+
+test "the votes for removed students can add up to more than any one count" {
+  var book = example.yearbook()
+  for student in [1, 4] {
+    book.set_votes(21, student, 99_999)
+    book.remove_student(student)
+  }
+
+  expect book.vote.titles[0].removed_votes() == 199_998 and saved.read(json.encode(book)) == book
 }
 
 test "removing a title takes away the wishes for it, and no others" {

@@ -106,7 +106,7 @@ pub spec fn has_minimum(rules: Rulebook, title: Title, student: Student) -> Bool
     if clause.scope == :every_title or clause.scope == :title(title.id) {
       match clause.unit {
         :votes => votes >= clause.amount
-        :percent => votes * 100 >= clause.amount * title.tally.values().sum()
+        :percent => votes * 100 >= clause.amount * title.votes_cast()
       }
     }
   }

@@ -64,8 +64,7 @@ pub spec fn is_follower(
 }
 
 pub spec fn has_bigger_share(student: Student, title: Title, other: Title) -> Bool {
-  votes_of(title, student) * other.tally.values().sum()
-    > votes_of(other, student) * title.tally.values().sum()
+  votes_of(title, student) * other.votes_cast() > votes_of(other, student) * title.votes_cast()
 }
 
 // Whatever their names, ids and places in the class, two students are level if they have the same
@@ -86,8 +85,8 @@ pub proof fn twins_are_level(
   claim standing_of(vote, rules, title, one) == standing_of(vote, rules, title, other)
 }
 
-// In the same way, two titles are level if they have the same tally, the same students qualify, and
-// neither is asked for by the student or named in a keep clause.
+// In the same way, two titles are level if they have the same tally and total, the same students
+// qualify, and neither is asked for by the student or named in a keep clause.
 pub proof fn twin_titles_are_level(
   vote: Vote,
   rules: Rulebook,
@@ -95,7 +94,7 @@ pub proof fn twin_titles_are_level(
   one: Title,
   other: Title,
 ) {
-  require identical(one.tally, other.tally)
+  require identical(one.tally, other.tally), one.votes_cast() == other.votes_cast()
   require every each in vote.students {
     qualifies(rules, one, each) == qualifies(rules, other, each)
   }

@@ -17,7 +17,8 @@ pub fn random_vote(edit rng: random.Rng) -> Vote {
     vote.students.push(Student { id, name: "Student {id}", groups, wish: rng.below(size) })
     var tally = Map<Int, Votes>()
     for student in 0..size { tally[student] = rng.below(8 - student) }
-    vote.titles.push(Title { id, name: "Title {id}", tally })
+    removed = List<Votes>.filled_by(rng.below(3), _ => rng.below(6))
+    vote.titles.push(Title { id, name: "Title {id}", tally, removed })
   }
 
   vote
@@ -48,7 +49,9 @@ type Model { vote: Vote, rules: Rulebook, lots: List<F64> }
 
 fn Model.votes(self, title: Int, student: Int) -> Int { @vote.titles[title].tally[student] }
 
-fn Model.cast(self, title: Int) -> Int { @vote.titles[title].tally.values().sum() }
+fn Model.cast(self, title: Int) -> Int {
+  (@vote.titles[title].tally.values() + @vote.titles[title].removed).sum()
+}
 
 fn Model.is_in_band(self, student: Int) -> Bool { @vote.students[student].groups == ["Band"] }
 

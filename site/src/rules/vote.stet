@@ -13,8 +13,15 @@ pub data Student {
   look: Int = 0,
 }
 
-// `tally` has the votes for each student, by id.
-pub data Title { key id: Int, name: Text, tally: Map<Int, Votes> = Map(), is_made_up: Bool = false }
+// `tally` has the votes for each student, by id, and `removed` the counts of those who have since
+// been removed from the class.
+pub data Title {
+  key id: Int,
+  name: Text,
+  tally: Map<Int, Votes> = Map(),
+  removed: List<Votes> = [],
+  is_made_up: Bool = false,
+}
 
 pub data Vote { students: List<Student> = [], titles: List<Title> = [] }
 
@@ -26,16 +33,25 @@ pub fn Title.votes_for(self, student: Int) -> Votes { @tally.get(student) else 0
 
 // Nothing of the old count outlasts this.
 pub fn Title.replace_tally(edit self, take tally: Map<Int, Votes>, is_made_up: Bool) {
-  self = Title { id: @id, name: @name, tally, is_made_up }
+  self = Title { id: @id, name: @name, tally, removed: [], is_made_up }
 }
 
-// Every vote that was cast counts here, including those for students who can't win.
+// Every vote that was cast counts, including those for students who can't win or were removed.
+pub spec fn Title.votes_cast(self) -> Int { @tally.values().sum() + @removed.sum() }
+
 pub fn Title.total(self) -> Int {
-  claim result == @tally.values().sum()
+  claim result == @votes_cast()
 
   var total = 0
   for _, votes in @tally { total += votes }
-  total
+  total + @removed_votes()
+}
+
+pub fn Title.removed_votes(self) -> Int { @removed.sum() }
+
+// The student's votes were cast all the same, so they stay in the total.
+pub fn Title.remove_student(edit self, student: Int) {
+  if @tally.swap_remove(student) is some(votes) { @removed.push(votes) }
 }
 
 pub fn Vote.student(self, id: Int) -> read Student {

@@ -1,5 +1,5 @@
 import test_tabs { BrowserTab, css, open_tab }
-import ../helpers { enter, open_screen, open_with, rule, winner_of, winners }
+import ../helpers { enter, open_screen, open_with, paste_tallies, rule, winner_of, winners }
 
 with test_tabs
 
@@ -39,7 +39,7 @@ test "renaming a student doesn't settle a tie" {
   expect winner_of(tab, "Most Athletic") == "Aaron Abbott and Lucy Tran"
 }
 
-test "a student's votes and rulings go with them, and Undo brings it all back" {
+test "a student's places and rulings go with them, and Undo brings it all back" {
   tab = open_tab("/")
   rule(tab, "Pick Marcus Bell")
   open_screen(tab, "roster")
@@ -71,4 +71,44 @@ test "removing a student doesn't lower the minimum" {
   expect winners(tab) == ["Left empty"]
   tab.reload()
   expect winners(tab) == ["Left empty"]
+  expect_tally(tab, cast: 25, needed: 13, removed: 20)
+  expect tab.texts(css(".percent")) == ["12%", "8%"]
+  remove(tab, "Cy")
+  expect_tally(tab, cast: 25, needed: 13, removed: 22)
+
+  tab.click("Discard these votes")
+  expect_tally(tab, cast: 3, needed: 2, removed: none)
+  tab.click("Undo")
+  expect_tally(tab, cast: 25, needed: 13, removed: 22)
+  tab.click("Redo")
+  open_screen(tab, "winners")
+  expect winners(tab) == ["Ben"]
+}
+
+fn expect_tally(tab: BrowserTab, cast: Int, needed: Int, removed: Int?) {
+  open_screen(tab, "tallies")
+  expect tab.texts(css(".facts"))
+    == ["{cast} votes cast. A winner needs at least {needed}, which is the mark on each bar."]
+  expect tab.texts(css(".removed span")).first()
+    == removed.map(sum => "Votes for removed students: {sum}")
+  expect tab.is_visible("Discard these votes") == (removed is not none)
+}
+
+test "a pasted tally replaces the votes for removed students too" {
+  tab = open_without_ana()
+  paste_tallies(tab, "Funniest,Ben,3\nFunniest,Cy,2")
+  expect_tally(tab, cast: 5, needed: 3, removed: none)
+  open_screen(tab, "winners")
+  expect winners(tab) == ["Ben"]
+}
+
+test "removing a student doesn't change which title has the biggest share" {
+  tab = open_with("Funniest,Ana,10\nFunniest,Dee,9\nFunniest,Ben,1\nKindest,Ana,6\nKindest,Cy,4")
+  tab.click("Add a clause on which title is kept")
+  tab.click("The one with the biggest share of its vote")
+  expect winners(tab) == ["Dee", "Ana"]
+  remove(tab, "Dee")
+  expect winners(tab) == ["Ben", "Ana"]
+  open_screen(tab, "handovers")
+  expect tab.has_text(css(".move p"), "Kindest: 6 of 10 (60%) against 10 of 20 (50%).")
 }

@@ -20,6 +20,8 @@ pub fn choose(title: Int) { @chosen = title }
 
 fn take_as_real(title: Int) { desk.change(book => book.take_as_real(title)) }
 
+fn discard_removed_votes(title: Int) { desk.change(book => book.discard_removed_votes(title)) }
+
 // A tally as its own fields last left it, and the place of each student's row.
 data Corrected { tally: Map<Int, Votes>, places: Map<Int, Int> }
 
@@ -96,6 +98,14 @@ view Tally(title: Title) {
       "{words.votes(title.total())} cast. A winner needs at least {@needed}"
       if screens.is_narrow { "." } else { ", which is the mark on each bar." }
     </p>
+    if title.removed_votes() > 0 {
+      <p class="row remark removed">
+        <span>"Votes for removed students: {title.removed_votes().with_commas()}"</span>
+        <button class="small" on.click={discard_removed_votes(title.id)}>
+          "Discard these votes"
+        </button>
+      </p>
+    }
     <History title={title.id}/>
     if @rows.size >= searchable_size or @table.shown_query.is_filtered() {
       <data_table.Search table={@table} label="Find a student"/>

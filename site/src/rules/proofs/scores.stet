@@ -10,7 +10,7 @@ spec fn is_runner_for(
   runner.title == title.id
     and runner.student == student.id
     and runner.votes == votes_of(title, student)
-    and runner.votes_cast == title.tally.values().sum()
+    and runner.votes_cast == title.votes_cast()
     and runner.standing == meaning.standing_of(vote, rules, title, student)
     and runner.is_wish == (student.wish == title.id)
 }
