@@ -138,6 +138,8 @@ proof fn counts_rivals(board: Board, first: Board, may_go: [Entry], entry: Entry
     other => is_reachable(first, may_go, other) and other.is_as_good_as(entry),
     other => other.title,
   )
+
+  // The entry is among its own rivals, but isn't preferred to itself.
   counting.count_shrinks(
     board.line,
     entry,

@@ -141,6 +141,7 @@ proof fn followers_match(
     any other in behind { votes_of(title, follower) == other.votes }
   }
 
+  // So the two lists have the same numbers of votes in them.
   counting.same_max(
     behind.map(other => other.votes),
     followers.map(other => votes_of(title, other)),
