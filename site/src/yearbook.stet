@@ -183,10 +183,13 @@ pub fn Yearbook.remove_student(edit self, id: Int) {
   // Everyone else meets just the minimums that they met before, and has the share that they had.
   claim @vote.titles.size == before.vote.titles.size
   claim every at, title in before.vote.titles {
+    @vote.titles[at].votes_cast() == title.votes_cast()
+  }
+
+  claim every at, title in before.vote.titles {
     every student in @vote.students {
       has_minimum(@rules, @vote.titles[at], student) == has_minimum(before.rules, title, student)
         and @vote.titles[at].votes_for(student.id) == title.votes_for(student.id)
-        and @vote.titles[at].votes_cast() == title.votes_cast()
     }
   }
 
