@@ -65,10 +65,22 @@ test "both printouts begin with the notice of made-up votes, and the cards keep 
   tab.click("Make up a vote")
   paste_tallies(tab, "Funniest, Dev Patel, 30")
   tab.reload()
-  (screen, marks) = each(("winners", 9), ("handovers", 0))
+  (screen, heading, marks) = each(("winners", "Winners", 9), ("handovers", "Handovers", 0))
   open_screen(tab, screen)
   tab.set_printing(true)
-  expect tab.screen().lines()[..2]
-    == ["at /", "9 of 10 titles have made-up votes. Don’t publish these results."]
+  expect tab.screen().lines()[..3]
+    == ["at /", "9 of 10 titles have made-up votes. Don’t publish these results.", heading]
   expect tab.texts(css(".award .badge")) == List<Text>.filled(marks, "Made-up votes")
+}
+
+test "each printout has a heading that the screen doesn't, and neither has the replay's caption" {
+  tab = open_tab("/")
+  (screen, heading) = each(("winners", "Winners"), ("handovers", "Handovers"))
+  open_screen(tab, screen)
+  caption = "Round 4. Always Late is left empty."
+  expect tab.texts(css("main h1")).is_empty()
+  expect tab.screen().contains(caption) == (screen == "handovers")
+  tab.set_printing(true)
+  expect tab.screen().lines()[..2] == ["at /", heading] and not tab.screen().contains(caption)
+  expect tab.screen().contains("Each line is a title.") == (screen == "handovers")
 }

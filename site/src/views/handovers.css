@@ -49,5 +49,5 @@ h4 { margin: 0; color: var(--title-ink); font: italic 700 1.02rem var(--font-hea
 }
 
 @media print {
-  .controls :is(button, input) { display: none }
+  .controls { display: none }
 }

@@ -63,6 +63,7 @@ pub view Screens() {
       if @screen is :winners | :handovers and made_up.notice(desk.book.vote) is some(notice) {
         <p class="alert danger notice" role="alert">{notice}</p>
       }
+      if @screen is :winners | :handovers { <h1 class="printed">{@screen.label}</h1> }
       match @screen {
         :winners => { <Ties/><Winners/><Rulings/> }
         :rulebook => <RulebookEditor/>
