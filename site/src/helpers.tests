@@ -29,11 +29,23 @@ pub fn paste_tallies(tab: BrowserTab, lines: Str) {
   tab.click("Use these tallies")
 }
 
-// A blank yearbook with these tallies, open at its winners.
-pub fn open_with(lines: Str) -> BrowserTab {
+pub fn paste_class(tab: BrowserTab, lines: Str) {
+  open_screen(tab, "roster")
+  tab.click("Paste a class list")
+  tab.type("Students and their groups", lines)
+  tab.click("Add to the class")
+}
+
+pub fn open_blank() -> BrowserTab {
   tab = open_tab("/")
   tab.click("Start over")
   tab.click("With a blank yearbook")
+  tab
+}
+
+// A blank yearbook with these tallies, open at its winners.
+pub fn open_with(lines: Str) -> BrowserTab {
+  tab = open_blank()
   paste_tallies(tab, lines)
   open_screen(tab, "winners")
   tab

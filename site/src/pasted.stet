@@ -11,6 +11,8 @@ pub data Line { title: Text, student: Text, votes: Votes, groups: List<Text> }
 
 pub data BadLine { number: Int, reason: Text }
 
+pub fn BadLine.message(self) -> Text { "Line {@number} {@reason}." }
+
 // A spreadsheet copies a nickname's quotation marks as they are, and people type a space after a
 // comma.
 const leniency = csv.Leniency { quotes: :allow_stray, trim_around_quotes: true }
@@ -50,6 +52,21 @@ fn read_with(text: Str, separator: csv.Separator) -> List<Line> {
   }
 
   lines
+}
+
+// A row's trimmed cells, and the line that it starts on.
+pub data Row { number: Int, cells: List<Text> }
+
+// The rows that aren't empty, for a paste whose columns mean something else.
+pub fn rows(text: Str, separator: csv.Separator) -> List<Row> {
+  repaired = csv.repair(text, separator, leniency)
+  var reader = csv.reader(repaired, separator), found = List<Row>()
+  while next_row(edit reader) {
+    cells = reader.row.map(cell => "{unicode.trim(cell)}")
+    if not cells.all(cell => words.is_blank(cell)) { found.push(Row { number: reader.line, cells }) }
+  }
+
+  found
 }
 
 fn next_row(edit reader: csv.Reader) -> Bool {
@@ -129,7 +146,7 @@ pub fn preview(book: Yearbook, lines: [Line]) -> List<Text> {
 }
 
 // A group can decide who is eligible, so nobody joins one unannounced.
-fn group_changes(before: Yearbook, after: Yearbook) -> List<Text> {
+pub fn group_changes(before: Yearbook, after: Yearbook) -> List<Text> {
   known = before.groups()
   old_groups = Map.of(before.vote.students, student => (student.id, student.groups))
   after.groups().filter_map(group => {

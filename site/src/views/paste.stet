@@ -1,58 +1,125 @@
-// A dialog for pasting tallies from a spreadsheet.
+// The dialogs for pasting from a spreadsheet.
 import icons { Icon }
 import widgets/dialog
+import ../class_list
 import ../desk
-import ../pasted { Line }
+import ../pasted
 
-type Reading = lines(List<Line>) | problem(Text)
+type Reading<T> = lines(List<T>) | problem(Text)
 
-// The text outlasts the dialog and its tab, so that a stray click or a look at the class loses
-// nothing.
-var text = ""
-
-fn reading_of(typed: Str) -> Reading {
-  :lines(pasted.read(typed) catch bad { return :problem("Line {bad.number} {bad.reason}.") })
+fn Reading.lines_or_none<T: Copy>(self) -> List<T> {
+  if self is :lines(found) { found } else { [] }
 }
 
-fn use_lines(lines: [Line]) { desk.change(book => pasted.apply(edit book, lines)) }
+// Each text outlasts its dialog and its tab, so that a stray click or a look at another tab loses
+// nothing.
+var tallies_text = ""
+var class_text = ""
 
-pub view PasteButton() {
+fn read_tallies(typed: Str) -> Reading<pasted.Line> {
+  :lines(pasted.read(typed) catch bad { return :problem(bad.message()) })
+}
+
+fn use_tallies(lines: [pasted.Line]) { desk.change(book => pasted.apply(edit book, lines)) }
+
+pub view PasteTalliesButton() {
   var is_open = false
-  live reading = reading_of(@text)
-  live lines = if @reading is :lines(found) { found } else { List<Line>() }
-
-  fn submit() {
-    use_lines(@lines)
-    (@is_open, @text) = (false, "")
-  }
+  live reading = read_tallies(@tallies_text)
+  live lines = @reading.lines_or_none()
 
   <button on.click={@is_open = true}><Icon name={icons.clipboard_paste}/>"Paste tallies"</button>
   if @is_open {
-    <dialog.Dialog aria-labelledby="paste-heading" on.close={@is_open = false}>
-      <form on.submit={submit()}>
-        <h2 id="paste-heading">"Paste tallies"</h2>
-        <label>
-          "Lines from a spreadsheet"
-          <textarea
-            aria-label="Lines from a spreadsheet"
-            rows="7"
-            autofocus
-            placeholder="Funniest, Ana Reyes, 31, Seniors\nFunniest, Sam Cole, 24"
-            value={edit @text}
-          ></textarea>
-          <small>
-            "Give a title, a student and their votes on each line, and then any groups that the student is in, each in a cell of its own."
-          </small>
-        </label>
-        <div class="preview" role="status">
-          if @reading is :problem(message) { <p class="danger">{message}</p> }
-          for sentence in pasted.preview(desk.book, @lines) { <p>{sentence}</p> }
-        </div>
-        <footer>
-          <button type="button" on.click={@is_open = false}>"Cancel"</button>
-          <button class="primary" disabled={@lines.is_empty()}>"Use these tallies"</button>
-        </footer>
-      </form>
-    </dialog.Dialog>
+    <PasteDialog
+      heading="Paste tallies"
+      label="Lines from a spreadsheet"
+      example="Funniest, Ana Reyes, 31, Seniors\nFunniest, Sam Cole, 24"
+      hint="Give a title, a student and their votes on each line, and then any groups that the student is in, each in a cell of its own."
+      accept="Use these tallies"
+      is_ready={not @lines.is_empty()}
+      text={edit @tallies_text}
+      on.accept={use_tallies(@lines)}
+      on.close={@is_open = false}
+    >
+      <div class="preview" role="status">
+        if @reading is :problem(message) { <p class="danger">{message}</p> }
+        for sentence in pasted.preview(desk.book, @lines) { <p>{sentence}</p> }
+      </div>
+    </PasteDialog>
   }
+}
+
+fn read_class(typed: Str) -> Reading<class_list.Line> {
+  :lines(class_list.read(typed) catch bad { return :problem(bad.message()) })
+}
+
+fn use_class(lines: [class_list.Line]) { desk.change(book => class_list.apply(edit book, lines)) }
+
+pub view PasteClassButton() {
+  var is_open = false
+  live reading = read_class(@class_text)
+  live lines = @reading.lines_or_none()
+
+  <button on.click={@is_open = true}>
+    <Icon name={icons.clipboard_paste}/>"Paste a class list"
+  </button>
+  if @is_open {
+    <PasteDialog
+      heading="Paste a class list"
+      label="Students and their groups"
+      example="Ana Reyes, Seniors, Band\nSam Cole"
+      hint="Give a student on each line, and then any groups that they’re in, each in a cell of its own. Nobody is removed."
+      accept="Add to the class"
+      is_ready={not @lines.is_empty()}
+      text={edit @class_text}
+      on.accept={use_class(@lines)}
+      on.close={@is_open = false}
+    >
+      <div class="preview" role="status">
+        if @reading is :problem(message) { <p class="danger">{message}</p> }
+        for sentence in class_list.preview(desk.book, @lines) { <p>{sentence}</p> }
+      </div>
+    </PasteDialog>
+  }
+}
+
+// The children are the preview.
+view PasteDialog(
+  heading: Str,
+  label: Str,
+  example: Str,
+  hint: Str,
+  accept: Str,
+  is_ready: Bool,
+  edit text: Text,
+  children: view(),
+  on.accept,
+  on.close,
+) {
+  fn submit() {
+    on.accept()
+    @text = ""
+    on.close()
+  }
+
+  <dialog.Dialog aria-labelledby="paste-heading" on.close={on.close()}>
+    <form on.submit={submit()}>
+      <h2 id="paste-heading">{heading}</h2>
+      <label>
+        {label}
+        <textarea
+          aria-label={label}
+          rows="7"
+          autofocus
+          placeholder={example}
+          value={edit @text}
+        ></textarea>
+        <small>{hint}</small>
+      </label>
+      children()
+      <footer>
+        <button type="button" on.click={on.close()}>"Cancel"</button>
+        <button class="primary" disabled={not is_ready}>{accept}</button>
+      </footer>
+    </form>
+  </dialog.Dialog>
 }

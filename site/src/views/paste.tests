@@ -1,5 +1,5 @@
-import test_tabs { css, open_tab }
-import ../helpers { open_screen, winner_of, winners }
+import test_tabs { BrowserTab, css, open_tab }
+import ../helpers { open_blank, open_screen, paste_class, winner_of, winners }
 
 with test_tabs
 
@@ -59,4 +59,31 @@ test "lines that haven't been used yet are still there after a look at any other
   open_screen(tab, "tallies")
   tab.click("Paste tallies")
   expect tab.value(field) == "Funniest, Dev Patell, 11"
+}
+
+// Each student's name and groups, the newest student first.
+fn class_of(tab: BrowserTab) -> List<Text> {
+  List.filled_by(tab.count(css("tbody tr")), at => {
+    row = "tbody tr:nth-child({at + 1})"
+    ([tab.value(css("{row} .name-field"))] + tab.texts(css("{row} .chip"))).join(", ")
+      .replace(" ×", "")
+  })
+}
+
+test "a class list adds the new students and groups, removes nothing, and is one Undo" {
+  tab = open_blank()
+  paste_class(tab, "Ana Reyes, Seniors\nBen Cole, Seniors\nCy Diaz")
+  tab.click("Paste a class list")
+  expect tab.value("Students and their groups") == "" and tab.is_disabled("Add to the class")
+  tab.type("Students and their groups", "Dee Fox\n, Band")
+  expect tab.texts(css(".preview p")) == ["Line 2 needs a student before any groups."]
+  expect tab.is_disabled("Add to the class")
+
+  tab.type("Students and their groups", "ana reyes, Band\nDee Fox")
+  expect tab.texts(css(".preview p"))
+    == ["New students: Dee Fox.", "Adds Ana Reyes to a new group, “Band”."]
+  tab.click("Add to the class")
+  expect class_of(tab) == ["Dee Fox", "Cy Diaz", "Ben Cole, Seniors", "Ana Reyes, Seniors, Band"]
+  tab.click("Undo")
+  expect class_of(tab) == ["Cy Diaz", "Ben Cole, Seniors", "Ana Reyes, Seniors"]
 }

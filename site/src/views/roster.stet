@@ -7,6 +7,7 @@ import ../rules/vote { Student }
 import ../words
 import ./names { AddForm, DeleteButton, NameField }
 import ./parts { Face, hue_of }
+import ./paste { PasteClassButton }
 import ./tallies { searchable_size }
 
 data Row { id: Int, name: Text, groups: Text }
@@ -38,6 +39,7 @@ pub view Roster() {
     if @rows.size >= searchable_size or @table.shown_query.is_filtered() {
       <data_table.Search table={@table} label="Find a student"/>
     }
+    <PasteClassButton/>
   </div>
   <p class="hint">
     "Clauses on eligibility go by groups. Type a new group’s name and press Enter to make one."

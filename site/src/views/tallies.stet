@@ -8,7 +8,7 @@ import ../words
 import ./handovers { MoveCard }
 import ./names { AddForm, DeleteButton, NameField }
 import ./parts { Face, MadeUpMark, hue_of }
-import ./paste { PasteButton }
+import ./paste { PasteTalliesButton }
 import ./screens
 
 // A class that's any smaller is quicker to scan than to search.
@@ -29,7 +29,7 @@ pub view Tallies() {
   live titles = desk.book.vote.titles
   live shown = @titles.first_where(title => title.id == @chosen) else @titles.first()
 
-  <div class="tools"><AddForm kind={:title} on.add={choose(value)}/><PasteButton/></div>
+  <div class="tools"><AddForm kind={:title} on.add={choose(value)}/><PasteTalliesButton/></div>
   <div class="chips" role="group" aria-label="Titles">
     for title in @titles {
       <button
