@@ -2,7 +2,8 @@
 import json
 import ./rules/clauses { Scope }
 import ./rules/ruling { Ruling, Tie }
-import ./yearbook { Yearbook }
+import ./rules/vote { Title }
+import ./yearbook { Choice, Yearbook }
 
 pub fn read(text: Str) -> Yearbook? {
   claim if result is some(book) { book.has_sound_ids() }
@@ -40,6 +41,19 @@ pub fn is_sound(book: Yearbook) -> Bool {
     and Set.of(rules.keeps).size == rules.keeps.size
     and Set.of(rules.tiebreaks).size == rules.tiebreaks.size
     and book.rulings.all(ruling => known.has_tie(ruling.tie) and has_sound_votes(ruling))
+    and book.choices.all((_, choice) => known.has_choice(choice))
+    and vote.titles.all(title => has_sound_strays(title, book.choices))
+}
+
+// Each stray follows its spelling's choice, and each student's count has all that were given them.
+fn has_sound_strays(title: Title, choices: Map<Text, Choice>) -> Bool {
+  var given = Map<Int, Int>()
+  for key, stray in title.strays {
+    if stray.votes == 0 or stray.recipient != choices.get(key)?.recipient { return false }
+    if stray.recipient is some(:student(id)) { given.get_or_insert(id, 0) += stray.votes }
+  }
+
+  given.all((student, votes) => votes <= title.votes_for(student))
 }
 
 fn has_sound_votes(ruling: Ruling) -> Bool {
@@ -49,6 +63,10 @@ fn has_sound_votes(ruling: Ruling) -> Bool {
 type Ids { students: Set<Int>, titles: Set<Int> }
 
 fn Ids.has_scope(self, scope: Scope) -> Bool { scope is not :title(id) or @titles.has(id) }
+
+fn Ids.has_choice(self, choice: Choice) -> Bool {
+  choice.recipient is not :student(id) or @students.has(id)
+}
 
 fn Ids.has_tie(self, tie: Tie) -> Bool {
   match tie.subject {

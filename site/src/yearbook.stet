@@ -3,14 +3,19 @@ import json { Json }
 import unicode
 import ./rules/clauses { Rulebook, has_minimum }
 import ./rules/ruling { Ruling }
-import ./rules/vote { Student, Title, Vote, Votes }
+import ./rules/vote { Recipient, Student, Title, Vote, Votes }
 import ./words
 
-// Students and titles take their ids from `next_id`, so an id is never used twice.
+// What the committee has decided about a spelling that it met on a ballot.
+pub data Choice { spelling: Text, recipient: Recipient }
+
+// Students and titles take their ids from `next_id`, so an id is never used twice. `choices` goes
+// by the same keys as each title's strays, which follow it.
 pub data Yearbook {
   vote: Vote = Vote {},
   rules: Rulebook = Rulebook {},
   rulings: List<Ruling> = [],
+  choices: Map<Text, Choice> = Map(),
   next_id: Int = 1,
 }
 
@@ -98,8 +103,7 @@ pub fn Yearbook.rename_student(edit self, id: Int, typed: Str) {
 pub fn Yearbook.set_votes(edit self, title: Int, student: Int, votes: Votes) {
   claim if (old self).has_sound_ids() { @has_sound_ids() }
 
-  edit tally = @title(title).tally
-  if votes == 0 { tally.swap_remove(student) } else { tally[student] = votes }
+  @title(title).set_votes(student, votes)
 }
 
 pub fn Yearbook.take_as_real(edit self, title: Int) {
@@ -169,7 +173,7 @@ pub fn Yearbook.remove_title(edit self, id: Int) {
   @forget_rulings_on(id)
 }
 
-// The clauses and rulings that name a student go with them.
+// The clauses, rulings and spellings that name a student go with them.
 pub fn Yearbook.remove_student(edit self, id: Int) {
   claim if (old self).has_sound_ids() { @has_sound_ids() }
 
@@ -179,6 +183,7 @@ pub fn Yearbook.remove_student(edit self, id: Int) {
   claim @rules == Rulebook { ..before.rules, eligibility: @rules.eligibility }
   claim @rules.eligibility == before.rules.eligibility.filter(clause => clause.who != :student(id))
   claim @rulings == before.rulings.filter(ruling => not is_about(ruling, id))
+  claim @choices == before.choices.filter((_, choice) => choice.recipient != :student(id))
 
   // Everyone else meets just the minimums that they met before, and has the share that they had.
   claim @vote.titles.size == before.vote.titles.size
@@ -196,6 +201,7 @@ pub fn Yearbook.remove_student(edit self, id: Int) {
   @vote.students.retain(student => student.id != id)
   for edit title in @vote.titles { title.remove_student(id) }
   @rules.eligibility.retain(clause => clause.who != :student(id))
+  @choices.retain((_, choice) => choice.recipient != :student(id))
   @forget_rulings_on(id)
 }
 

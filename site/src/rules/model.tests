@@ -6,7 +6,7 @@ import ./board { Entry }
 import ./clauses { Eligibility, Keep, Limit, Minimum, Rulebook, Scope, Tiebreak }
 import ./doubts
 import ./ruling { Ruling, Tie }
-import ./vote { Student, Title, Vote, Votes }
+import ./vote { Stray, Student, Title, Vote, Votes }
 
 const size = 5
 
@@ -18,7 +18,10 @@ pub fn random_vote(edit rng: random.Rng) -> Vote {
     var tally = Map<Int, Votes>()
     for student in 0..size { tally[student] = rng.below(8 - student) }
     removed = List<Votes>.filled_by(rng.below(3), _ => rng.below(6))
-    vote.titles.push(Title { id, name: "Title {id}", tally, removed })
+    var strays = Map<Text, Stray>()
+    strays["zed"] = Stray { spelling: "Zed", votes: rng.below(3) }
+    strays["idk"] = Stray { spelling: "idk", votes: rng.below(3), recipient: :nobody }
+    vote.titles.push(Title { id, name: "Title {id}", tally, removed, strays })
   }
 
   vote
@@ -51,6 +54,8 @@ fn Model.votes(self, title: Int, student: Int) -> Int { @vote.titles[title].tall
 
 fn Model.cast(self, title: Int) -> Int {
   (@vote.titles[title].tally.values() + @vote.titles[title].removed).sum()
+    + @vote.titles[title].strays["zed"].votes
+    + @vote.titles[title].strays["idk"].votes
 }
 
 fn Model.is_in_band(self, student: Int) -> Bool { @vote.students[student].groups == ["Band"] }

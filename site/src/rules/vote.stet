@@ -13,13 +13,23 @@ pub data Student {
   look: Int = 0,
 }
 
+// Whom the committee takes a spelling to mean.
+pub type Recipient = student(Int) | nobody
+
+// A title's votes for one spelling that was no student's name. They're unchecked until they have a
+// recipient. If that's a student, they're part of the student's count in the tally.
+pub data Stray { spelling: Text, votes: Votes, recipient: Recipient? = none }
+
+pub fn Stray.is_for(self, student: Int) -> Bool { @recipient == some(:student(student)) }
+
 // `tally` has the votes for each student, by id, and `removed` the counts of those who have since
-// been removed from the class.
+// been removed from the class. `strays` goes by the key that names are compared by.
 pub data Title {
   key id: Int,
   name: Text,
   tally: Map<Int, Votes> = Map(),
   removed: List<Votes> = [],
+  strays: Map<Text, Stray> = Map(),
   is_made_up: Bool = false,
 }
 
@@ -33,25 +43,86 @@ pub fn Title.votes_for(self, student: Int) -> Votes { @tally.get(student) else 0
 
 // Nothing of the old count outlasts this.
 pub fn Title.replace_tally(edit self, take tally: Map<Int, Votes>, is_made_up: Bool) {
-  self = Title { id: @id, name: @name, tally, removed: [], is_made_up }
+  self = Title { id: @id, name: @name, tally, removed: [], strays: Map(), is_made_up }
 }
 
-// Every vote that was cast counts, including those for students who can't win or were removed.
-pub spec fn Title.votes_cast(self) -> Int { @tally.values().sum() + @removed.sum() }
+// Every vote that was cast counts, including those for students who can't win or were removed, and
+// those that are unchecked or for nobody.
+pub spec fn Title.votes_cast(self) -> Int {
+  @tally.values().sum()
+    + @removed.sum()
+    + @strays.values()
+      .sum(stray => if stray.recipient is some(:student(_)) { 0 } else { stray.votes })
+}
 
 pub fn Title.total(self) -> Int {
   claim result == @votes_cast()
 
   var total = 0
   for _, votes in @tally { total += votes }
-  total + @removed_votes()
+  total + @removed_votes() + @unchecked_votes() + @votes_for_nobody()
 }
 
 pub fn Title.removed_votes(self) -> Int { @removed.sum() }
 
+pub fn Title.unchecked_votes(self) -> Int { @strays_for(none) }
+
+pub fn Title.votes_for_nobody(self) -> Int { @strays_for(:nobody) }
+
+fn Title.strays_for(self, recipient: Recipient?) -> Int {
+  var sum = 0
+  for _, stray in @strays {
+    if stray.recipient == recipient { sum += stray.votes }
+  }
+
+  sum
+}
+
+// This replaces all of the student's votes, so no spelling can take any of them away later.
+pub fn Title.set_votes(edit self, student: Int, votes: Votes) {
+  claim @votes_for(student) == votes and every _, stray in @strays { not stray.is_for(student) }
+  claim @votes_cast() == (old self).votes_cast() - (old self).votes_for(student) + votes
+
+  @set_count(student, votes)
+  @strays.retain((_, stray) => not stray.is_for(student))
+}
+
+fn Title.set_count(edit self, student: Int, votes: Votes) {
+  if votes == 0 { @tally.swap_remove(student) } else { @tally[student] = votes }
+}
+
+// A count would be more than `max_votes`.
+pub data TooManyVotes { title: Text }
+
+// Gives a spelling's votes to a recipient, or to none, and takes them from whoever had them.
+pub fn Title.assign(edit self, key: Str, recipient: Recipient?) {
+  claim @votes_cast() == (old self).votes_cast()
+  claim if fails or not @strays.has(key) { identical(self, old self) }
+
+  // Just that spelling's votes move.
+  claim if succeeds and (old self).strays.get(key) is some(stray) {
+    @strays.get(key) == Stray { ..stray, recipient } and every student: Int {
+      @votes_for(student)
+        == (old self).votes_for(student)
+          - (if stray.is_for(student) { stray.votes } else { 0 })
+          + (if recipient == some(:student(student)) { stray.votes } else { 0 })
+    }
+  }
+
+  stray = copy (@strays.get(key) else return)
+  if stray.recipient == recipient { return }
+  if recipient is some(:student(to)) {
+    @set_count(to, Votes.of(@votes_for(to) + stray.votes) else fail TooManyVotes { title: @name })
+  }
+
+  if stray.recipient is some(:student(from)) { @set_count(from, @votes_for(from) - stray.votes) }
+  @strays[key].recipient = recipient
+}
+
 // The student's votes were cast all the same, so they stay in the total.
 pub fn Title.remove_student(edit self, student: Int) {
   if @tally.swap_remove(student) is some(votes) { @removed.push(votes) }
+  @strays.retain((_, stray) => not stray.is_for(student))
 }
 
 pub fn Vote.student(self, id: Int) -> read Student {
