@@ -55,3 +55,16 @@ pub fn choose_tally(tab: BrowserTab, title: Str) {
   open_screen(tab, "tallies")
   tab.click(css(".chips button", text: title))
 }
+
+// A voting form's sheet for Ana Reyes, Ben Cole and Cy Diaz. Its comments aren't a title.
+pub const sheet = """
+  Timestamp,Voter,Funniest,Kindest,Comments
+  9:01,p,Ben Cole,Cy Diaz,
+  9:02,q,Ben Cole,Cy Diaz,Great idea
+  9:03,r,ana reyes,Ben Cole,
+  9:04,s,Anna Reyes,,
+  9:05,t,anna  reyes,Anna Reyes,
+  9:06,u,Ben Cole,Ben Cole,
+  9:07,v,idk,Cy Diaz,
+  9:08,U,Cy Diaz,,
+  """
