@@ -1,0 +1,108 @@
+// Counts a form's ballots into the tallies.
+import unicode
+import ./form { Ballots }
+import ./rules/vote { Recipient, Stray, Student, Title, TooManyVotes, Votes }
+import ./words
+import ./yearbook { Choice, Yearbook }
+
+// Each title on the ballots gets a new tally, and the others keep theirs.
+pub fn apply(edit book: Yearbook, ballots: Ballots) {
+  claim if (old book).has_sound_ids() { book.has_sound_ids() }
+
+  // Ballots never add a student, and never make a choice.
+  claim identical(book.vote.students, (old book).vote.students)
+  claim identical(book.choices, (old book).choices)
+
+  names = names_of(book.vote.students)
+  for poll in ballots.polls {
+    if position_of(book, poll.title) is none {
+      _ = book.add_title(poll.title) catch _ { panic("the name is new, and isn't blank") }
+    }
+
+    at = position_of(book, poll.title) else panic("the title has been added")
+    count(edit book.vote.titles[at], poll.cells, names, book.choices)
+  }
+}
+
+// If a saved yearbook has two titles that read alike, the earlier one gets the votes.
+fn position_of(book: Yearbook, title: Str) -> Size? {
+  book.vote.titles.find_where(known => words.is_same_name(known.name, title))
+}
+
+// Each student's id, by the key of their name. A saved yearbook may have two students whose names
+// read alike. To take either would be a guess, so that name is left out.
+fn names_of(students: [Student]) -> Map<Text, Int> {
+  var names = Map<Text, Int>()
+  for key, alike in students.group_by(student => words.sort_key(student.name)) {
+    if alike is [student] { names[key] = student.id }
+  }
+
+  names
+}
+
+// A cell is a vote for the student of that name, or else follows the choice for that spelling.
+spec fn recipient_of(cell: Text, names: Map<Text, Int>, choices: Map<Text, Choice>) -> Recipient? {
+  if names.get(words.sort_key(cell)) is some(student) { return :student(student) }
+  choices.get(words.sort_key(cell))?.recipient
+}
+
+fn count(edit title: Title, cells: [Text], names: Map<Text, Int>, choices: Map<Text, Choice>) {
+  claim title.id == (old title).id
+
+  // Every vote is counted once, and for nobody whom it doesn't name.
+  claim if succeeds { title.votes_cast() == cells.size }
+  claim if succeeds {
+    every student: Int {
+      title.votes_for(student)
+        == cells.count(cell => recipient_of(cell, names, choices) == some(:student(student)))
+    }
+  }
+
+  claim if succeeds {
+    title.unchecked_votes() == cells.count(cell => recipient_of(cell, names, choices) is none)
+  }
+
+  title.replace_tally(Map(), is_made_up: false)
+  for cell in cells {
+    key = words.sort_key(cell)
+    if names.get(key) is some(student) {
+      add_vote(edit title, student)
+      continue
+    }
+
+    recipient = choices.get(key)?.recipient
+    stray = title.strays.get(key) else Stray { spelling: tidied(cell), votes: 0 }
+    title.strays[key] = Stray { ..stray, votes: one_more(stray.votes, title.name), recipient }
+    if recipient is some(:student(student)) { add_vote(edit title, student) }
+  }
+}
+
+fn add_vote(edit title: Title, student: Int) {
+  title.tally[student] = one_more(title.votes_for(student), title.name)
+}
+
+fn one_more(votes: Votes, title: Str) -> Votes {
+  Votes.of(votes + 1) else fail TooManyVotes { title }
+}
+
+// A spelling may become a student's name, which is one line.
+fn tidied(cell: Str) -> Text { unicode.words(cell).join(" ") }
+
+pub fn preview(book: Yearbook, ballots: Ballots) -> List<Text> {
+  var after = copy book
+  apply(edit after, ballots)
+  counted = ballots.polls.filter_map(poll => position_of(after, poll.title))
+  unchecked = counted.sum(at => after.vote.titles[at].unchecked_votes())
+  figures = [
+    "{ballots.counted.with_noun("ballot")} counted",
+    "{ballots.repeats.with_noun("repeat")} dropped",
+    "{words.votes(unchecked)} to check",
+  ]
+
+  replaced = counted.filter(at => at < book.vote.titles.size).map(at => after.vote.titles[at].name)
+  added = after.vote.titles[book.vote.titles.size..].map(title => title.name)
+  ["{words.listed(figures)}."]
+    + [("Replaces the votes for", replaced), ("New titles:", added)]
+      .filter(((_, names)) => not names.is_empty())
+      .map(((lead, names)) => "{lead} {words.listed(names)}.")
+}

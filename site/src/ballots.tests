@@ -1,0 +1,58 @@
+import ./example
+import ./form { Poll }
+import ./made_up
+import ./rules/vote { max_votes }
+import ./saved
+
+fn ballots_in(text: Str) -> Ballots { form.read(text).ballots([]) }
+
+test "ballots replace all of their own titles' votes, and nothing else" {
+  var book = example.yearbook()
+  made_up.recount(edit book, 1)
+  apply(edit book, ballots_in("Best Smile,Funniest\nZed,Zed"))
+  book.vote.titles[0].removed.push(3)
+  before = copy book
+  ballots = ballots_in("Kindest,funniest\nmaya  OKAFOR,Maya\n,\"maya\n\"\n\"Zed\nMoss\",Dev Patel")
+  expect preview(book, ballots) == [
+    "3 ballots counted, 0 repeats dropped and 3 votes to check.",
+    "Replaces the votes for Funniest.",
+    "New titles: Kindest.",
+  ]
+
+  apply(edit book, ballots)
+  (funniest, kindest) = (book.vote.titles[0], book.vote.titles[10])
+  expect funniest.tally.into_list() == [(6, 1)] and kindest.tally.into_list() == [(1, 1)]
+  expect funniest.strays.values() == [Stray { spelling: "Maya", votes: 2 }]
+  expect kindest.strays.values() == [Stray { spelling: "Zed Moss", votes: 1 }]
+  expect funniest.total() == 3 and not funniest.is_made_up
+  expect book.vote.titles[1..10] == before.vote.titles[1..] and saved.is_sound(book)
+}
+
+test "a name that two students of an older yearbook share isn't taken for either" {
+  var book = example.yearbook()
+  book.vote.students[11].name = "Ivy  Chen"
+  apply(edit book, ballots_in("Funniest\nIvy Chen"))
+  expect book.vote.titles[0].tally.is_empty() and book.vote.titles[0].unchecked_votes() == 1
+}
+
+test "ballots that would take a count past its limit are refused" {
+  (name, votes) = (each("Dev Patel", "Zed"), each(max_votes, max_votes + 1))
+  poll = Poll { title: "Funniest", cells: List<Text>.filled(votes, name) }
+  ballots = Ballots { polls: [poll], counted: votes, repeats: 0 }
+  if votes == max_votes {
+    expect preview(example.yearbook(), ballots) succeeds
+  } else {
+    expect preview(example.yearbook(), ballots) fails TooManyVotes { title: "Funniest" }
+  }
+}
+
+test "whatever can be read can be counted" (rows: List<(Text, Text)>) {
+  text = rows.map(((one, other)) => "{one},{other}").join("\n")
+  ballots = ballots_in(text) catch _ { return }
+  var book = example.yearbook()
+  apply(edit book, ballots)
+  expect saved.is_sound(book)
+  for poll in ballots.polls {
+    expect position_of(book, poll.title).map(at => book.vote.titles[at].total()) == poll.cells.size
+  }
+}
