@@ -68,3 +68,49 @@ pub const sheet = """
   9:07,v,idk,Cy Diaz,
   9:08,U,Cy Diaz,,
   """
+
+pub const ballots_field = "Rows from your voting form"
+
+pub fn preview_ballots(tab: BrowserTab, rows: Str) {
+  open_screen(tab, "tallies")
+  tab.click("Paste ballots")
+  tab.type(ballots_field, rows)
+}
+
+pub fn paste_sheet(tab: BrowserTab) {
+  preview_ballots(tab, sheet)
+  tab.click("Comments")
+  tab.click("Count these ballots")
+}
+
+// A blank yearbook with the class that the sheet is for.
+pub fn open_class() -> BrowserTab {
+  tab = open_blank()
+  paste_class(tab, "Ana Reyes\nBen Cole\nCy Diaz")
+  tab
+}
+
+// A title's votes cast, each student who has any, and then the other sums that its tally shows.
+pub fn counts(tab: BrowserTab, title: Str) -> Text {
+  choose_tally(tab, title)
+  students = tab.texts(css(".tally .person"))
+    .map(name => "{name.cut(' ').0} {tab.value("Votes for {name}")}")
+    .filter(count => not count.ends_with(" 0"))
+  cast = tab.texts(css(".facts"))[0].cut(' ').0
+  sums = tab.texts(css(".remark:not(.row), .removed span"))
+  "{cast} cast: {(students + sums).join(", ")}"
+}
+
+// Winners, Handovers, Tallies and the minutes all begin with these notices, and have no others.
+pub fn expect_notices(tab: BrowserTab, notices: [Text]) {
+  whole = notices.map(notice => "{notice} Don’t publish these results.")
+  for screen in ["tallies", "handovers", "winners"] {
+    open_screen(tab, screen)
+    expect tab.texts(css(".notice")) == whole
+    expect tab.texts(css("[role=tabpanel]"))[0].starts_with(whole.join(" "))
+  }
+
+  tab.click("Copy the minutes")
+  minutes = tab.copied() else panic("nothing was copied")
+  expect minutes.starts_with((whole + ["WINNERS"]).join("\n\n"))
+}

@@ -94,6 +94,10 @@ fn Title.set_count(edit self, student: Int, votes: Votes) {
 // A count would be more than `max_votes`.
 pub data TooManyVotes { title: Text }
 
+pub fn TooManyVotes.message(self) -> Text {
+  "That would make a count of more than {max_votes.with_commas()} votes for {@title}."
+}
+
 // Gives a spelling's votes to a recipient, or to none, and takes them from whoever had them.
 pub fn Title.assign(edit self, key: Str, recipient: Recipient?) {
   claim @votes_cast() == (old self).votes_cast()

@@ -2,3 +2,4 @@ h2 { margin: 0 }
 textarea { min-height: 9rem; max-height: 40vh }
 .preview { max-height: 9rem; overflow-y: auto }
 .preview p { margin: 0 0 0.25rem }
+.titles { display: flex; flex-flow: row wrap; gap: 0.3rem 1rem; max-height: 9rem; overflow-y: auto }

@@ -1,9 +1,12 @@
 // The dialogs for pasting from a spreadsheet.
 import icons { Icon }
 import widgets/dialog
+import ../ballots
 import ../class_list
 import ../desk
+import ../form { Ballots, Column }
 import ../pasted
+import ../yearbook { Yearbook }
 
 type Reading<T> = lines(List<T>) | problem(Text)
 
@@ -15,6 +18,10 @@ fn Reading.lines_or_none<T: Copy>(self) -> List<T> {
 // nothing.
 var tallies_text = ""
 var class_text = ""
+var ballots_text = ""
+
+// A column stays unticked while the sheet is corrected, so long as it keeps its place and heading.
+var unticked = List<Column>()
 
 fn read_tallies(typed: Str) -> Reading<pasted.Line> {
   :lines(pasted.read(typed) catch bad { return :problem(bad.message()) })
@@ -77,6 +84,72 @@ pub view PasteClassButton() {
       <div class="preview" role="status">
         if @reading is :problem(message) { <p class="danger">{message}</p> }
         for sentence in class_list.preview(desk.book, @lines) { <p>{sentence}</p> }
+      </div>
+    </PasteDialog>
+  }
+}
+
+type Count = blank | problem(Text) | ready(Ballots, preview: List<Text>)
+
+fn count_of(typed: Str, left_out: [Column], book: Yearbook) -> Count {
+  if typed.is_blank() { return :blank }
+  found = form.read(typed).ballots(left_out) catch bad { return :problem(bad.message()) }
+  :ready(found, ballots.preview(book, found) catch excess { return :problem(excess.message()) })
+}
+
+fn titles_in(typed: Str) -> List<Column> {
+  form.read(typed).titles() catch _ { [] }
+}
+
+fn tick(column: Column, is_ticked: Bool) {
+  if is_ticked { @unticked.retain(other => other != column) } else { @unticked.push(column) }
+}
+
+fn use_ballots(count: Count) {
+  :ready(found, _) = count else return
+  desk.change(book => ballots.apply(edit book, found))
+  @unticked.clear()
+}
+
+pub view PasteBallotsButton() {
+  var is_open = false
+  live titles = titles_in(@ballots_text)
+  live count = count_of(@ballots_text, @unticked, desk.book)
+
+  <button on.click={@is_open = true}><Icon name={icons.vote}/>"Paste ballots"</button>
+  if @is_open {
+    <PasteDialog
+      heading="Paste ballots"
+      label="Rows from your voting form"
+      example="Timestamp, Email, Funniest, Kindest\n9:01, pat@example.com, Ana Reyes, Sam Cole"
+      hint="Give the headings, and then a row for each ballot. A column headed Email Address, Email or Voter is used to drop repeats, and isn’t saved."
+      accept="Count these ballots"
+      is_ready={@count is :ready(_, _)}
+      text={edit @ballots_text}
+      on.accept={use_ballots(@count)}
+      on.close={@is_open = false}
+    >
+      if not @titles.is_empty() {
+        <fieldset class="titles">
+          <legend>"Columns to count as titles"</legend>
+          for column in @titles {
+            <label>
+              <input
+                type="checkbox"
+                checked={not @unticked.has(column)}
+                on.change={tick(column, checked)}
+              />
+              {column.heading}
+            </label>
+          }
+        </fieldset>
+      }
+      <div class="preview" role="status">
+        match @count {
+          :blank => {}
+          :problem(message) => <p class="danger">{message}</p>
+          :ready(_, preview) => for sentence in preview { <p>{sentence}</p> }
+        }
       </div>
     </PasteDialog>
   }

@@ -1,5 +1,8 @@
 import test_tabs { BrowserTab, css, open_tab }
-import ../helpers { open_blank, open_screen, paste_class, winner_of, winners }
+import ../helpers {
+  ballots_field, counts, expect_notices, open_class, paste_sheet, preview_ballots, sheet,
+  open_blank, open_screen, paste_class, winner_of, winners,
+}
 
 with test_tabs
 
@@ -86,4 +89,67 @@ test "a class list adds the new students and groups, removes nothing, and is one
   expect class_of(tab) == ["Dee Fox", "Cy Diaz", "Ben Cole, Seniors", "Ana Reyes, Seniors, Band"]
   tab.click("Undo")
   expect class_of(tab) == ["Cy Diaz", "Ben Cole, Seniors", "Ana Reyes, Seniors"]
+}
+
+test "pasted ballots are counted under a notice, add no student, and are one Undo" {
+  tab = open_class()
+  preview_ballots(tab, sheet)
+  tab.click("Comments")
+  expect tab.texts(css(".preview p")) == [
+    "7 ballots counted, 1 repeat dropped and 4 votes to check.",
+    "New titles: Funniest and Kindest.",
+  ]
+  tab.click("Count these ballots")
+  expect counts(tab, "Funniest") == "7 cast: Ben 2, Ana 1, Cy 1, Unchecked votes: 3"
+  expect counts(tab, "Kindest") == "5 cast: Cy 3, Ben 1, Unchecked votes: 1"
+  expect_notices(tab, ["4 votes have names to check."])
+  expect winners(tab) == ["Ben Cole", "Cy Diaz"]
+  open_screen(tab, "roster")
+  expect class_of(tab) == ["Cy Diaz", "Ben Cole", "Ana Reyes"]
+
+  tab.click("Undo")
+  open_screen(tab, "winners")
+  expect winners(tab).is_empty() and tab.count(css(".notice")) == 0
+}
+
+test "no voter, time or unticked column is saved, or kept for the next paste" {
+  tab = open_class()
+  preview_ballots(tab, "Timestamp,Email,Funniest,Comments\n9:01,pat@example.com,Zed,Great idea")
+  tab.click("Comments")
+  tab.click("Count these ballots")
+  text = tab.stored(:local, "yearbook") else panic("nothing is saved")
+  expect ["Zed", "9:01", "pat@", "Great", "Comments"].filter(part => text.contains(part)) == ["Zed"]
+  tab.click("Paste ballots")
+  expect tab.value(ballots_field) == "" and tab.is_disabled("Count these ballots")
+  tab.type(ballots_field, sheet)
+  expect tab.is_checked("Comments")
+}
+
+test "a sheet that's refused changes nothing, and can be mended in the dialog" {
+  tab = open_class()
+  before = tab.stored(:local, "yearbook")
+  preview_ballots(tab, "")
+  for (rows, message) in [
+    ("Funniest,Kindest\nAna Reyes,Ben Cole,Cy Diaz", "Line 2 has “Cy Diaz” in column 3"),
+    ("Funniest,Kindest", "Line 1 has headings, but no ballot"),
+    ("Funniest,funniest\nAna Reyes,Ben Cole", "Line 1 has two ticked columns for one title"),
+  ] {
+    tab.type(ballots_field, rows)
+    expect tab.has_text(css(".preview .danger"), message) and tab.is_disabled("Count these ballots")
+    tab.press_in("Funniest", "enter")
+    expect tab.stored(:local, "yearbook") == before and tab.value(ballots_field) == rows
+  }
+
+  tab.click("Funniest")
+  tab.type(ballots_field, "Funniest,funniest\nAna Reyes,Cy Diaz")
+  tab.click("Count these ballots")
+  expect counts(tab, "funniest") == "1 cast: Cy 1"
+}
+
+test "pasted tallies replace the unchecked votes, and take any name as a student" {
+  tab = open_class()
+  paste_sheet(tab)
+  helpers.paste_tallies(tab, "Funniest,Anna Reyes,2")
+  expect counts(tab, "Funniest") == "2 cast: Anna 2"
+  expect_notices(tab, ["1 vote has a name to check."])
 }

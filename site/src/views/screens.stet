@@ -1,7 +1,7 @@
 // The tabs beside the rulebook.
 import widgets/tabs
 import ../desk
-import ../made_up
+import ../notices
 import ./handovers { Handovers }
 import ./roster { Roster }
 import ./rulebook { RulebookEditor }
@@ -60,8 +60,10 @@ pub view Screens() {
       }
     </tabs.Tabs>
     <tabs.Panel id="screens">
-      if @screen is :winners | :handovers and made_up.notice(desk.book.vote) is some(notice) {
-        <p class="alert danger notice" role="alert">{notice}</p>
+      if @screen is :winners | :handovers | :tallies {
+        for notice in notices.all(desk.book.vote) {
+          <p class="alert danger notice" role="alert">{notice}</p>
+        }
       }
       if @screen is :winners | :handovers { <h1 class="printed">{@screen.label}</h1> }
       match @screen {

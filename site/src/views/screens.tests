@@ -5,17 +5,17 @@ import ../helpers { choose_tally, enter, open_screen, paste_tallies, winners }
 
 with test_tabs
 
-// Winners, Handovers and the minutes all begin with this notice, or else none of them has one.
+// Winners, Handovers, Tallies and the minutes all begin with this notice, or else none has one.
 fn expect_notice(tab: BrowserTab, notice: Text?) {
   var texts = List<Text>()
-  for screen in ["handovers", "winners"] {
+  for screen in ["tallies", "handovers", "winners"] {
     open_screen(tab, screen)
     texts.append(tab.texts(css("[role=tabpanel]")))
   }
 
   tab.click("Copy the minutes")
   texts.push(tab.copied() else panic("nothing was copied"))
-  expect texts.size == 3
+  expect texts.size == 4
   for text in texts {
     if notice is some(words) {
       expect text.starts_with(words)

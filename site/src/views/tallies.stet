@@ -8,7 +8,7 @@ import ../words
 import ./handovers { MoveCard }
 import ./names { AddForm, DeleteButton, NameField }
 import ./parts { Face, MadeUpMark, hue_of }
-import ./paste { PasteTalliesButton }
+import ./paste { PasteBallotsButton, PasteTalliesButton }
 import ./screens
 
 // A class that's any smaller is quicker to scan than to search.
@@ -29,7 +29,10 @@ pub view Tallies() {
   live titles = desk.book.vote.titles
   live shown = @titles.first_where(title => title.id == @chosen) else @titles.first()
 
-  <div class="tools"><AddForm kind={:title} on.add={choose(value)}/><PasteTalliesButton/></div>
+  <div class="tools">
+    <AddForm kind={:title} on.add={choose(value)}/>
+    <div class="row"><PasteBallotsButton/><PasteTalliesButton/></div>
+  </div>
   <div class="chips" role="group" aria-label="Titles">
     for title in @titles {
       <button
@@ -98,6 +101,12 @@ view Tally(title: Title) {
       "{words.votes(title.total())} cast. A winner needs at least {@needed}"
       if screens.is_narrow { "." } else { ", which is the mark on each bar." }
     </p>
+    if title.unchecked_votes() > 0 {
+      <p class="remark">"Unchecked votes: {title.unchecked_votes().with_commas()}"</p>
+    }
+    if title.votes_for_nobody() > 0 {
+      <p class="remark">"Votes for nobody: {title.votes_for_nobody().with_commas()}"</p>
+    }
     if title.removed_votes() > 0 {
       <p class="row remark removed">
         <span>"Votes for removed students: {title.removed_votes().with_commas()}"</span>
