@@ -101,17 +101,7 @@ pub fn TooManyVotes.message(self) -> Text {
 // Gives a spelling's votes to a recipient, or to none, and takes them from whoever had them.
 pub fn Title.assign(edit self, key: Str, recipient: Recipient?) {
   claim @votes_cast() == (old self).votes_cast()
-  claim if fails or not @strays.has(key) { identical(self, old self) }
-
-  // Just that spelling's votes move.
-  claim if succeeds and (old self).strays.get(key) is some(stray) {
-    @strays.get(key) == Stray { ..stray, recipient } and every student: Int {
-      @votes_for(student)
-        == (old self).votes_for(student)
-          - (if stray.is_for(student) { stray.votes } else { 0 })
-          + (if recipient == some(:student(student)) { stray.votes } else { 0 })
-    }
-  }
+  claim if fails { identical(self, old self) } else { @follows_from(old self, key, recipient) }
 
   stray = copy (@strays.get(key) else return)
   if stray.recipient == recipient { return }
@@ -121,6 +111,31 @@ pub fn Title.assign(edit self, key: Str, recipient: Recipient?) {
 
   if stray.recipient is some(:student(from)) { @set_count(from, @votes_for(from) - stray.votes) }
   @strays[key].recipient = recipient
+}
+
+// One spelling's votes have left whoever had them and gone to the recipient, and no others moved.
+pub spec fn Title.follows_from(self, before: Title, key: Str, recipient: Recipient?) -> Bool {
+  stray = before.strays.get(key) else return identical(self, before)
+  identical(self, Title { ..before, tally: @tally, strays: @strays })
+    and @strays.get(key) == Stray { ..stray, recipient }
+    and (every other: Text {
+      other == key or @strays.get(other) == before.strays.get(other)
+    })
+    and every student: Int {
+      @votes_for(student)
+        == before.votes_for(student)
+          - (if stray.recipient == some(:student(student)) { stray.votes } else { 0 })
+          + (if recipient == some(:student(student)) { stray.votes } else { 0 })
+    }
+}
+
+pub fn Title.give_unchecked_to_nobody(edit self) {
+  claim @votes_cast() == (old self).votes_cast()
+  claim identical(self, Title { ..old self, strays: @strays })
+
+  for _, edit stray in @strays {
+    if stray.recipient is none { stray.recipient = :nobody }
+  }
 }
 
 // The student's votes were cast all the same, so they stay in the total.
