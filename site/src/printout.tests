@@ -1,6 +1,6 @@
 // What a printout has on it. test/printout.mjs checks how that falls on real sheets.
 import test_tabs { css, open_tab }
-import ./helpers { enter, open_screen, paste_tallies, rule, winners }
+import ./helpers { enter, open_screen, paste_tallies, preview_ballots, rule, winners }
 
 with test_tabs
 
@@ -83,4 +83,21 @@ test "each printout has a heading that the screen doesn't, and neither has the r
   tab.set_printing(true)
   expect tab.screen().lines()[..2] == ["at /", heading] and not tab.screen().contains(caption)
   expect tab.screen().contains("Each line is a title.") == (screen == "handovers")
+}
+
+test "both printouts have the notice of names to check, after any of made-up votes" {
+  tab = open_tab("/")
+  var top: List<Text> = ["at /"]
+  if each(false, true) {
+    tab.click("Make up a vote")
+    top.push("9 of 10 titles have made-up votes. Don’t publish these results.")
+  }
+
+  preview_ballots(tab, "Funniest\nDev Patel\nZed Moss")
+  tab.click("Count these ballots")
+  (screen, heading) = each(("winners", "Winners"), ("handovers", "Handovers"))
+  top += ["1 vote has a name to check. Don’t publish these results.", heading]
+  open_screen(tab, screen)
+  tab.set_printing(true)
+  expect tab.screen().starts_with("{top.join("\n")}\n")
 }

@@ -30,7 +30,7 @@ fn Kind.remove(self, id: Int) {
   }
 }
 
-fn explain(kind: Kind, problem: NameProblem) -> Text {
+pub fn explain(kind: Kind, problem: NameProblem) -> Text {
   match problem {
     :blank => "A {kind.noun} needs a name."
     :taken(name) => "There’s already a {kind.noun} called {name}."

@@ -5,6 +5,7 @@ import ../rules/vote { Title, Votes }
 import ../story
 import ../tally { Row }
 import ../words
+import ./checking { Checking }
 import ./handovers { MoveCard }
 import ./names { AddForm, DeleteButton, NameField }
 import ./parts { Face, MadeUpMark, hue_of }
@@ -33,6 +34,7 @@ pub view Tallies() {
     <AddForm kind={:title} on.add={choose(value)}/>
     <div class="row"><PasteBallotsButton/><PasteTalliesButton/></div>
   </div>
+  <Checking/>
   <div class="chips" role="group" aria-label="Titles">
     for title in @titles {
       <button
