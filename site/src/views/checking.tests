@@ -118,6 +118,26 @@ test "no choice takes from a typed count, and a removal forgets the student's sp
   expect counts(tab, "Kindest") == "5 cast: Cy 3, Ben 1, Unchecked votes: 1"
 }
 
+test "typing the count that's already there keeps it too, but a visit or nonsense doesn't" {
+  tab = open_sheet()
+  choose_ana_and_nobody(tab)
+  tab.click("Votes for Ana Reyes")
+  typed = each("3", "-4", "")
+  if typed != "" {
+    tab.type("Votes for Ana Reyes", "")
+    tab.type("Votes for Ana Reyes", typed)
+  }
+
+  tab.press(each("enter", "tab"))
+  withdraw(tab, "Anna Reyes")
+  expect counts(tab, "Funniest")
+    == if typed == "3" {
+      "7 cast: Ana 3, Ben 2, Cy 1, Votes for nobody: 1"
+    } else {
+      "7 cast: Ben 2, Ana 1, Cy 1, Unchecked votes: 2, Votes for nobody: 1"
+    }
+}
+
 test "a choice can set a ruling aside, and withdrawing it brings the ruling back" {
   tab = open_sheet()
   pick_for(tab, "idk", "Cy Diaz")

@@ -130,13 +130,7 @@ view Tally(title: Title) {
       view cell(row, field) {
         match field {
           "name" => <span class="person"><Face student={row.id}/>{row.name}</span>
-          "votes" => <input
-            type="number"
-            min="0"
-            aria-label="Votes for {row.name}"
-            value={some(row.votes)}
-            on.change={set_votes(row.id, value)}
-          />
+          "votes" => <Count row={row} on.enter={set_votes(row.id, value)}/>
           "share" => <Bar row={row} needed={@needed} scale={@scale}/>
           else => <span class="standing {row.tone.name}">{row.status}</span>
         }
@@ -144,6 +138,32 @@ view Tally(title: Title) {
     </data_table.Table>
     if @table.page_count > 1 { <data_table.Footer table={@table}/> }
   </section>
+}
+
+view Count(row: Row, on.enter: Votes?) {
+  var is_typed = false
+
+  // Typing the count that's already there is no change to the browser, but it still replaces the
+  // votes that came from choices.
+  fn confirm(text: Str) {
+    if replace(edit @is_typed, false) and text.to_int() == row.votes { on.enter(row.votes) }
+  }
+
+  // The field's own on.input would put its text back after every key.
+  <span on.input={@is_typed = true}>
+    <input
+      type="number"
+      min="0"
+      aria-label="Votes for {row.name}"
+      value={some(row.votes)}
+      on.change={
+        @is_typed = false
+        on.enter(value)
+      }
+      on.keydown.enter={confirm(value)}
+      on.blur={confirm(value)}
+    />
+  </span>
 }
 
 view Bar(row: Row, needed: Int, scale: Int) {
