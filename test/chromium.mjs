@@ -52,7 +52,7 @@ export async function send(method, params = {}) {
 
 export async function inPage(action, argument = null) {
   const expression = `(${action})(${JSON.stringify(argument)})`;
-  const reply = await send("Runtime.evaluate", { expression, returnByValue: true });
+  const reply = await send("Runtime.evaluate", { expression, returnByValue: true, awaitPromise: true });
   assert.ifError(reply.exceptionDetails);
   return reply.result.value;
 }

@@ -56,13 +56,14 @@ fn students_ranked_by(results: Results, clause: Int) -> Set<Int> {
   var students = Set<Int>()
   rounds = results.awards.rounds
   for at, round in rounds {
+    hands = round.leaders.group_by(leader => leader.student)
     for entry in round.leaders {
       // The order of the titles that go together in the next round doesn't matter.
       if rounds.get(at + 1) is some(next) and next.ruling is none and next.released.has(entry) {
         continue
       }
 
-      own = round.leaders.filter(other => other.student == entry.student)
+      own = hands[entry.student]
       is_ranked = own.any(
         other => other.liking != entry.liking and reasons.keep_clause(entry, other) == clause
       )
@@ -74,7 +75,9 @@ fn students_ranked_by(results: Results, clause: Int) -> Set<Int> {
 }
 
 pub fn of_tiebreak(results: Results, clause: Int) -> Text {
-  leaders = Set.of(results.awards.rounds.flat_map(round => round.leaders))
+  // Leaders who are level have beaten the same rivals, so one of them will do.
+  all = results.awards.rounds.flat_map(round => round.leaders)
+  leaders = Map.of(all, leader => ((leader.title, leader.standing), leader)).values()
   deciding = leaders.filter(
     leader => reasons.beaten_by(results, leader).any(beaten => beaten.clause == clause)
   )

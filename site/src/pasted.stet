@@ -63,7 +63,9 @@ pub fn rows(text: Str, separator: csv.Separator) -> List<Row> {
   var reader = csv.reader(repaired, separator), found = List<Row>()
   while next_row(edit reader) {
     cells = reader.row.map(cell => "{unicode.trim(cell)}")
-    if not cells.all(cell => words.is_blank(cell)) { found.push(Row { number: reader.line, cells }) }
+    if not cells.all(cell => words.is_blank(cell)) {
+      found.push(Row { number: reader.line, cells })
+    }
   }
 
   found

@@ -126,7 +126,11 @@ pub fn Results.offers(self, round: Int) -> List<Entry> {
   }
 
   leaders = @awards.rounds[round].leaders
-  leaders.filter(leader => leaders.count(other => other.title == leader.title) == 1)
+  leaders.filter(leader => is_alone(leader, leaders))
+}
+
+fn is_alone(leader: Entry, leaders: [Entry]) -> Bool {
+  leaders.count(other => other.title == leader.title) == 1
 }
 
 // The titles for whose sake the clauses made a student give one up in a round.
@@ -154,7 +158,11 @@ pub fn Results.kept_instead(self, round: Int, released: Entry) -> List<Entry> {
     @awards.rounds[round].comes_after(@awards.rounds[round - 1].board)
   }
 
-  @offers(round - 1).filter(offer => offer.is_preferred_to(released) and not gone.has(offer))
+  // A tie can have hundreds of leaders, so only the student's own are looked at closely.
+  leaders = @awards.rounds[round - 1].leaders
+  leaders.filter(
+    offer => offer.is_preferred_to(released) and is_alone(offer, leaders) and not gone.has(offer)
+  )
 }
 
 // The line under a title's portrait.

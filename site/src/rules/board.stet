@@ -44,9 +44,41 @@ pub fn Board.is_offer(self, entry: Entry) -> Bool {
   @line.all(other => other.title != entry.title or other == entry or @is_ahead(entry, other))
 }
 
-pub fn Board.leaders(self) -> List<Entry> { @line.filter(entry => @is_leader(entry)) }
+// One leader of each title. Whoever isn't behind that one isn't behind anyone, so it makes no
+// difference which it is, and a long line needn't be searched again for each of its entries.
+fn Board.fronts(self) -> Map<Int, Entry> {
+  claim terminates
+  claim every title, front in result { front.title == title and @line.has(front) }
+  claim every entry in @line {
+    result.get(entry.title) is some(front) and not @is_ahead(entry, front)
+  }
 
-pub fn Board.offers(self) -> List<Entry> { @line.filter(entry => @is_offer(entry)) }
+  var fronts = Map<Int, Entry>()
+  for entry in @line {
+    if fronts.get(entry.title) is not some(front) or @is_ahead(entry, front) {
+      fronts[entry.title] = entry
+    }
+  }
+
+  fronts
+}
+
+pub fn Board.leaders_among(self, entries: [Entry]) -> List<Entry> {
+  claim result == entries.filter(entry => @is_leader(entry))
+
+  fronts = @fronts()
+  entries.filter(entry => fronts.get(entry.title) is not some(front) or not @is_ahead(front, entry))
+}
+
+pub fn Board.leaders(self) -> List<Entry> { @leaders_among(@line) }
+
+pub fn Board.offers(self) -> List<Entry> {
+  claim result == @line.filter(entry => @is_offer(entry))
+
+  (fronts, leaders) = (@fronts(), @leaders())
+  tied = Set.of(leaders.filter(leader => fronts.get(leader.title) != leader).map(it => it.title))
+  leaders.filter(leader => not tied.has(leader.title))
+}
 
 pub fn Entry.is_preferred_to(self, other: Entry) -> Bool {
   @student == other.student and @liking > other.liking
@@ -127,10 +159,10 @@ pub fn Board.ties(self) -> List<Tie> {
   claim result.is_empty() == every leader in @leaders() { @winners().has(leader) }
   claim @has_questions(result)
 
-  winners = @winners()
+  (offers, winners) = (@offers(), @winners())
   waiting = @leaders().filter(leader => not winners.has(leader))
-  level = waiting.filter(leader => not @is_offer(leader))
-  undecided = waiting.filter(leader => @is_offer(leader))
+  level = waiting.filter(leader => not offers.has(leader))
+  undecided = waiting.filter(leader => offers.has(leader))
   prove every entry in @line {
     if @is_offer(entry) { @is_leader(entry) }
   }

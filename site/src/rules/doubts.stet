@@ -34,10 +34,10 @@ fn entries_at_risk(board: Board) -> List<Entry> {
     decreases board.line.size - may_go.size
 
     // A title may reach anyone who is only behind students that may give it up.
-    remaining.line.retain(entry => not may_go.has(entry))
-    reachable = board.line.filter(entry => remaining.is_leader(entry))
-    crowded =
-      reachable.filter(entry => reachable.count(other => other.is_as_good_as(entry)) > board.limit)
+    doubted = Set.of(may_go)
+    remaining.line.retain(entry => not doubted.has(entry))
+    reachable = remaining.leaders_among(board.line)
+    crowded = crowded_among(reachable, board.limit)
     proof finds_the_crowded(board, remaining, may_go)
     proof doubt_grows(board, may_go, crowded)
     if crowded.size == may_go.size { break }
@@ -45,6 +45,15 @@ fn entries_at_risk(board: Board) -> List<Entry> {
   }
 
   may_go
+}
+
+fn crowded_among(entries: [Entry], limit: Int) -> List<Entry> {
+  claim terminates
+  claim result
+    == entries.filter(entry => entries.count(other => other.is_as_good_as(entry)) > limit)
+
+  hands = entries.group_by(entry => entry.student)
+  entries.filter(entry => hands[entry.student].count(other => other.is_as_good_as(entry)) > limit)
 }
 
 // A winner who isn't doubted is still the winner after any further rulings, in any order.

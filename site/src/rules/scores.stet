@@ -81,7 +81,9 @@ pub fn entries_for(vote: Vote, rules: Rulebook) -> List<Entry> {
   claim finds_the_last_in_line(result, rules)
 
   runners = runners_for(vote, rules)
-  runners.map(runner => runner.entry(rules, runners))
+  own = runners.group_by(runner => runner.student)
+  lines = runners.group_by(runner => runner.title)
+  runners.map(runner => runner.entry(rules, own[runner.student], lines[runner.title]))
 }
 
 fn runners_for(vote: Vote, rules: Rulebook) -> List<Runner> {
@@ -90,12 +92,21 @@ fn runners_for(vote: Vote, rules: Rulebook) -> List<Runner> {
     result.all_distinct(runner => (runner.title, runner.student))
   }
 
+  // A student's scores on level votes are the same in every title.
+  levels = vote.students.map(
+    student => rules.tiebreaks.map(clause => tiebreak_score(vote, rules, student, clause))
+  )
   var runners = List<Runner>()
-  for title in vote.titles { runners.append(runners_in(vote, rules, title)) }
+  for title in vote.titles { runners.append(runners_in(vote, rules, title, levels)) }
   runners
 }
 
-fn runners_in(vote: Vote, rules: Rulebook, title: Title) -> List<Runner> {
+fn runners_in(vote: Vote, rules: Rulebook, title: Title, levels: [Score]) -> List<Runner> {
+  proved require levels.size == vote.students.size and every at, student in vote.students {
+    levels[at]
+      == rules.tiebreaks.map(clause => meaning.tiebreak_value(vote, rules, student, clause))
+  }
+
   claim every runner in result {
     any student in vote.students {
       is_runner_for(runner, vote, rules, title, student) and qualifies(rules, title, student)
@@ -111,19 +122,20 @@ fn runners_in(vote: Vote, rules: Rulebook, title: Title) -> List<Runner> {
   claim if vote.has_distinct_ids() { result.all_distinct(runner => runner.student) }
 
   var runners = List<Runner>()
-  for student in vote.students {
-    if rules.bar(title, student) is none { runners.push(runner_of(vote, rules, title, student)) }
+  for at, student in vote.students {
+    if rules.bar(title, student) is none { runners.push(runner_of(title, student, levels[at])) }
   }
 
   runners
 }
 
-fn Runner.entry(self, rules: Rulebook, runners: [Runner]) -> Entry {
+// `own` has the student's runners, and `line` the title's.
+fn Runner.entry(self, rules: Rulebook, own: [Runner], line: [Runner]) -> Entry {
   claim result.title == @title and result.student == @student and result.standing == @standing
   claim every vote: Vote {
     every title in vote.titles {
       every student in vote.students {
-        if is_among(self, runners, vote, rules, title, student) {
+        if is_among(self, own, line, vote, rules, title, student) {
           result.standing == meaning.standing_of(vote, rules, title, student)
             and result.liking == meaning.liking_of(vote, rules, title, student)
         }
@@ -135,20 +147,18 @@ fn Runner.entry(self, rules: Rulebook, runners: [Runner]) -> Entry {
     title: @title,
     student: @student,
     standing: @standing,
-    liking: rules.keeps.map(clause => @keep_score(clause, runners)),
+    liking: rules.keeps.map(clause => @keep_score(clause, own, line)),
   }
 }
 
-fn runner_of(vote: Vote, rules: Rulebook, title: Title, student: Student) -> Runner {
-  claim is_runner_for(result, vote, rules, title, student)
-
+fn runner_of(title: Title, student: Student, level: Score) -> Runner {
   votes = Int(title.votes_for(student.id))
   Runner {
     title: title.id,
     student: student.id,
     votes,
     votes_cast: title.total(),
-    standing: [votes] + rules.tiebreaks.map(clause => tiebreak_score(vote, rules, student, clause)),
+    standing: [votes] + level,
     is_wish: student.wish == title.id,
   }
 }
@@ -163,29 +173,29 @@ fn tiebreak_score(vote: Vote, rules: Rulebook, student: Student, clause: Tiebrea
   }
 }
 
-fn Runner.keep_score(self, clause: Keep, runners: [Runner]) -> Int {
+fn Runner.keep_score(self, clause: Keep, own: [Runner], line: [Runner]) -> Int {
   claim every vote: Vote {
     every rules: Rulebook {
       every title in vote.titles {
         every student in vote.students {
-          if is_among(self, runners, vote, rules, title, student) {
+          if is_among(self, own, line, vote, rules, title, student) {
             result == meaning.keep_value(vote, rules, title, student, clause)
           }
         }
       }
     }
   } by {
-    shares_match(self, runners, vote, rules, title, student)
-    followers_match(self, runners, vote, rules, title, student)
+    shares_match(self, own, line, vote, rules, title, student)
+    followers_match(self, own, line, vote, rules, title, student)
   }
 
   match clause {
     :most_votes => @votes
     // Counting the smaller shares ranks them exactly, where a rounded percentage would invent ties.
-    :biggest_share => runners.count(other => other.student == @student and @has_bigger_share(other))
-    :biggest_lead => @votes - (@next_best_votes(runners) else 0)
+    :biggest_share => own.count(other => other.student == @student and @has_bigger_share(other))
+    :biggest_lead => @votes - (@next_best_votes(line) else 0)
     :own_wish => Int(@is_wish)
-    :last_in_line => Int(@next_best_votes(runners) is none)
+    :last_in_line => Int(@next_best_votes(line) is none)
     :named(title) => Int(@title == title)
   }
 }
@@ -195,11 +205,19 @@ fn Runner.has_bigger_share(self, other: Runner) -> Bool {
 }
 
 // The most votes among the others who qualify for the title and aren't ahead of this runner.
-fn Runner.next_best_votes(self, runners: [Runner]) -> Int? {
-  runners
-    .filter(
-      other => other.title == @title and other.student != @student and other.standing <= @standing
-    )
-    .map(other => other.votes)
-    .max()
+fn Runner.next_best_votes(self, line: [Runner]) -> Int? {
+  claim result == line.filter(other => @is_followed_by(other)).map(other => other.votes).max()
+
+  var best: Int? = none
+  for other in line {
+    if (best is not some(votes) or other.votes > votes) and @is_followed_by(other) {
+      best = other.votes
+    }
+  }
+
+  best
+}
+
+fn Runner.is_followed_by(self, other: Runner) -> Bool {
+  other.title == @title and other.student != @student and other.standing <= @standing
 }

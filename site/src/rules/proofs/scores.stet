@@ -32,18 +32,44 @@ spec fn are_runners_of(runners: [Runner], vote: Vote, rules: Rulebook) -> Bool {
     }
 }
 
-// The runner is this student's for this title, and `runners` has each of the vote's just once.
+// These are runners of the vote, each of them once, and they include all that are wanted.
+spec fn are_some_runners(
+  runners: [Runner],
+  vote: Vote,
+  rules: Rulebook,
+  is_wanted: fn(Int, Int) -> Bool,
+) -> Bool {
+  runners.all_distinct(each => (each.title, each.student))
+    and every runner in runners {
+      any title in vote.titles {
+        any student in vote.students {
+          is_runner_for(runner, vote, rules, title, student) and qualifies(rules, title, student)
+        }
+      }
+    }
+    and every title in vote.titles {
+      every student in vote.students {
+        if is_wanted(title.id, student.id) and qualifies(rules, title, student) {
+          any runner in runners { is_runner_for(runner, vote, rules, title, student) }
+        }
+      }
+    }
+}
+
+// The runner is this student's for this title. `own` has all of the student's runners, and `line`
+// all of the title's.
 spec fn is_among(
   runner: Runner,
-  runners: [Runner],
+  own: [Runner],
+  line: [Runner],
   vote: Vote,
   rules: Rulebook,
   title: Title,
   student: Student,
 ) -> Bool {
   vote.has_distinct_ids()
-    and are_runners_of(runners, vote, rules)
-    and runners.all_distinct(each => (each.title, each.student))
+    and are_some_runners(own, vote, rules, (_, id) => id == runner.student)
+    and are_some_runners(line, vote, rules, (id, _) => id == runner.title)
     and is_runner_for(runner, vote, rules, title, student)
 }
 
@@ -56,8 +82,8 @@ proof fn count_by_titles(
   runner_test: fn(Runner) -> Bool,
   title_test: fn(Title) -> Bool,
 ) {
-  require vote.has_distinct_ids(), vote.students.has(student), are_runners_of(runners, vote, rules)
-  require runners.all_distinct(each => (each.title, each.student))
+  require vote.has_distinct_ids(), vote.students.has(student)
+  require are_some_runners(runners, vote, rules, (_, id) => id == student.id)
   require every runner in runners {
     every title in vote.titles {
       if is_runner_for(runner, vote, rules, title, student) {
@@ -89,20 +115,21 @@ proof fn count_by_titles(
 
 proof fn shares_match(
   runner: Runner,
-  runners: [Runner],
+  own: [Runner],
+  line: [Runner],
   vote: Vote,
   rules: Rulebook,
   title: Title,
   student: Student,
 ) {
-  require vote.students.has(student), is_among(runner, runners, vote, rules, title, student)
-  claim runners.count(
+  require vote.students.has(student), is_among(runner, own, line, vote, rules, title, student)
+  claim own.count(
     other => other.student == runner.student
       and runner.votes * other.votes_cast > other.votes * runner.votes_cast
   ) == meaning.keep_value(vote, rules, title, student, :biggest_share)
 
   count_by_titles(
-    runners,
+    own,
     vote,
     rules,
     student,
@@ -113,21 +140,22 @@ proof fn shares_match(
 
 proof fn followers_match(
   runner: Runner,
-  runners: [Runner],
+  own: [Runner],
+  line: [Runner],
   vote: Vote,
   rules: Rulebook,
   title: Title,
   student: Student,
 ) {
   require any each in vote.titles { identical(each, title) }
-  require vote.students.has(student), is_among(runner, runners, vote, rules, title, student)
-  claim runner.next_best_votes(runners)
+  require vote.students.has(student), is_among(runner, own, line, vote, rules, title, student)
+  claim runner.next_best_votes(line)
     == vote.students
       .filter(other => meaning.is_follower(vote, rules, title, student, other))
       .map(other => votes_of(title, other))
       .max()
 
-  behind = runners.filter(
+  behind = line.filter(
     other => other.title == runner.title
       and other.student != runner.student
       and other.standing <= runner.standing
