@@ -32,6 +32,11 @@ fn position_of(book: Yearbook, title: Str) -> Size? {
 // Each student's id, by the key of their name. A saved yearbook may have two students whose names
 // read alike. To take either would be a guess, so that name is left out.
 fn names_of(students: [Student]) -> Map<Text, Int> {
+  claim every key, id in result {
+    (any student in students { student.id == id and words.sort_key(student.name) == key })
+      and students.count(student => words.sort_key(student.name) == key) == 1
+  }
+
   var names = Map<Text, Int>()
   for key, alike in students.group_by(student => words.sort_key(student.name)) {
     if alike is [student] { names[key] = student.id }
@@ -63,18 +68,50 @@ fn count(edit title: Title, cells: [Text], names: Map<Text, Int>, choices: Map<T
   }
 
   title.replace_tally(Map(), is_made_up: false)
-  for cell in cells {
-    key = words.sort_key(cell)
-    if names.get(key) is some(student) {
-      add_vote(edit title, student)
-      continue
+  for at, cell in cells {
+    invariant follows(title, choices)
+    invariant title.votes_cast() == at
+    invariant title.unchecked_votes()
+      == cells[..at].count(each => recipient_of(each, names, choices) is none)
+    invariant every student: Int {
+      title.votes_for(student)
+        == cells[..at].count(each => recipient_of(each, names, choices) == some(:student(student)))
     }
 
-    recipient = choices.get(key)?.recipient
-    stray = title.strays.get(key) else Stray { spelling: tidied(cell), votes: 0 }
-    title.strays[key] = Stray { ..stray, votes: one_more(stray.votes, title.name), recipient }
-    if recipient is some(:student(student)) { add_vote(edit title, student) }
+    count_cell(edit title, cell, names, choices)
   }
+}
+
+spec fn follows(title: Title, choices: Map<Text, Choice>) -> Bool {
+  every key, stray in title.strays { stray.recipient == choices.get(key)?.recipient }
+}
+
+fn count_cell(edit title: Title, cell: Text, names: Map<Text, Int>, choices: Map<Text, Choice>) {
+  proved require follows(title, choices)
+
+  spec before = old title
+  spec meant = recipient_of(cell, names, choices)
+  claim title.id == before.id
+  claim if succeeds {
+    follows(title, choices) and title.votes_cast() == before.votes_cast() + 1
+  }
+
+  claim if succeeds {
+    title.unchecked_votes() == before.unchecked_votes() + Int(meant is none)
+  }
+
+  claim if succeeds {
+    every student: Int {
+      title.votes_for(student) == before.votes_for(student) + Int(meant == some(:student(student)))
+    }
+  }
+
+  key = words.sort_key(cell)
+  if names.get(key) is some(student) { return add_vote(edit title, student) }
+  recipient = choices.get(key)?.recipient
+  stray = title.strays.get(key) else Stray { spelling: tidied(cell), votes: 0, recipient }
+  title.strays[key] = Stray { ..stray, votes: one_more(stray.votes, title.name) }
+  if recipient is some(:student(student)) { add_vote(edit title, student) }
 }
 
 fn add_vote(edit title: Title, student: Int) {

@@ -102,11 +102,38 @@ fn Sheet.check(self, voters: [Column], ticked: [Column]) {
 fn cell(row: Row, at: Int) -> Text { row.cells.get(at) else "" }
 
 fn last_of_each(rows: [Row], voter_at: Int) -> List<Row> {
-  var later = Set<Text>(), counted = List<Row>()
-  for row in reverse rows {
-    voter = words.sort_key(cell(row, voter_at))
-    if voter.is_empty() or later.add(voter) { counted.push(row) }
+  counted_positions(rows.map(row => words.sort_key(cell(row, voter_at)))).map(at => rows[at])
+}
+
+// A row counts if it has no voter, or is that voter's last.
+spec fn is_counted(voters: [Text], at: Int) -> Bool {
+  voters[at].is_empty() or every later in at + 1..voters.size { voters[later] != voters[at] }
+}
+
+fn counted_positions(voters: [Text]) -> List<Int> {
+  claim result == range_list(0, voters.size).filter(at => is_counted(voters, at))
+
+  var last = Map<Text, Int>()
+  for at, voter in voters {
+    invariant every earlier in 0..at {
+      last.get(voters[earlier]) is some(latest)
+        and earlier <= latest < at
+        and voters[latest] == voters[earlier]
+    }
+
+    last[voter] = at
   }
 
-  counted.reversed()
+  positions = List<Int>.filled_by(voters.size, at => at)
+  prove identical(positions, range_list(0, voters.size))
+  prove every at in 0..voters.size {
+    is_counted(voters, at) == (voters[at].is_empty() or last[voters[at]] == at)
+  }
+
+  proof filter_same(
+    positions,
+    at => is_counted(voters, at),
+    at => voters[at].is_empty() or last[voters[at]] == at,
+  )
+  positions.filter(at => voters[at].is_empty() or last[voters[at]] == at)
 }

@@ -160,6 +160,20 @@ pub fn Results.kept_instead(self, round: Int, released: Entry) -> List<Entry> {
 
   // A tie can have hundreds of leaders, so only the student's own are looked at closely.
   leaders = @awards.rounds[round - 1].leaders
+  spec before = @awards.rounds[round - 1].board
+  prove if @book.vote.has_distinct_ids() {
+    leaders.filter(leader => is_alone(leader, leaders)) == before.offers()
+  } by {
+    stays_distinct(@awards, round - 1)
+    lone_leaders_are_offers(before)
+  }
+
+  proof counting.filter_twice(
+    leaders,
+    leader => is_alone(leader, leaders),
+    offer => offer.is_preferred_to(released) and not gone.has(offer),
+    offer => offer.is_preferred_to(released) and is_alone(offer, leaders) and not gone.has(offer),
+  )
   leaders.filter(
     offer => offer.is_preferred_to(released) and is_alone(offer, leaders) and not gone.has(offer)
   )

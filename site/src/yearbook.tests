@@ -129,5 +129,5 @@ test "a yearbook whose rulings were saved without their votes has the winners th
   // Every ruling went into the chain then, whatever its votes.
   before =
     chain.follow_chain(scores.entries_for(book.vote, book.rules), book.rules.limit, book.rulings)
-  expect Results(opened).awards.winners == before.board.winners()
+  expect Results(opened).awards.winners == before.board.find_winners()
 }

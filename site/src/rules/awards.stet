@@ -165,7 +165,7 @@ pub fn decide(vote: Vote, rules: Rulebook, rulings: [Ruling]) -> Awards {
   current = rulings.filter(ruling => ruling.is_current(vote))
   chain = follow_chain(entries, rules.limit, current)
   board = chain.board
-  (winners, ties) = (board.winners(), board.ties())
+  (winners, ties) = (board.find_winners(), board.ties())
   proof rulings_have_rounds(chain.rounds, entries, board)
   prove every ruling in board.rulings { rulings.has(ruling) and ruling.was_made_on(vote) } by {
     filter_keeps_current(rulings, vote, ruling)

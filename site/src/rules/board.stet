@@ -44,6 +44,10 @@ pub fn Board.is_offer(self, entry: Entry) -> Bool {
   @line.all(other => other.title != entry.title or other == entry or @is_ahead(entry, other))
 }
 
+pub spec fn Board.leaders(self) -> [Entry] { @line.filter(entry => @is_leader(entry)) }
+
+pub spec fn Board.offers(self) -> [Entry] { @line.filter(entry => @is_offer(entry)) }
+
 // One leader of each title. Whoever isn't behind that one isn't behind anyone, so it makes no
 // difference which it is, and a long line needn't be searched again for each of its entries.
 fn Board.fronts(self) -> Map<Int, Entry> {
@@ -64,19 +68,54 @@ fn Board.fronts(self) -> Map<Int, Entry> {
 }
 
 pub fn Board.leaders_among(self, entries: [Entry]) -> List<Entry> {
-  claim result == entries.filter(entry => @is_leader(entry))
+  claim identical(result, entries.filter(entry => @is_leader(entry)))
 
   fronts = @fronts()
-  entries.filter(entry => fronts.get(entry.title) is not some(front) or not @is_ahead(front, entry))
+  prove every entry in entries { @is_leader(entry) == @keeps_up(entry, fronts) }
+  proof filter_same(entries, entry => @is_leader(entry), entry => @keeps_up(entry, fronts))
+  entries.filter(entry => @keeps_up(entry, fronts))
 }
 
-pub fn Board.leaders(self) -> List<Entry> { @leaders_among(@line) }
+fn Board.keeps_up(self, entry: Entry, fronts: Map<Int, Entry>) -> Bool {
+  fronts.get(entry.title) is not some(front) or not @is_ahead(front, entry)
+}
 
-pub fn Board.offers(self) -> List<Entry> {
-  claim result == @line.filter(entry => @is_offer(entry))
+pub fn Board.find_leaders(self) -> List<Entry> {
+  claim identical(result, @leaders())
 
-  (fronts, leaders) = (@fronts(), @leaders())
+  @leaders_among(@line)
+}
+
+pub fn Board.find_offers(self) -> List<Entry> {
+  claim identical(result, @offers())
+
+  (fronts, leaders) = (@fronts(), @find_leaders())
   tied = Set.of(leaders.filter(leader => fronts.get(leader.title) != leader).map(it => it.title))
+  prove every entry in @line {
+    @is_offer(entry) == (@is_leader(entry) and not tied.has(entry.title))
+  } by {
+    if fronts.get(entry.title) is some(front) {
+      prove @is_leader(front)
+      if @is_offer(entry) {
+        prove entry == front
+        prove every leader in leaders { leader.title != entry.title or leader == front }
+      } else if @is_leader(entry)
+          and @line.first_where(
+            other => other.title == entry.title and other != entry and not @is_ahead(entry, other)
+          ) is some(rival) {
+        prove @is_leader(rival)
+        prove leaders.has(rival) and leaders.has(entry)
+        prove tied.has(entry.title)
+      }
+    }
+  }
+
+  proof counting.filter_twice(
+    @line,
+    entry => @is_leader(entry),
+    leader => not tied.has(leader.title),
+    entry => @is_offer(entry),
+  )
   leaders.filter(leader => not tied.has(leader.title))
 }
 
@@ -95,12 +134,12 @@ pub fn Board.surplus(self) -> List<Entry> {
     finds_the_surplus(self)
   }
 
-  offers = @offers()
-  @leaders().filter(entry => offers.count(offer => offer.is_preferred_to(entry)) >= @limit)
+  offers = @find_offers()
+  @find_leaders().filter(entry => offers.count(offer => offer.is_preferred_to(entry)) >= @limit)
 }
 
 // An offer is won if there's room for it beside all of the student's offers that are as good.
-pub fn Board.winners(self) -> List<Entry> {
+pub spec fn Board.winners(self) -> [Entry] {
   claim every student: Int { result.count(winner => winner.student == student) <= @limit } by {
     winners_fit(@offers(), @limit, student)
   }
@@ -117,6 +156,13 @@ pub fn Board.winners(self) -> List<Entry> {
     counts_good_offers(self, entry)
   }
 
+  offers.filter(entry => has_room(offers, @limit, entry))
+}
+
+pub fn Board.find_winners(self) -> List<Entry> {
+  claim identical(result, @winners())
+
+  offers = @find_offers()
   offers.filter(entry => has_room(offers, @limit, entry))
 }
 
@@ -159,8 +205,8 @@ pub fn Board.ties(self) -> List<Tie> {
   claim result.is_empty() == every leader in @leaders() { @winners().has(leader) }
   claim @has_questions(result)
 
-  (offers, winners) = (@offers(), @winners())
-  waiting = @leaders().filter(leader => not winners.has(leader))
+  (offers, winners) = (@find_offers(), @find_winners())
+  waiting = @find_leaders().filter(leader => not winners.has(leader))
   level = waiting.filter(leader => not offers.has(leader))
   undecided = waiting.filter(leader => offers.has(leader))
   prove every entry in @line {
@@ -250,7 +296,7 @@ pub fn Board.released_by(self, ruling: Ruling) -> List<Entry> {
     finds_the_released(self, ruling)
   }
 
-  offers = @offers()
+  offers = @find_offers()
   kept = offers.filter(offer => not ruling.releases(offer.title, offer.student))
   offers.filter(
     entry => ruling.releases(entry.title, entry.student)

@@ -143,5 +143,5 @@ fn next_ruling(board: Board, rulings: [Ruling]) -> Size? {
 }
 
 fn round_for(board: Board, take ruling: Ruling?, take released: List<Entry>) -> Round {
-  Round { ruling, released, leaders: board.leaders(), board: proof_only(board) }
+  Round { ruling, released, leaders: board.find_leaders(), board: proof_only(board) }
 }

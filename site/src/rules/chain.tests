@@ -18,7 +18,7 @@ fn entries_of(votes: [(Int, Int, Int)]) -> List<Entry> {
 }
 
 fn winners_of(chain: Chain) -> List<(Int, Int)> {
-  chain.board.winners().map(entry => (entry.title, entry.student)).sorted()
+  chain.board.find_winners().map(entry => (entry.title, entry.student)).sorted()
 }
 
 fn tie_of(subject: Subject, options: [Int], seats: Int = 1) -> Tie {

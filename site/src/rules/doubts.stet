@@ -16,7 +16,7 @@ pub fn doubtful_winners(board: Board) -> List<Entry> {
   claim every winner in board.winners() { result.has(winner) or is_safe(board, winner) }
 
   may_go = entries_at_risk(board)
-  board.winners().filter(winner => may_go.has(winner))
+  board.find_winners().filter(winner => may_go.has(winner))
 }
 
 // This follows the chain again, supposing the worst of every tie at once.
@@ -53,6 +53,16 @@ fn crowded_among(entries: [Entry], limit: Int) -> List<Entry> {
     == entries.filter(entry => entries.count(other => other.is_as_good_as(entry)) > limit)
 
   hands = entries.group_by(entry => entry.student)
+  prove every entry in entries {
+    hands.get(entry.student) is some(hand)
+      and identical(hand, entries.filter(other => other.student == entry.student))
+  }
+
+  prove every entry in entries {
+    hands[entry.student].count(other => other.is_as_good_as(entry))
+      == entries.count(other => other.is_as_good_as(entry))
+  }
+
   entries.filter(entry => hands[entry.student].count(other => other.is_as_good_as(entry)) > limit)
 }
 

@@ -83,7 +83,36 @@ pub fn entries_for(vote: Vote, rules: Rulebook) -> List<Entry> {
   runners = runners_for(vote, rules)
   own = runners.group_by(runner => runner.student)
   lines = runners.group_by(runner => runner.title)
-  runners.map(runner => runner.entry(rules, own[runner.student], lines[runner.title]))
+  prove every runner in runners {
+    if vote.has_distinct_ids() {
+      are_some_runners(own[runner.student], vote, rules, (_, id) => id == runner.student)
+        and are_some_runners(lines[runner.title], vote, rules, (id, _) => id == runner.title)
+    }
+  } by {
+    prove identical(own[runner.student], runners.filter(each => each.student == runner.student))
+    prove identical(lines[runner.title], runners.filter(each => each.title == runner.title))
+    filter_keeps_runners(runners, vote, rules, (_, id) => id == runner.student)
+    filter_keeps_runners(runners, vote, rules, (id, _) => id == runner.title)
+  }
+
+  prove every runner in runners {
+    every other in runners {
+      if other.title == runner.title { lines[runner.title].has(other) }
+    } and every other in lines[runner.title] { runners.has(other) }
+  }
+
+  entries = runners.map(runner => runner.entry(rules, own[runner.student], lines[runner.title]))
+  prove every at, entry in entries {
+    runners[at].can_pass(lines[runners[at].title]) == any other in entries {
+      other.title == entry.title
+        and other.student != entry.student
+        and other.standing <= entry.standing
+    }
+  } by {
+    prove runners[at].can_pass(lines[runners[at].title]) == runners[at].can_pass(runners)
+  }
+
+  entries
 }
 
 fn runners_for(vote: Vote, rules: Rulebook) -> List<Runner> {
@@ -132,6 +161,10 @@ fn runners_in(vote: Vote, rules: Rulebook, title: Title, levels: [Score]) -> Lis
 // `own` has the student's runners, and `line` the title's.
 fn Runner.entry(self, rules: Rulebook, own: [Runner], line: [Runner]) -> Entry {
   claim result.title == @title and result.student == @student and result.standing == @standing
+  claim every at, clause in rules.keeps {
+    if clause == :last_in_line { result.liking.get(at) == Int(not @can_pass(line)) }
+  }
+
   claim every vote: Vote {
     every title in vote.titles {
       every student in vote.students {
@@ -174,6 +207,7 @@ fn tiebreak_score(vote: Vote, rules: Rulebook, student: Student, clause: Tiebrea
 }
 
 fn Runner.keep_score(self, clause: Keep, own: [Runner], line: [Runner]) -> Int {
+  claim if clause == :last_in_line { result == Int(not @can_pass(line)) }
   claim every vote: Vote {
     every rules: Rulebook {
       every title in vote.titles {
@@ -209,7 +243,15 @@ fn Runner.next_best_votes(self, line: [Runner]) -> Int? {
   claim result == line.filter(other => @is_followed_by(other)).map(other => other.votes).max()
 
   var best: Int? = none
-  for other in line {
+  for at, other in line {
+    invariant every each in line[..at] {
+      if @is_followed_by(each) { best is some(votes) and each.votes <= votes }
+    }
+
+    invariant if best is some(votes) {
+      any each in line[..at] { @is_followed_by(each) and each.votes == votes }
+    }
+
     if (best is not some(votes) or other.votes > votes) and @is_followed_by(other) {
       best = other.votes
     }

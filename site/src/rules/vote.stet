@@ -70,6 +70,9 @@ pub fn Title.unchecked_votes(self) -> Int { @strays_for(none) }
 pub fn Title.votes_for_nobody(self) -> Int { @strays_for(:nobody) }
 
 fn Title.strays_for(self, recipient: Recipient?) -> Int {
+  claim result
+    == @strays.values().sum(stray => if stray.recipient == recipient { stray.votes } else { 0 })
+
   var sum = 0
   for _, stray in @strays {
     if stray.recipient == recipient { sum += stray.votes }

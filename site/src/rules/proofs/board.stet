@@ -201,8 +201,17 @@ pub proof fn Board.is_not_passed_over(self, entry: Entry) {
       offer => @is_offer(offer) and offer.is_preferred_to(entry),
       offer => @is_offer(offer) and offer.is_as_good_as(entry),
     )
+    prove every offer in @offers() { @is_leader(offer) and @leaders().has(offer) }
+    prove every offer in @offers() { has_room(@offers(), @limit, offer) }
     filter_all(@offers(), offer => has_room(@offers(), @limit, offer))
     counts_good_offers(self, entry)
+    prove identical(@winners(), @offers())
+    prove @good_offers(entry) >= @limit
+    count_same(
+      @offers(),
+      offer => offer.is_as_good_as(entry),
+      winner => winner.student == entry.student and winner.liking >= entry.liking,
+    )
   }
 }
 

@@ -56,6 +56,28 @@ spec fn are_some_runners(
     }
 }
 
+proof fn filter_keeps_runners(
+  runners: [Runner],
+  vote: Vote,
+  rules: Rulebook,
+  is_wanted: fn(Int, Int) -> Bool,
+) {
+  require are_runners_of(runners, vote, rules)
+  require runners.all_distinct(each => (each.title, each.student))
+  claim are_some_runners(
+    runners.filter(each => is_wanted(each.title, each.student)),
+    vote,
+    rules,
+    is_wanted,
+  )
+
+  counting.filter_is_distinct(
+    runners,
+    each => is_wanted(each.title, each.student),
+    each => (each.title, each.student),
+  )
+}
+
 // The runner is this student's for this title. `own` has all of the student's runners, and `line`
 // all of the title's.
 spec fn is_among(
@@ -174,4 +196,8 @@ proof fn followers_match(
     behind.map(other => other.votes),
     followers.map(other => votes_of(title, other)),
   )
+}
+
+spec fn Runner.can_pass(self, line: [Runner]) -> Bool {
+  any other in line { @is_followed_by(other) }
 }
