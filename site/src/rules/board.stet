@@ -72,7 +72,6 @@ pub fn Board.leaders_among(self, entries: [Entry]) -> List<Entry> {
 
   fronts = @fronts()
   prove every entry in entries { @is_leader(entry) == @keeps_up(entry, fronts) }
-  proof filter_same(entries, entry => @is_leader(entry), entry => @keeps_up(entry, fronts))
   entries.filter(entry => @keeps_up(entry, fronts))
 }
 

@@ -70,12 +70,6 @@ proof fn filter_keeps_runners(
     rules,
     is_wanted,
   )
-
-  counting.filter_is_distinct(
-    runners,
-    each => is_wanted(each.title, each.student),
-    each => (each.title, each.student),
-  )
 }
 
 // The runner is this student's for this title. `own` has all of the student's runners, and `line`
