@@ -112,7 +112,7 @@ view SpellingTable(label: Str, listed: [Spelling]) {
       match field {
         "text" => <span class="spelling">{row.text}</span>
         "votes" => <span class="votes">{row.votes.with_commas()}</span>
-        else => <Picker key={(row.key, row.counts_for)} spelling={spelling} class={@class}/>
+        else => <Picker key={row.key} spelling={spelling} class={@class}/>
       }
     }
   </data_table.Table>

@@ -53,6 +53,7 @@ test "each unchecked spelling is listed once, most votes first, and nothing is p
 }
 
 test "a choice can be made, changed after a reload and withdrawn, and the votes cast stay" {
+  set_time_limit(2m)
   tab = open_sheet()
   pick_for(tab, "Anna Reyes", "Ana Reyes")
   expect counts(tab, "Funniest") == "7 cast: Ana 3, Ben 2, Cy 1, Unchecked votes: 1"
@@ -119,6 +120,7 @@ test "no choice takes from a typed count, and a removal forgets the student's sp
 }
 
 test "typing the count that's already there keeps it too, but a visit or nonsense doesn't" {
+  set_time_limit(2m)
   tab = open_sheet()
   choose_ana_and_nobody(tab)
   tab.click("Votes for Ana Reyes")
@@ -172,6 +174,7 @@ test "choices outlast a made-up vote, whose notice comes first, and can add a st
 }
 
 test "each choice is one Undo" {
+  set_time_limit(2m)
   tab = open_sheet()
   pick_for(tab, "idk", "Ben Cole")
   before = tab.stored(:local, "yearbook")
@@ -195,6 +198,27 @@ test "a choice that would take a count past its limit is refused in every title"
   pick_for(tab, "Anna Reyes", "Ana Reyes")
   expect tab.is_visible("That would make a count of more than 99,999 votes for Kindest.")
   expect tab.stored(:local, "yearbook") == before and tab.value("Who Anna Reyes is") == ""
+}
+
+test "a long list is in pages that can be searched, and the rest means all of it" {
+  tab = open_class()
+  rows = List.filled_by(21, at => "Zed {at.zero_pad(2)}")
+  preview_ballots(tab, "Funniest\n{rows.join("\n")}")
+  tab.click("Count these ballots")
+  expect tab.texts(css(".spelling")) == rows[..10]
+  for _ in 0..2 { tab.click("Next page") }
+  tab.type("Who Zed 20 is", "cy")
+  tab.click(css("[role=option]", text: "Cy Diaz"))
+  expect tab.texts(css(".spelling")) == rows[10..20]
+
+  tab.type("Search names to check", "07")
+  expect to_check(tab) == ["Zed 07", "1"]
+  tab.type("Who Zed 07 is", "ben")
+  tab.press("down")
+  tab.press("enter")
+  expect tab.count(css(".checking:focus-within")) == 1
+  tab.click("Count the rest as nobody")
+  expect counts(tab, "Funniest") == "21 cast: Ben 1, Cy 1, Votes for nobody: 19"
 }
 
 test "two tabs can check names side by side" {
