@@ -37,8 +37,22 @@ fn names_of(students: [Student]) -> Map<Text, Int> {
       and students.count(student => words.sort_key(student.name) == key) == 1
   }
 
+  claim every student in students {
+    key = words.sort_key(student.name)
+    if students.count(other => words.sort_key(other.name) == key) == 1 { result.has(key) }
+  }
+
+  groups = students.group_by(student => words.sort_key(student.name))
+  prove every student in students {
+    key = words.sort_key(student.name)
+    groups.get(key) is some(alike)
+      and alike.size == students.count(other => words.sort_key(other.name) == key)
+  }
+
   var names = Map<Text, Int>()
-  for key, alike in students.group_by(student => words.sort_key(student.name)) {
+  for key, alike in groups {
+    invariant every done, group in groups { _rest.has(done) or group.size != 1 or names.has(done) }
+
     if alike is [student] { names[key] = student.id }
   }
 

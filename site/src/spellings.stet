@@ -42,6 +42,8 @@ pub fn choose(edit book: Yearbook, spelling: Spelling, recipient: Recipient?) {
   claim if (old book).has_sound_ids() { book.has_sound_ids() }
   claim have_same_votes_cast(book.vote.titles, (old book).vote.titles)
   claim if fails { identical(book, old book) }
+  claim fails
+    == any title in (old book).vote.titles { title.would_overflow(spelling.key, recipient) }
 
   // In every title, just that spelling's votes move.
   claim if succeeds {

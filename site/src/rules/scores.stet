@@ -185,6 +185,15 @@ fn Runner.entry(self, rules: Rulebook, own: [Runner], line: [Runner]) -> Entry {
 }
 
 fn runner_of(title: Title, student: Student, level: Score) -> Runner {
+  claim every vote: Vote {
+    every rules: Rulebook {
+      if level
+          == rules.tiebreaks.map(clause => meaning.tiebreak_value(vote, rules, student, clause)) {
+        is_runner_for(result, vote, rules, title, student)
+      }
+    }
+  }
+
   votes = Int(title.votes_for(student.id))
   Runner {
     title: title.id,

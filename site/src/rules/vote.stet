@@ -105,6 +105,7 @@ pub fn TooManyVotes.message(self) -> Text {
 pub fn Title.assign(edit self, key: Str, recipient: Recipient?) {
   claim @votes_cast() == (old self).votes_cast()
   claim if fails { identical(self, old self) } else { @follows_from(old self, key, recipient) }
+  claim fails == (old self).would_overflow(key, recipient)
 
   stray = copy (@strays.get(key) else return)
   if stray.recipient == recipient { return }
@@ -114,6 +115,13 @@ pub fn Title.assign(edit self, key: Str, recipient: Recipient?) {
 
   if stray.recipient is some(:student(from)) { @set_count(from, @votes_for(from) - stray.votes) }
   @strays[key].recipient = recipient
+}
+
+pub spec fn Title.would_overflow(self, key: Str, recipient: Recipient?) -> Bool {
+  @strays.get(key) is some(stray)
+    and recipient is some(:student(student))
+    and stray.recipient != recipient
+    and @votes_for(student) + stray.votes > max_votes
 }
 
 // One spelling's votes have left whoever had them and gone to the recipient, and no others moved.
