@@ -1,8 +1,8 @@
 // Reads the text out of a PDF that Chromium wrote. It knows no more of the format than that takes.
 import { inflateSync } from "node:zlib";
 
-// Returns each sheet's text, and the colors of ink that it's written in. A PDF has no space where a
-// line breaks, so all spaces are left out.
+// Returns each sheet's text, the colors of ink that it's written in, and the steps that draw it. A
+// PDF has no space where a line breaks, so all spaces are left out.
 export function sheetsOf(pdf) {
   const source = pdf.toString("latin1");
   const objects = new Map(
@@ -18,17 +18,20 @@ export function sheetsOf(pdf) {
   const pages = [...objects.values()].filter((object) => object.startsWith("<</Type /Page\n"));
   return pages.map((page) => {
     const steps = /\/F(\d+) [\d.]+ Tf|<(\w+)> Tj|([\d.]+ [\d.]+ [\d.]+) rg/g;
+    const drawing = streamOf(page, "Contents");
     const inks = new Set();
-    let text = "", letters, ink;
-    for (const [, font, glyphs, color] of streamOf(page, "Contents").matchAll(steps)) {
+    let text = "", letters, glyphCode, ink;
+    for (const [, font, glyphs, color] of drawing.matchAll(steps)) {
       if (font) letters = lettersOf(streamOf(objects.get(font), "ToUnicode"));
+      // The map's outlined labels are in a Type 3 font, which has one byte for a glyph and not two.
+      if (font) glyphCode = objects.get(font).includes("/Subtype /Type3") ? /../g : /..../g;
       if (color) ink = color;
       if (!glyphs) continue;
-      text += glyphs.match(/..../g).map((glyph) => letters.get(parseInt(glyph, 16))).join("");
+      text += glyphs.match(glyphCode).map((glyph) => letters.get(parseInt(glyph, 16))).join("");
       inks.add(ink);
     }
 
-    return { text: text.normalize("NFKC").replace(/\s/g, ""), inks: [...inks] };
+    return { text: text.normalize("NFKC").replace(/\s/g, ""), inks: [...inks], drawing };
   });
 }
 

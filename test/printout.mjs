@@ -1,6 +1,7 @@
 #!/usr/bin/env node
 // Prints the built page to PDF, and reads back what a page test can't see: the sheets and the ink.
 import assert from "node:assert/strict";
+import { isDeepStrictEqual } from "node:util";
 import { close, inPage, send, visit } from "./chromium.mjs";
 import { sheetsOf } from "./pdf.mjs";
 
@@ -24,6 +25,15 @@ async function inksOf(screen, scheme) {
   return inPage(() => [
     ...new Set([...document.querySelectorAll("main *")].map((part) => getComputedStyle(part).color)),
   ]);
+}
+
+async function windTo(round) {
+  await inPage((round) => {
+    const slider = document.querySelector("[aria-label=Round]");
+    slider.value = round;
+    slider.dispatchEvent(new Event("input", { bubbles: true }));
+    return new Promise((drawn) => requestAnimationFrame(() => setTimeout(drawn)));
+  }, round);
 }
 
 // Each card is on one sheet and no other, and the cards begin on the first sheet.
@@ -80,6 +90,16 @@ try {
   for (const screen of ["winners", "rulebook", "handovers", "tallies", "roster"]) {
     const [dark, light] = [await inksOf(screen, "dark"), await inksOf(screen, "light")];
     assert.deepEqual(dark, light, `${screen} should print in the same ink in dark mode`);
+  }
+
+  // Every stroke is compared, since a line that's faint or half drawn leaves the text as it was.
+  await visit();
+  await inPage(() => document.querySelector("[data-screen=handovers]").click());
+  const whole = await print(a4);
+  for (const [round, caption] of [[0, /^The count/], [2, /^Round 2/]]) {
+    await windTo(round);
+    assert(isDeepStrictEqual(await print(a4), whole), `round ${round} should print the whole map`);
+    assert.match(await inPage(() => document.querySelector(".controls p").textContent), caption);
   }
 
   const large = yearGroup(40);

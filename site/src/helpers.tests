@@ -10,6 +10,9 @@ pub fn winner_of(tab: BrowserTab, title: Str) -> Text {
   ]
 }
 
+// Unlike `tab.count`, this leaves out what the styles hide.
+pub fn count_shown(tab: BrowserTab, selector: Str) -> Int { tab.texts(css(selector)).size }
+
 // Types a value and confirms it, as a field that acts on a change needs.
 pub fn enter(tab: BrowserTab, field: Str, text: Str) {
   tab.type(field, text)
@@ -48,6 +51,19 @@ pub fn open_with(lines: Str) -> BrowserTab {
   tab = open_blank()
   paste_tallies(tab, lines)
   open_screen(tab, "winners")
+  tab
+}
+
+// Ana leads three titles and keeps Funniest. Best Dressed passes to Ben, and Always Late to nobody.
+pub fn open_with_handovers() -> BrowserTab {
+  tab = open_with("""
+    Funniest, Ana Reyes, 9
+    Always Late, Ana Reyes, 3
+    Best Dressed, Ana Reyes, 7
+    Best Dressed, Ben Cole, 5
+    """)
+  tab.click("Add a clause on which title is kept")
+  tab.click("The one with the most votes")
   tab
 }
 

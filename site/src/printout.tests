@@ -1,6 +1,9 @@
 // What a printout has on it. test/printout.mjs checks how that falls on real sheets.
-import test_tabs { css, open_tab }
-import ./helpers { enter, open_screen, paste_tallies, preview_ballots, rule, winners }
+import test_tabs { BoundingBox, BrowserTab, css, open_tab }
+import ./helpers {
+  count_shown, enter, open_screen, open_with_handovers, paste_tallies, preview_ballots, rule,
+  winners,
+}
 
 with test_tabs
 
@@ -58,6 +61,32 @@ test "a printout of the handovers has every explanation, and the whole map" {
   expect tab.texts(css(".move p")) == explanations
   expect not tab.overflows_horizontally(css("html, .scroller"))
   expect tab.texts(css("button, input, select")).is_empty()
+}
+
+// The words of the printed map, and where each of its parts is.
+fn printed_map(tab: BrowserTab) -> (List<Text>, List<BoundingBox>) {
+  tab.set_printing(true)
+  map = (
+    tab.texts(css(".scroller text")),
+    tab.bounding_boxes(css(".leg path, .label, .marker circle")),
+  )
+  tab.set_printing(false)
+  map
+}
+
+test "the whole map is printed when the replay is wound back, and the screen stays there" {
+  tab = open_with_handovers()
+  open_screen(tab, "handovers")
+  whole = printed_map(tab)
+  expect whole.0.count(text => text == "Best Dressed") == 2 and whole.0.has("✕ left empty")
+  expect whole.0.count(text => text == "★") == 2
+
+  tab.type("Round", "0")
+  expect printed_map(tab) == whole
+  expect tab.value("Round") == "0"
+  expect tab.texts(css(".scroller .label")) == ["Funniest", "Always Late", "Best Dressed"]
+  expect count_shown(tab, ".marker circle") == 3
+    and count_shown(tab, ".bend, .dead-end, .marker text") == 0
 }
 
 test "both printouts begin with the notice of made-up votes, and the cards keep their marks" {

@@ -7,7 +7,6 @@ text { fill: var(--foreground); font-size: 13px }
 .divider { stroke: var(--paper); stroke-width: 2 }
 
 .heading { fill: var(--muted-foreground); font-size: 11px; font-weight: 700; text-transform: uppercase }
-.heading.ahead { opacity: 0.45 }
 
 .leg path { fill: none; stroke: var(--title-line); stroke-width: 4; stroke-linecap: round }
 .leg path[pathLength] { stroke-dasharray: 1 2; animation: draw 0.35s linear backwards }
@@ -32,7 +31,17 @@ text { fill: var(--foreground); font-size: 13px }
   from { stroke-dashoffset: 1.05 }
 }
 
-/* Paper doesn't scroll, so a long map shrinks to fit. */
+/* Only the screen follows the replay. */
+@media screen {
+  .heading.ahead { opacity: 0.45 }
+  /* If just its group were hidden, Chromium wouldn't animate a line when its round came. */
+  .print-only, .print-only > * { display: none }
+}
+
 @media print {
+  .screen-only > * { display: none }
+  /* Paper doesn't scroll, so a long map shrinks to fit. */
   .scroller > svg { min-width: 0 !important }
+  /* A line that the screen was hiding would be printed before it had been drawn. */
+  .leg path[pathLength] { animation: none }
 }

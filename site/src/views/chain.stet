@@ -1,4 +1,5 @@
-// Draws the map of the chain, as far as a given round.
+// Draws the map of the chain. The screen shows it as far as a given round, and a printout has it
+// all.
 import ../chain_map { ChainMap, Lane, Leg, header_height }
 import ../desk
 import ../words
@@ -23,28 +24,32 @@ pub view ChainDrawing(map: ChainMap, round: Int) {
         </text>
       }
       for leg in map.legs key (leg.title, leg.student, leg.round) {
-        if leg.round <= round {
-          <LegLine map={map} leg={leg}/>
-        }
+        <LegLine map={map} leg={leg} is_ahead={leg.round > round}/>
       }
       // The labels come after all the lines, so that none is drawn over.
       for leg in map.legs key (leg.title, leg.student, leg.round) {
-        if leg.round <= round and leg.is_first {
-          <text class="label" style.--hue={hue_of(leg.title)} x={start_of(map, leg)} y={leg.y - 6}>
+        if leg.is_first {
+          <text
+            class="label"
+            class.print-only={leg.round > round}
+            style.--hue={hue_of(leg.title)}
+            x={start_of(map, leg)}
+            y={leg.y - 6}
+          >
             {short_title(desk.outcome.title_name(leg.title))}
           </text>
         }
-        if leg.round == round { <Marker leg={leg} x={map.columns[round + 1] - 9}/> }
+        if leg.round == round or leg.round == desk.outcome.last_round() {
+          <Marker leg={leg} x={map.columns[leg.round + 1] - 9} is_ahead={leg.round > round}/>
+        }
       }
       for end in map.dead_ends key (end.title, end.y) {
-        if end.round <= round {
-          <g class="leg" style.--hue={hue_of(end.title)}>
-            <path pathLength="1" d="M{map.columns[end.round]} {end.y}h{map.bend_width()}"/>
-            <text class="dead-end" x={map.columns[end.round] + map.bend_width() + 4} y={end.y + 4}>
-              "✕ left empty"
-            </text>
-          </g>
-        }
+        <g class="leg" class.print-only={end.round > round} style.--hue={hue_of(end.title)}>
+          <path pathLength="1" d="M{map.columns[end.round]} {end.y}h{map.bend_width()}"/>
+          <text class="dead-end" x={map.columns[end.round] + map.bend_width() + 4} y={end.y + 4}>
+            "✕ left empty"
+          </text>
+        </g>
       }
     </svg>
   </div>
@@ -75,13 +80,18 @@ view LaneBand(lane: Lane, width: Int) {
   </g>
 }
 
-view LegLine(map: ChainMap, leg: Leg) {
+view LegLine(map: ChainMap, leg: Leg, is_ahead: Bool) {
   live left = map.columns[leg.round]
   live right = map.columns[leg.round + 1]
   live start = if leg.is_first { start_of(map, leg) } else { @left }
   live half = @left + map.bend_width() / 2
 
-  <g class="leg" class.tied={leg.is_tied} style.--hue={hue_of(leg.title)}>
+  <g
+    class="leg"
+    class.tied={leg.is_tied}
+    class.print-only={is_ahead}
+    style.--hue={hue_of(leg.title)}
+  >
     for y in leg.from {
       <path
         class="bend"
@@ -98,11 +108,16 @@ view LegLine(map: ChainMap, leg: Leg) {
 }
 
 // At the end, a star is a title that's won. Part way through, a dot only says where a title is.
-view Marker(leg: Leg, x: Int) {
+view Marker(leg: Leg, x: Int, is_ahead: Bool) {
   live is_end = leg.round == desk.outcome.last_round()
   live is_won = desk.outcome.awards.winner_of(leg.title) == leg.student
 
-  <g class="marker" style.--hue={hue_of(leg.title)}>
+  <g
+    class="marker"
+    class.print-only={is_ahead}
+    class.screen-only={not @is_end}
+    style.--hue={hue_of(leg.title)}
+  >
     <circle
       cx={x}
       cy={leg.y}

@@ -1,7 +1,7 @@
 import test_tabs { BrowserTab, css, open_tab, wait }
 import ../chain_map
 import ../example
-import ../helpers { enter, open_screen, rule }
+import ../helpers { count_shown, enter, open_screen, rule }
 import ../results { Results }
 
 // The name on the lane that a height falls in.
@@ -56,16 +56,16 @@ test "a replay draws one round at a time, and the slider interrupts it" with tes
   tab = open_tab("/")
   open_screen(tab, "handovers")
   tab.click("Replay")
-  expect tab.count(css(".bend")) == 0 and tab.count(css(".dead-end")) == 0
+  expect count_shown(tab, ".bend") == 0 and count_shown(tab, ".dead-end") == 0
   wait(2s)
-  expect tab.count(css(".bend")) == 2
+  expect count_shown(tab, ".bend") == 2
   expect tab.texts(css(".controls p")) == [
     "Round 1. Best Dressed passes to Theo Lindqvist and Most Likely to Travel the World passes to Priya Raman.",
   ]
 
   tab.type("Round", "2")
   wait(10s)
-  expect tab.count(css(".bend")) == 4 and tab.is_visible("Replay")
+  expect count_shown(tab, ".bend") == 4 and tab.is_visible("Replay")
 }
 
 test "a replay survives a change that shortens the chain" with test_tabs {
