@@ -1,0 +1,66 @@
+// The winners as rows for a spreadsheet, from which a template sets every row just as it is.
+import csv
+import unicode
+import ./notices
+import ./results { Results }
+import ./words
+
+// The numbers are ids.
+data Row { title: Int, winner: Int }
+
+// The list has no place for a notice, so while there is one, there's no list.
+pub fn write(results: Results) -> Text? {
+  if not notices.all(results.book.vote).is_empty() { return none }
+  listed = rows(results)
+  if listed.is_empty() { return none }
+  lines = listed.map(row => line(results.title_name(row.title), results.student_name(row.winner)))
+  "Title\tWinner\n{lines.join("")}"
+}
+
+// A row can't say "Tied" or "Could change", so only a winner who is final gets one.
+fn rows(results: Results) -> List<Row> {
+  results.book.vote.titles.filter_map(title => if results.fate(title.id) is :won(winner) {
+    Row { title: title.id, winner }
+  } else {
+    none
+  })
+}
+
+fn line(title: Str, winner: Str) -> Text {
+  var text = ""
+  csv.add_exact_row(
+    edit text,
+    [single_spaced(title), single_spaced(winner)],
+    '\t',
+    line_ending: :lf,
+  )
+  text
+}
+
+fn single_spaced(name: Str) -> Text { unicode.words(name).join(" ") }
+
+// What the page says when the list has been copied, or when there's none to copy.
+pub fn report(results: Results) -> Text {
+  warnings = notices.all(results.book.vote)
+  if not warnings.is_empty() { return "Nothing was copied. {warnings.join(" ")}" }
+
+  var empty = List<Text>(), waiting = List<Text>()
+  for title in results.book.vote.titles {
+    match results.fate(title.id) {
+      :won(_) => {}
+      :won_for_now(_) | :tied(_) | :undecided(_) => waiting.push(title.name)
+      :empty => empty.push(title.name)
+    }
+  }
+
+  copied = rows(results).size
+  var text = "There are no winners to copy."
+  if copied == 0 and waiting.is_empty() { return text }
+  if copied > 0 { text = "Copied {copied.with_noun("title", "titles")}." }
+  if not empty.is_empty() { text += " Left out as empty: {words.listed(empty)}." }
+  if not waiting.is_empty() {
+    text += " Left out until the committee rules: {words.listed(waiting)}."
+  }
+
+  text
+}
