@@ -41,10 +41,11 @@ browser.stdio[4].setEncoding("utf8").on("data", (text) => {
 
 const stopped = once(browser, "exit");
 
-export async function send(method, params = {}) {
+export async function send(method, params = {}, { toBrowser = false } = {}) {
   const id = ++lastId;
   const answered = new Promise((resolve) => waiting.set(id, resolve));
-  browser.stdio[3].write(`${JSON.stringify({ id, method, params, sessionId })}\0`);
+  const message = { id, method, params, sessionId: toBrowser ? undefined : sessionId };
+  browser.stdio[3].write(`${JSON.stringify(message)}\0`);
   const { result, error } = await Promise.race([answered, stopped]);
   assert(result, `${method} failed: ${error?.message ?? "Chromium stopped"}`);
   return result;

@@ -61,11 +61,12 @@ h3 button::after { content: ""; position: absolute; inset: 0 }
 .award:hover h3 button { text-decoration: underline }
 
 header { display: flex; flex-wrap: wrap; align-items: center; gap: 0 0.25rem; margin-bottom: 0.7rem }
+.commands { display: flex; flex-wrap: wrap; gap: 0 0.25rem }
 .standing-line { flex: 1 1 20rem; color: var(--muted-foreground) }
 .was { margin-top: 0.2rem; font-size: 0.78rem; animation: appear 0.4s }
 mark { display: inline-block; padding: 0.1em 0.35em; border-radius: 3px; background: var(--selected); color: var(--primary-text); font-weight: 600 }
 
 @media print {
-  header button, mark { display: none }
+  .commands, mark { display: none }
   .award { break-inside: avoid; print-color-adjust: exact }
 }

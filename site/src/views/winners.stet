@@ -2,6 +2,7 @@
 import icons { Icon }
 import widgets/toasts
 import ../desk
+import ../layout
 import ../minutes
 import ../results { Results }
 import ../rules/vote { Title }
@@ -10,6 +11,9 @@ import ./parts { MadeUpMark, hue_of }
 import ./portrait { Portrait, Silhouette }
 import ./screens
 
+// A report may name several titles, so it stays longer than other toasts.
+const time_to_read = 10s
+
 action copy_minutes() {
   skip if running
 
@@ -17,6 +21,24 @@ action copy_minutes() {
     toasts.show("Copied the winners, the rulebook and every handover.", kind: :success)
   } else {
     toasts.show("This browser wouldn’t copy the minutes.", kind: :error)
+  }
+}
+
+action copy_for_layout() {
+  skip if running
+
+  // These are read before the wait, so that they're about the list that was copied.
+  report = layout.report(desk.outcome)
+  is_final = desk.outcome.awards.ties.is_empty()
+  list = layout.write(desk.outcome) else {
+    toasts.show(report, kind: :warning, duration: time_to_read)
+    return
+  }
+
+  if await Clipboard.write(list) {
+    toasts.show(report, kind: if is_final { :success } else { :warning }, duration: time_to_read)
+  } else {
+    toasts.show("This browser wouldn’t copy the winners.", kind: :error)
   }
 }
 
@@ -33,12 +55,17 @@ pub view Winners() {
           " " <mark>"Your last change moved {desk.moved.size.with_noun("title", "titles")}."</mark>
         }
       </p>
-      <button class="ghost small" on.click={copy_minutes()}>
-        <Icon name={icons.clipboard_list}/>"Copy the minutes"
-      </button>
-      <button class="ghost small" on.click={Window.print()}>
-        <Icon name={icons.printer}/>"Print"
-      </button>
+      <div class="commands">
+        <button class="ghost small" on.click={copy_minutes()}>
+          <Icon name={icons.clipboard_list}/>"Copy the minutes"
+        </button>
+        <button class="ghost small" on.click={copy_for_layout()}>
+          <Icon name={icons.sheet}/>"Copy for layout"
+        </button>
+        <button class="ghost small" on.click={Window.print()}>
+          <Icon name={icons.printer}/>"Print"
+        </button>
+      </div>
     </header>
     <ul class="spread">
       for title in desk.book.vote.titles { <Award title={title}/> }

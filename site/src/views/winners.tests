@@ -1,7 +1,11 @@
 import json
-import test_tabs { css, open_blank_tab, open_tab }
+import test_tabs { BrowserTab, css, open_blank_tab, open_tab, wait }
 import ../example
-import ../helpers { rule, winners }
+import ../helpers {
+  choose_tally, enter, open_class, open_screen, open_with, open_with_handovers, paste_sheet,
+  paste_tallies, rule, winners,
+}
+import ../yearbook { Yearbook }
 
 with test_tabs
 
@@ -97,4 +101,116 @@ test "the minutes don't give a student titles that they still have to choose bet
     "Best Dressed: waiting on a ruling about Maya Okafor",
     "Most Likely to Travel the World: waiting on a ruling about Maya Okafor",
   ]
+}
+
+const two_titles = "Kindest, Cy Diaz, 6\nFunniest, Ana Reyes, 9\nFunniest, Ben Cole, 4"
+
+// Returns what the page says.
+fn press_copy(tab: BrowserTab) -> Text {
+  open_screen(tab, "winners")
+  wait(11s)  // Any earlier toasts go.
+  tab.click("Copy for layout")
+  [toast] = tab.texts(css("[data-kind]")) else panic("the page should say just one thing")
+  toast.replace(" ×", "")
+}
+
+test "the winners are copied for layout in the order of the cards, which isn't a step to undo" {
+  tab = open_with(two_titles)
+  saved = tab.stored(:local, "yearbook")
+  expect press_copy(tab) == "Copied 2 titles."
+  expect tab.copied() == "Title\tWinner\nKindest\tCy Diaz\nFunniest\tAna Reyes\n"
+  expect saved is not none and tab.stored(:local, "yearbook") == saved
+  tab.click("Undo")
+  expect winners(tab).is_empty()
+}
+
+test "an empty title gets no row, and a row follows new names, with their quotes and spaces" {
+  tab = open_with_handovers()
+  expect press_copy(tab) == "Copied 2 titles. Left out as empty: Always Late."
+  expect tab.copied() == "Title\tWinner\nFunniest\tAna Reyes\nBest Dressed\tBen Cole\n"
+
+  enter(tab, "Awards per student", "2")
+  open_screen(tab, "roster")
+  enter(tab, "Name of Ana Reyes", `Ana "Ace" Reyes`)
+  choose_tally(tab, "Best Dressed")
+  enter(tab, "Name of Best Dressed", "Best Dressed,  Ever")
+  expect press_copy(tab) == "Copied 2 titles. Left out as empty: Always Late."
+  ana = `"Ana ""Ace"" Reyes"`
+  expect tab.copied() == "Title\tWinner\nFunniest\t{ana}\nBest Dressed, Ever\t{ana}\n"
+}
+
+test "when every title is empty, the clipboard is left alone" {
+  tab = open_with(two_titles)
+  tab.click("Add a minimum")
+  enter(tab, "Amount in clause 2.1", "7")
+  expect press_copy(tab) == "Copied 1 title. Left out as empty: Kindest."
+  expect tab.copied() == "Title\tWinner\nFunniest\tAna Reyes\n"
+  enter(tab, "Amount in clause 2.1", "10")
+  expect press_copy(tab) == "There are no winners to copy."
+  expect tab.copied() == "Title\tWinner\nFunniest\tAna Reyes\n"
+}
+
+test "several empty titles are named in the order of the cards" {
+  tab = open_with("{two_titles}\nAlways Late, Ben Cole, 2")
+  tab.click("Add a minimum")
+  enter(tab, "Amount in clause 2.1", "7")
+  expect press_copy(tab) == "Copied 1 title. Left out as empty: Kindest and Always Late."
+}
+
+test "a title that's tied or could change is only copied after the ruling" {
+  tab = open_tab("/")
+  expect press_copy(tab)
+    == "Copied 7 titles. Left out as empty: Always Late. Left out until the committee rules: Most Athletic and Best Singer."
+  expect tab.copied()?.contains("Marcus Bell") == false
+  rule(tab, "Pick Marcus Bell")
+  expect press_copy(tab) == "Copied 9 titles. Left out as empty: Always Late."
+  expect tab.copied()?.contains("Most Athletic\tMarcus Bell\nBest Singer\tDev Patel\n") == true
+}
+
+test "titles that a student still has to choose between aren't copied as theirs" {
+  tab = open_with("Funniest, Ana Reyes, 9\nKindest, Ana Reyes, 3")
+  expect press_copy(tab)
+    == "There are no winners to copy. Left out until the committee rules: Funniest and Kindest."
+  expect tab.copied() is none
+}
+
+test "nothing is copied for layout until the last made-up votes are replaced" {
+  tab = open_with(two_titles)
+  var book = json.decode<Yearbook>(tab.stored(:local, "yearbook") else panic("nothing was saved"))
+  book.vote.titles[0].is_made_up = true
+  tab.store(:local, "yearbook", json.encode(book))
+  expect press_copy(tab)
+    == "Nothing was copied. 1 of 2 titles has made-up votes. Don’t publish these results."
+  expect tab.copied() is none
+  paste_tallies(tab, "Kindest, Ben Cole, 5")
+  expect press_copy(tab) == "Copied 2 titles."
+  expect tab.copied() == "Title\tWinner\nKindest\tBen Cole\nFunniest\tAna Reyes\n"
+}
+
+test "nothing is copied for layout until the names are checked" {
+  tab = open_class()
+  paste_sheet(tab)
+  expect press_copy(tab)
+    == "Nothing was copied. 4 votes have names to check. Don’t publish these results."
+  expect tab.copied() is none
+  open_screen(tab, "tallies")
+  tab.click("Count the rest as nobody")
+  expect press_copy(tab) == "Copied 2 titles."
+  expect tab.copied() == "Title\tWinner\nFunniest\tBen Cole\nKindest\tCy Diaz\n"
+}
+
+test "the button is beside the one for the minutes, fits on a phone, and isn't printed" {
+  tab = open_tab("/")
+  for width in [320, 390, 540, 1280] {
+    tab.resize(width, 800)
+    button = tab.bounding_box("Copy for layout")
+    expect button.x >= 0.0 and button.x + button.width <= F64(width)
+
+    // On the narrowest phone, the fonts decide whether the two share a line.
+    if width > 320 { expect button.y == tab.bounding_box("Copy the minutes").y }
+    expect not tab.overflows_horizontally(css("html"))
+  }
+
+  tab.set_printing(true)
+  expect not tab.is_visible("Copy for layout")
 }
