@@ -10,6 +10,15 @@ data Row { title: Int, winner: Int }
 
 // The list has no place for a notice, so while there is one, there's no list.
 pub fn write(results: Results) -> Text? {
+  spec titles = results.book.vote.titles
+  spec is_made_up = any title in titles { title.is_made_up }
+  spec is_unchecked = any title in titles {
+    any _, stray in title.strays { stray.recipient is none and stray.votes > 0 }
+  }
+
+  spec has_winner = any title in titles { results.fate(title.id) is :won(_) }
+  claim (result is none) == (is_made_up or is_unchecked or not has_winner)
+
   if not notices.all(results.book.vote).is_empty() { return none }
   listed = rows(results)
   if listed.is_empty() { return none }
@@ -19,6 +28,18 @@ pub fn write(results: Results) -> Text? {
 
 // A row can't say "Tied" or "Could change", so only a winner who is final gets one.
 fn rows(results: Results) -> List<Row> {
+  spec vote = results.book.vote
+  claim result.map(row => row.title)
+    == vote.titles.map(title => title.id).filter(id => results.fate(id) is :won(_))
+  claim every row in result { results.fate(row.title) == :won(row.winner) }
+
+  // Nobody is printed under a title that they didn't win.
+  claim every row in result {
+    if vote.has_distinct_ids() {
+      any won in results.awards.winners { won.title == row.title and won.student == row.winner }
+    }
+  }
+
   results.book.vote.titles.filter_map(title => if results.fate(title.id) is :won(winner) {
     Row { title: title.id, winner }
   } else {
