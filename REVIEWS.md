@@ -57,3 +57,60 @@ The limit of "nobody to pass to" isn't listed, since the owner has already settl
 - **Doing things twice:** a double click or two Enters on a tie makes one ruling.
 - **Copying for layout** with open ties, made-up votes, quotes and odd spaces, and its button on a screen 320 pixels wide.
 - **Size:** 400 students and 30 titles, from 400 ballots or from 12,000 lines of tallies. No paste or preview took much over a second.
+
+## 2027-01-08, a second review, at 988d2a9
+
+This one looked where the first didn't, mostly at editing by hand with a real mouse and keys. Three more bugs were found, all outside what's proved. Everything here was seen in the built page, in Chromium, in a window 1400 by 900.
+
+### Bugs
+
+**1. Typing a group's name and Enter puts the student in another group, so an ineligible student wins.**
+
+In a blank yearbook, paste the tallies `Best Dressed Girl, Ben Cole, 9` and `Best Dressed Girl, Ana Reyes, 5`. In Class, type `Female` in Ana's groups, and press Enter. Add the clause "Every title is open only to Female". Then type `Male` in Ben's groups, and press Enter.
+
+- **Right:** Ben is in a new group, Male, and Ana still wins. The page says "Type a new group's name and press Enter to make one."
+- **Seen:** Ben is put in Female, and wins Best Dressed Girl. The list under the field offers only Female, and has no way to make Male. His row does show the wrong group afterward.
+- It happens even when the typed group exists. Paste the class list `Ana Reyes, Female, Junior Varsity`, `Ben Cole, Male, Varsity` and `Cy Diaz`. Typing `Male` and `Varsity` for Cy, each with Enter, puts Cy in Female and Junior Varsity.
+- In the example, `Staff` puts Omar Haddad in Yearbook staff, and his title is left empty.
+- Tab in place of Enter makes Male as it was typed, but nothing says so.
+
+**2. Pressing a count's arrow several times can change another student's votes.**
+
+In a blank yearbook, paste the tallies `Funniest, Ana Reyes, 9`, `Funniest, Ben Cole, 8`, `Funniest, Cy Diaz, 8` and `Funniest, Di Eng, 8`. Press the upper part of Di's up arrow, 7 pixels above the middle of the field, three times without moving the mouse.
+
+- **Right:** Di has 11 and wins, and nobody else's count changes. README.md says that a tally's rows stay put while you correct it.
+- **Seen:** the first press makes a tie, and the whole table drops by 71 pixels. The other two land on Ben's down arrow. The tally is Ana 9, Ben 6, Cy 8 and Di 9, and the committee is asked to break a tie.
+- In the example's Most Athletic, three presses on the lower part of Lucy Tran's down arrow leave her with 34 in place of 32, and raise Theo Lindqvist from 12 to 14.
+- Nearer the middle of the field, the later presses hit nothing and are lost. Six presses on Sofia Marquez's up arrow in Best Smile take her from 26 to 28, where she ties.
+- Presses are also lost once a student reaches the minimum, though the row stays at its height. Six on Hana Sato's up arrow in Best Singer take her from 8 to 10.
+
+**3. Typing a student's name into a new eligibility clause bars someone else.**
+
+Open the example, and press Add under "Who is eligible". Press Tab twice to reach "choose who…", and type `Sofia` at an ordinary speed.
+
+- **Right:** "Every title is closed to Sofia Marquez". That's what the same keys give in a clause that's already there.
+- **Seen:** the clause is "Every title is closed to Omar Haddad". Most Likely to Travel the World is left empty, and Sofia keeps Best Smile. Typing `Jonah` bars Omar too. The clause does show his name.
+
+### For the owner to decide
+
+Each of these follows a ticket or README.md, but could hurt a committee.
+
+1. **Should taking back "New student" hold for later ballots?** The class is John Smith and Ana Reyes. Paste ballots for Funniest with 2 for John Smith, 2 for `Jon Smith` and 3 for Ana. Choose "New student" for Jon Smith by mistake, and then change that choice to John Smith, who wins with 4. Paste the same sheet again. The leftover student Jon Smith takes the 2 votes, and Ana wins with no notice and "0 votes to check". The saved choice is still John Smith. A student's name comes before a choice, as the ticket asks, but nothing says that the choice has stopped counting.
+2. **Should a renamed title remember its heading on the form?** Count ballots headed `Who is the funniest?`, with Ana 3 and Ben 2, and rename the title to Funniest for the book. Paste the sheet again with two late votes for Ben. Ana keeps Funniest on the old count, and Ben wins a second title with the old name. The only sign in the preview is that it calls the title new.
+3. **Should more names count as the same?** In pasted tallies, `Ana "Ace" Reyes` and `Ana “Ace” Reyes` are two students, and both win at a limit of one. So are `Ke‘ala O’Neil`, `Keʻala O’Neil` with an ʻokina and `Ke'ala O´Neil` with an accent for its apostrophe, and the Turkish `ALİ IŞIK` and `Ali Işık`. README.md says that capitals and the kind of apostrophe make no difference, so a reader would expect the last two sets to match.
+4. **Should a class list take one column of "Last, First"?** It has no tabs, so `Reyes, Ana` and `Reyes, Luis` become one student, Reyes, in the groups Ana and Luis. The preview does show that.
+
+### Smaller things
+
+- Handovers doesn't say that a winner could change. In the example, Best Singer ends in a star, which the map's key calls won, while its card is stamped "Could change".
+- A class list with a column each for student numbers and addresses makes a group of every one. Its preview took 1.6 seconds for 400 students, and 4.4 for 800.
+
+### What else was tried, and held
+
+- **Random use:** about 4,000 steps by mouse and keys, in a wide window and a phone's, with pastes, choices, rulings, removals, Undo and Redo. The page never gave an error, and its counts, names, wishes, limit, and eligibility and minimum clauses showed what was saved. The yearbook could be read back at a reload after every 30 steps.
+- **Another frame's save** that removes a student while a count, a name, a choice or a paste is half typed, and a save in the oldest layout, with a ruling.
+- **Ordering clauses** by keys, with Escape or Undo part way through.
+- **Doing things twice:** a double click in the menus that add clauses, and two Enters on a student's Remove.
+- **Names to check:** Enter or Tab makes no choice until an offer is picked.
+- **Ballots** saved with a byte order mark, quotes round every cell and Windows line endings.
+- **Counts** typed as `4-`, `4e`, `48+1` and `1,200`.
