@@ -1,5 +1,7 @@
 import test_tabs { BrowserTab, css, open_tab }
-import ../helpers { enter, open_screen, open_with, paste_tallies, rule, winner_of, winners }
+import ../helpers {
+  enter, open_blank, open_screen, open_with, paste_class, paste_tallies, rule, winner_of, winners,
+}
 
 with test_tabs
 
@@ -15,6 +17,31 @@ test "a new student can only win once they're in the right group" {
   enter(tab, "Groups of Zoë Adams", "seniors")
   open_screen(tab, "winners")
   expect winners(tab)[..2] == ["Zoë Adams", "Maya Okafor"]
+}
+
+fn groups_of(tab: BrowserTab, student: Str) -> List<Text> {
+  tab.texts(css("tr:has([aria-label='Name of {student}']) .chip"))
+    .map(chip => chip.replace(" ×", ""))
+}
+
+test "Enter gives the group that was typed, and a click takes an offer" {
+  tab = open_blank()
+  paste_class(tab, "Ana Reyes, Female, Junior Varsity\nBen Cole\nCy Diaz, Varsity")
+  paste_tallies(tab, "Best Dressed Girl, Ben Cole, 9\nBest Dressed Girl, Ana Reyes, 5")
+  tab.click("Add an eligibility clause")
+  tab.type("Access in clause 1.1", "open only to")
+  tab.type("Who in clause 1.1", "Female")
+  open_screen(tab, "roster")
+  for typed in ["Male", "varsity", "male"] { enter(tab, "Groups of Ben Cole", typed) }
+  expect groups_of(tab, "Ben Cole") == ["Male", "Varsity"]
+
+  tab.type("Groups of Cy Diaz", "Jun")
+  tab.click(css("[role=option]", text: "Junior Varsity"))
+  open_screen(tab, "winners")
+  expect winners(tab) == ["Ana Reyes"]
+  open_screen(tab, "roster")
+  expect groups_of(tab, "Cy Diaz") == ["Varsity", "Junior Varsity"]
+  expect tab.count(css("option", text: "Jun")) == 0 and tab.count(css("option", text: "Male")) == 1
 }
 
 test "a student keeps the title that they asked for, if a clause says so" {
