@@ -1,3 +1,4 @@
+import random
 import test_tabs { BrowserTab, css, open_tab }
 import ../helpers {
   enter, open_blank, open_screen, open_with, paste_class, paste_tallies, rule, winner_of, winners,
@@ -42,6 +43,62 @@ test "Enter gives the group that was typed, and a click takes an offer" {
   open_screen(tab, "roster")
   expect groups_of(tab, "Cy Diaz") == ["Varsity", "Junior Varsity"]
   expect tab.count(css("option", text: "Jun")) == 0 and tab.count(css("option", text: "Male")) == 1
+}
+
+// Most of these are part of another, and some are the same name.
+const group_texts: List<Text> = [
+  "", " ", "a", "Male", " MALE", "Female", "Var", "Varsity", "varsity ", "Junior  varsity", "Jun",
+]
+
+fn plain(name: Str) -> Text { name.lower_ascii().replace("  ", " ").trim() }
+
+// Opening the page is slow, so this makes a few long runs in place of many short ones.
+test "Enter gives a student just the group that's in the field, whatever is on offer" {
+  set_time_limit(2m)
+  var rng = random.new(each(1, 2)), expected = List<Text>()
+  tab = open_blank()
+  paste_class(tab, "Ana, Female, Junior Varsity, Varsity\nBen")
+  for _ in 0..20 {
+    if expected.size > 2 {
+      tab.click(css("tr:has([aria-label='Name of Ben']) .chip:first-child .chip-remove"))
+      _ = expected.remove(0)
+    }
+
+    (typed, before) = (group_texts[rng.below(group_texts.size)], tab.stored(:local, "yearbook"))
+    tab.click("Groups of Ben")
+    enter(tab, "Groups of Ben", typed)
+    if typed.is_blank() or expected.has(plain(typed)) {
+      expect tab.stored(:local, "yearbook") == before
+    } else {
+      expected.push(plain(typed))
+    }
+
+    expect groups_of(tab, "Ben").map(plain) == expected
+  }
+}
+
+test "the arrow keys and Enter take an offer" {
+  tab = open_blank()
+  paste_class(tab, "Ana, Junior Varsity\nBen, Varsity\nCy")
+  (student, typed) = each(("Cy", ""), ("Cy", "Jun"), ("Cy", "varsity"), ("Ben", "varsity"))
+  before = groups_of(tab, student)
+  tab.click("Groups of {student}")
+  tab.type("Groups of {student}", typed)
+  tab.press("down")
+  tab.press("enter")
+  expect groups_of(tab, student) == before + ["Junior Varsity"]
+}
+
+test "a group that's put back in the field is corrected to what's typed there" {
+  tab = open_blank()
+  paste_class(tab, "Ana, Female, Junior Varsity\nBen, Varsity")
+  tab.press_in("Groups of Ben", "backspace")
+  expect tab.value("Groups of Ben") == "Varsity"
+  tab.click("Groups of Ben")
+  corrected = each("Varsity", "Male")
+  if corrected != "Varsity" { tab.type("Groups of Ben", corrected) }
+  tab.press("enter")
+  expect groups_of(tab, "Ben") == [corrected]
 }
 
 test "a student keeps the title that they asked for, if a clause says so" {
