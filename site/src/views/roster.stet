@@ -79,17 +79,35 @@ view Person(student: Student) {
 
 view Groups(student: Student) {
   var typed = ""
-  live matches =
-    desk.book.groups().filter(name => words.sort_key(name).contains(words.sort_key(@typed)))
+  live groups = desk.book.groups()
+  live matches = @groups.filter(
+    name => not student.groups.has(name) and words.sort_key(name).contains(words.sort_key(@typed))
+  )
+
+  // Enter takes the list's first option, so that has to be what was typed. MultiSelect would leave
+  // it out if the student were in that group, but for the space, which set_groups trims.
+  live known = @groups.first_where(name => words.is_same_name(name, @typed))
+  live as_typed = Option { value: " {@typed}", label: @known else @typed.trim() }
+  live offers = @matches.filter(name => name != @known).map(option_for)
 
   <MultiSelect
     aria-label="Groups of {student.name}"
     allows_custom={true}
     chosen={student.groups.map(option_for)}
-    options={@matches.map(option_for)}
+    options={if @matches.is_empty() { [] } else { [@as_typed] + @offers }}
     on.search={@typed = value}
     on.change={set_groups(student.id, value)}
-  />
+  >
+    view row(option) {
+      if option != @as_typed or @known is not none {
+        {option.label}
+      } else if words.is_blank(@typed) {
+        <span class="muted">"Type a name, or pick one"</span>
+      } else {
+        "New group “{option.label}”"
+      }
+    }
+  </MultiSelect>
 }
 
 fn option_for(name: Text) -> Option { Option { value: name, label: name } }
