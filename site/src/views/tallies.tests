@@ -1,6 +1,6 @@
 import random
 import test_tabs { BrowserTab, css, open_tab }
-import ../helpers { enter, open_screen, rule, winner_of, winners }
+import ../helpers { counts, enter, open_screen, open_with, rule, winner_of, winners }
 
 with test_tabs
 
@@ -138,4 +138,46 @@ test "a corrected tally is put back in order when it's opened again, or changed 
   expect tab.count(css(`.bar.winning[style*="100%"]`)) == 1
   for step in each(["Undo"][..], ["Best Dressed", "Funniest"][..]) { tab.click(step) }
   expect tab.texts(css(".person"))[..2] == ["Theo Lindqvist", "Maya Okafor"]
+}
+
+type Arrow = up | down
+
+// The pointer is only moved before the first press.
+fn press_arrow(tab: BrowserTab, student: Str, arrow: Arrow, times: Int) {
+  field = "Votes for {student}"
+  tab.focus(field)
+  box = tab.bounding_box(field)
+  tab.point_at(field, box.width - 18.0, box.height / 2.0 + if arrow == :up { -7.0 } else { 7.0 })
+  for _ in 0..times {
+    tab.pointer_down()
+    tab.pointer_up()
+  }
+}
+
+test "three presses on an arrow are three votes for one student, though they make a tie" {
+  tab = open_with("""
+    Funniest, Ana Reyes, 9
+    Funniest, Ben Cole, 8
+    Funniest, Cy Diaz, 8
+    Funniest, Di Eng, 8
+    """)
+  tab.resize(1400, 900)
+  open_tally(tab, "Funniest")
+  press_arrow(tab, "Di Eng", :up, 3)
+  expect counts(tab, "Funniest") == "36 cast: Ana 9, Ben 8, Cy 8, Di 11"
+  open_screen(tab, "winners")
+  expect winners(tab) == ["Di Eng"]
+}
+
+test "no press on an arrow is lost to a broken tie, a handover or a minimum that's met" {
+  (title, student, arrow, times, expected) = each(
+    ("Most Athletic", "Lucy Tran", Arrow.down, 3, "89 cast: Lucy 32, Marcus 35, Theo 12, Ben 10"),
+    ("Best Smile", "Sofia Marquez", Arrow.up, 6, "95 cast: Theo 28, Sofia 32, Maya 21, Marcus 14"),
+    ("Best Singer", "Hana Sato", Arrow.up, 6, "61 cast: Marcus 27, Dev 20, Hana 14"),
+  )
+  tab = open_tab("/")
+  tab.resize(1400, 900)
+  open_tally(tab, title)
+  press_arrow(tab, student, arrow, times)
+  expect counts(tab, title) == expected
 }
