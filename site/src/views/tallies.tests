@@ -1,5 +1,5 @@
 import random
-import test_tabs { BrowserTab, css, open_tab }
+import test_tabs { BrowserTab, becomes_true, css, open_tab }
 import ../helpers { counts, enter, open_screen, open_with, rule, winner_of, winners }
 
 with test_tabs
@@ -180,4 +180,41 @@ test "no press on an arrow is lost to a broken tie, a handover or a minimum that
   open_tally(tab, title)
   press_arrow(tab, student, arrow, times)
   expect counts(tab, title) == expected
+}
+
+// In the example's Best Smile, these make and break ties, handovers and the minimum.
+const corrections: List<Int> = [0, 9, 26, 28, 28, 35, 48, 99_999]
+
+test "no correction moves any count on the screen, in any window, however far it's scrolled" {
+  set_time_limit(3m)
+  var rng = random.new(1)
+  (width, height) = each((1400, 1080), (1000, 700), (600, 800), (320, 700))
+  tab = open_tab("/")
+  tab.type("Unit in clause 2.1", "% of its votes")
+  tab.resize(width, height)
+  open_tally(tab, "Best Smile")
+  (names, fields) = (tab.texts(css(".person"))[..6], css(".tally tbody input"))
+  for _ in 0..16 {
+    field = "Votes for {names[rng.below(names.size)]}"
+    tab.scroll_by(field, 0.0, if rng.below(2) == 0 { 2000.0 } else { -2000.0 })
+    tab.click(field)
+    before = tab.bounding_boxes(fields)
+    enter(tab, field, "{corrections[rng.below(corrections.size)]}")
+    expect tab.bounding_boxes(fields) == before
+  }
+}
+
+test "a correction doesn't change who is found by a search, though it changes their standing" {
+  tab = open_with(
+    List.filled_by(16, at => "Funniest, Kid {at}, {if at < 3 { 9 } else { 1 }}").join("\n")
+  )
+  open_tally(tab, "Funniest")
+  tab.type("Find a student", "tied")
+  expect becomes_true(1s, () => tab.texts(css(".person")) == ["Kid 0", "Kid 1", "Kid 2"])
+  for votes in ["8", "10"] { enter(tab, "Votes for Kid 0", votes) }
+  expect tab.texts(css(".person")) == ["Kid 0", "Kid 1", "Kid 2"]
+  expect tab.texts(css(".standing")) == ["Winner", "In line", "In line"]
+
+  tab.type("Find a student", "winner")
+  expect becomes_true(1s, () => tab.texts(css(".person")) == ["Kid 0"])
 }
