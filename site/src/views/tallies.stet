@@ -1,4 +1,5 @@
 // One title at a time: its votes, which can be edited, and what became of it.
+import browser
 import extra/data_table
 import ../desk
 import ../rules/vote { Title, Votes }
@@ -23,8 +24,15 @@ fn take_as_real(title: Int) { desk.change(book => book.take_as_real(title)) }
 
 fn discard_removed_votes(title: Int) { desk.change(book => book.discard_removed_votes(title)) }
 
-// A tally as its own fields last left it, and the place of each student's row.
-data Corrected { tally: Map<Int, Votes>, places: Map<Int, Int> }
+// A tally as its own fields last left it, the place of each student's row, and the standing that
+// the current search went by.
+data Corrected { tally: Map<Int, Votes>, places: Map<Int, Int>, searched: Map<Int, Text> }
+
+fn Corrected.hold(self, rows: [Row]) -> List<Row> {
+  rows
+    .sorted_by(row => @places.get(row.id) else @places.size)
+    .map(row => Row { ..row, searched_status: @searched.get(row.id) else row.status })
+}
 
 pub view Tallies() {
   live titles = desk.book.vote.titles
@@ -56,10 +64,12 @@ pub view Tallies() {
 
 view Tally(title: Title) {
   // The rows stay put while counts are corrected, or the next press would land on someone else.
+  // So nothing above the last row may change its size with the counts (see tallies.css).
   var corrected: Corrected? = none
+  var scrolled = 0.0
   live by_votes = tally.rows(desk.outcome, title.id)
   live rows = if @corrected is some(last) and last.tally == title.tally {
-    @by_votes.sorted_by(row => last.places.get(row.id) else last.places.size)
+    last.hold(@by_votes)
   } else {
     @by_votes
   }
@@ -76,19 +86,26 @@ view Tally(title: Title) {
       hidden: screens.is_narrow,
       searchable: false,
     ),
-    data_table.column("status", "Standing", sortable: false),
+    data_table.column("searched_status", "Standing", sortable: false),
   ]
-  live table = data_table.table(@rows, row => "{row.id}", @columns)
+  live table = data_table.table(@rows, row => "{row.id}", @columns, on.query: search_afresh())
+
+  fn search_afresh() {
+    if edit @corrected is some(last) { last.searched.clear() }
+  }
 
   fn set_votes(student: Int, votes: Votes?) {
     var places = Map<Int, Int>()
     for at, row in @rows { places[row.id] = at }
+    searched = Map.of(@rows, row => (row.id, row.searched_status))
     id = title.id
+    @scrolled = window.scroll_y
     desk.change(book => book.set_votes(id, student, votes else 0))
-    @corrected = Corrected { tally: desk.book.vote.title(id).tally, places }
+    @corrected = Corrected { tally: desk.book.vote.title(id).tally, places, searched }
   }
 
   <section class="tally" style.--hue={hue_of(title.id)} aria-label="Tally for {title.name}">
+    <div class="strut" style.top="{@scrolled}px"></div>
     <header>
       <NameField kind={:title} id={title.id} name={title.name}/>
       <DeleteButton kind={:title} id={title.id} name={title.name}/>
@@ -100,7 +117,8 @@ view Tally(title: Title) {
       </p>
     }
     <p class="facts">
-      "{words.votes(title.total())} cast. A winner needs at least {@needed}"
+      <span>"{words.votes(title.total())} cast."</span>
+      " A winner needs at least {@needed}"
       if screens.is_narrow { "." } else { ", which is the mark on each bar." }
     </p>
     if title.unchecked_votes() > 0 {
@@ -117,7 +135,6 @@ view Tally(title: Title) {
         </button>
       </p>
     }
-    <History title={title.id}/>
     if @rows.size >= searchable_size or @table.shown_query.is_filtered() {
       <data_table.Search table={@table} label="Find a student"/>
     }
@@ -137,6 +154,7 @@ view Tally(title: Title) {
       }
     </data_table.Table>
     if @table.page_count > 1 { <data_table.Footer table={@table}/> }
+    <History title={title.id}/>
   </section>
 }
 
@@ -162,8 +180,16 @@ view Count(row: Row, on.enter: Votes?) {
       }
       on.keydown.enter={confirm(value)}
       on.blur={confirm(value)}
+      on.mousedown={focus_in_place(event)}
     />
   </span>
+}
+
+// A press on an arrow would otherwise scroll a field that's partly out of sight.
+fn focus_in_place(press: PointerEvent) {
+  if browser.event_of(press.handle)?.target?.as<HTMLElement>() is some(field) {
+    field.focus(prevent_scroll: true)
+  }
 }
 
 view Bar(row: Row, needed: Int, scale: Int) {

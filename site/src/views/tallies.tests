@@ -142,12 +142,13 @@ test "a corrected tally is put back in order when it's opened again, or changed 
 
 type Arrow = up | down
 
-// The pointer is only moved before the first press.
-fn press_arrow(tab: BrowserTab, student: Str, arrow: Arrow, times: Int) {
+fn point_at_arrow(tab: BrowserTab, student: Str, arrow: Arrow) {
   field = "Votes for {student}"
-  tab.focus(field)
   box = tab.bounding_box(field)
   tab.point_at(field, box.width - 18.0, box.height / 2.0 + if arrow == :up { -7.0 } else { 7.0 })
+}
+
+fn press_in_place(tab: BrowserTab, times: Int) {
   for _ in 0..times {
     tab.pointer_down()
     tab.pointer_up()
@@ -163,7 +164,8 @@ test "three presses on an arrow are three votes for one student, though they mak
     """)
   tab.resize(1400, 900)
   open_tally(tab, "Funniest")
-  press_arrow(tab, "Di Eng", :up, 3)
+  point_at_arrow(tab, "Di Eng", :up)
+  press_in_place(tab, 3)
   expect counts(tab, "Funniest") == "36 cast: Ana 9, Ben 8, Cy 8, Di 11"
   open_screen(tab, "winners")
   expect winners(tab) == ["Di Eng"]
@@ -178,8 +180,21 @@ test "no press on an arrow is lost to a broken tie, a handover or a minimum that
   tab = open_tab("/")
   tab.resize(1400, 900)
   open_tally(tab, title)
-  press_arrow(tab, student, arrow, times)
+  point_at_arrow(tab, student, arrow)
+  press_in_place(tab, times)
   expect counts(tab, title) == expected
+}
+
+test "a count at the foot of the window stays there while its arrow is pressed" {
+  tab = open_with("Funniest, Ana Reyes, 9\nFunniest, Ben Cole, 8")
+  tab.resize(1400, 900)
+  open_tally(tab, "Funniest")
+  before = tab.bounding_box("Votes for Ben Cole")
+  point_at_arrow(tab, "Ben Cole", :up)
+  tab.resize(1400, (before.y + before.height / 2.0).to_int_clamped(0, 900))
+  press_in_place(tab, 3)
+  expect tab.bounding_box("Votes for Ben Cole") == before
+  expect counts(tab, "Funniest") == "20 cast: Ana 9, Ben 11"
 }
 
 // In the example's Best Smile, these make and break ties, handovers and the minimum.
@@ -191,6 +206,9 @@ test "no correction moves any count on the screen, in any window, however far it
   (width, height) = each((1400, 1080), (1000, 700), (600, 800), (320, 700))
   tab = open_tab("/")
   tab.type("Unit in clause 2.1", "% of its votes")
+
+  // With no other tie open, the badge on the Winners tab comes and goes too.
+  rule(tab, "Pick Lucy Tran")
   tab.resize(width, height)
   open_tally(tab, "Best Smile")
   (names, fields) = (tab.texts(css(".person"))[..6], css(".tally tbody input"))
