@@ -1,7 +1,7 @@
 import test_tabs { BrowserTab, css, open_tab }
 import ../helpers {
-  choose_tally, counts, enter, expect_notices, open_class, open_screen, paste_sheet,
-  preview_ballots, rule, winners,
+  choose_tally, counts, enter, expect_notices, open_blank, open_class, open_screen, paste_class,
+  paste_sheet, preview_ballots, rule, winners,
 }
 
 with test_tabs
@@ -171,6 +171,64 @@ test "choices outlast a made-up vote, whose notice comes first, and can add a st
   pick_for(tab, "Zed Moss", "New student")
   expect counts(tab, "Funniest") == "4 cast: Ana 2, Cy 1, Zed 1"
   expect_notices(tab, [made_up])
+}
+
+fn count_ballots(tab: BrowserTab, rows: Str) {
+  preview_ballots(tab, rows)
+  tab.click("Count these ballots")
+}
+
+fn expect_refused(tab: BrowserTab, rows: Str, spelling: Str, choice: Str) {
+  before = tab.stored(:local, "yearbook")
+  preview_ballots(tab, rows)
+  expect tab.texts(css(".preview p")) == [
+    "“{spelling}” is a student’s name, but your choice for it is {choice}. "
+      + "Change or withdraw the choice, or remove the student.",
+  ]
+  expect tab.is_disabled("Count these ballots")
+  tab.press_in(css(".titles input"), "enter")
+  tab.click("Cancel")
+  expect tab.stored(:local, "yearbook") == before
+}
+
+test "ballots are refused while a leftover student has a name that was chosen for another" {
+  set_time_limit(2m)
+  rows = "Funniest\n{"John Smith\nJon Smith\n".repeat(2)}{"Ana Reyes\n".repeat(3)}"
+  tab = open_blank()
+  paste_class(tab, "John Smith\nAna Reyes")
+  count_ballots(tab, rows)
+  pick_for(tab, "Jon Smith", "New student")
+  pick_for(tab, "Jon Smith", "John Smith")
+  expect counts(tab, "Funniest") == "7 cast: John 4, Ana 3"
+  expect_refused(tab, rows, "Jon Smith", "John Smith")
+
+  (is_removed, expected) = each((true, "John 4, Ana 3"), (false, "Ana 3, John 2, Jon 2"))
+  if is_removed {
+    open_screen(tab, "roster")
+    tab.click("Remove Jon Smith")
+  } else {
+    withdraw(tab, "Jon Smith")
+  }
+
+  count_ballots(tab, rows)
+  expect counts(tab, "Funniest") == "7 cast: {expected}"
+}
+
+test "ballots are refused while a name that was counted as nobody has joined the class" {
+  rows = "Funniest\n{"Zed Moss\n".repeat(3)}{"Ana Reyes\n".repeat(2)}"
+  tab = open_blank()
+  paste_class(tab, "Ana Reyes")
+  count_ballots(tab, rows)
+  tab.click("Count the rest as nobody")
+  open_screen(tab, "roster")
+  enter(tab, "New student", "Zed Moss")
+  expect_refused(tab, rows, "Zed Moss", "Nobody")
+
+  pick_for(tab, "Zed Moss", "Zed Moss")
+  count_ballots(tab, rows)
+  expect counts(tab, "Funniest") == "5 cast: Zed 3, Ana 2"
+  open_screen(tab, "winners")
+  expect winners(tab) == ["Zed Moss"]
 }
 
 test "each choice is one Undo" {
