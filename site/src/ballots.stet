@@ -120,6 +120,14 @@ fn count_cell(edit title: Title, cell: Text, names: Map<Text, Int>, choices: Map
     }
   }
 
+  // Where the committee has made a choice, the vote is for whom it chose, and for nobody else.
+  claim if succeeds and choices.get(words.sort_key(cell)) is some(choice) {
+    every student: Int {
+      title.votes_for(student)
+        == before.votes_for(student) + Int(choice.recipient == :student(student))
+    }
+  }
+
   key = words.sort_key(cell)
   if names.get(key) is some(student) { return add_vote(edit title, student) }
   recipient = choices.get(key)?.recipient
