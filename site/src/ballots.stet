@@ -5,6 +5,16 @@ import ./rules/vote { Recipient, Stray, Student, Title, TooManyVotes, Votes }
 import ./words
 import ./yearbook { Choice, Yearbook }
 
+// The choices that the ballots can't be counted under, each as its spelling and whom it names.
+pub data Disputed { choices: List<(Text, Text)> }
+
+pub fn Disputed.message(self) -> Text {
+  each_one = @choices.map(
+    ((spelling, chosen)) => "“{spelling}” is a student’s name, but your choice for it is {chosen}."
+  )
+  "{each_one.join(" ")} Change or withdraw the choice, or remove the student."
+}
+
 // Each title on the ballots gets a new tally, and the others keep theirs.
 pub fn apply(edit book: Yearbook, ballots: Ballots) {
   claim if (old book).has_sound_ids() { book.has_sound_ids() }
@@ -13,7 +23,27 @@ pub fn apply(edit book: Yearbook, ballots: Ballots) {
   claim identical(book.vote.students, (old book).vote.students)
   claim identical(book.choices, (old book).choices)
 
+  // A dispute is always refused, before anything has changed.
+  spec has_dispute = any poll in ballots.polls {
+    any cell in poll.cells {
+      is_disputed(words.sort_key(cell), old book.vote.students, old book.choices)
+    }
+  }
+
+  claim has_dispute == fails Disputed { .. }
+  claim if has_dispute { identical(book, old book) }
+
+  disputed = disputes_in(ballots, book.vote.students, book.choices)
+  if not disputed.is_empty() {
+    choices = disputed.keys().sorted().map(key => book.choices[key])
+    fail Disputed { choices: choices.map(it => (it.spelling, book.vote.name_of(it.recipient))) }
+  }
+
   names = names_of(book.vote.students)
+  prove every key: Text {
+    is_disputed(key, book.vote.students, book.choices) or is_agreed(key, names, book.choices)
+  }
+
   for poll in ballots.polls {
     if position_of(book, poll.title) is none {
       _ = book.add_title(poll.title) catch _ { panic("the name is new, and isn't blank") }
@@ -22,6 +52,69 @@ pub fn apply(edit book: Yearbook, ballots: Ballots) {
     at = position_of(book, poll.title) else panic("the title has been added")
     count(edit book.vote.titles[at], poll.cells, names, book.choices)
   }
+}
+
+// A spelling is a student's name, and the choice for it is someone else or nobody. To follow either
+// would be a guess.
+spec fn is_disputed(key: Text, students: [Student], choices: Map<Text, Choice>) -> Bool {
+  choices.get(key) is some(choice)
+    and (any student in students { words.sort_key(student.name) == key })
+    and every student in students {
+      words.sort_key(student.name) != key or choice.recipient != :student(student.id)
+    }
+}
+
+fn disputed_keys(students: [Student], choices: Map<Text, Choice>) -> Set<Text> {
+  claim every key: Text { result.has(key) == is_disputed(key, students, choices) }
+
+  var named = Set<Text>(), agreed = Set<Text>()
+  for at, student in students {
+    invariant every key: Text {
+      named.has(key)
+        == (choices.has(key) and any each in students[..at] { words.sort_key(each.name) == key })
+    }
+
+    invariant every key: Text {
+      agreed.has(key) == any each in students[..at] {
+        words.sort_key(each.name) == key and choices.get(key)?.recipient == some(:student(each.id))
+      }
+    }
+
+    key = words.sort_key(student.name)
+    choice = choices.get(key) else continue
+    named.add(key)
+    if choice.recipient == :student(student.id) { agreed.add(key) }
+  }
+
+  named.difference(agreed)
+}
+
+// The spellings that are disputed, among those on the ballots.
+fn disputes_in(ballots: Ballots, students: [Student], choices: Map<Text, Choice>) -> Set<Text> {
+  claim result.is_empty() == every poll in ballots.polls {
+    every cell in poll.cells { not is_disputed(words.sort_key(cell), students, choices) }
+  }
+
+  disputed = disputed_keys(students, choices)
+  var found = Set<Text>()
+  if disputed.is_empty() { return found }
+  for at, poll in ballots.polls {
+    invariant found.is_empty() == every done in ballots.polls[..at] {
+      every cell in done.cells { not disputed.has(words.sort_key(cell)) }
+    }
+
+    spec was_empty = found.is_empty()
+    for row, cell in poll.cells {
+      invariant found.is_empty()
+        == (was_empty
+          and every each in poll.cells[..row] { not disputed.has(words.sort_key(each)) })
+
+      key = words.sort_key(cell)
+      if disputed.has(key) { found.add(key) }
+    }
+  }
+
+  found
 }
 
 // If a saved yearbook has two titles that read alike, the earlier one gets the votes.
@@ -35,6 +128,10 @@ fn names_of(students: [Student]) -> Map<Text, Int> {
   claim every key, id in result {
     (any student in students { student.id == id and words.sort_key(student.name) == key })
       and students.count(student => words.sort_key(student.name) == key) == 1
+  }
+
+  claim every student in students {
+    result.get(words.sort_key(student.name)) is not some(id) or id == student.id
   }
 
   claim every student in students {
@@ -65,7 +162,18 @@ spec fn recipient_of(cell: Text, names: Map<Text, Int>, choices: Map<Text, Choic
   choices.get(words.sort_key(cell))?.recipient
 }
 
+// It makes no difference whether the name or the choice is followed.
+spec fn is_agreed(key: Text, names: Map<Text, Int>, choices: Map<Text, Choice>) -> Bool {
+  if names.get(key) is some(student) and choices.get(key) is some(choice) {
+    choice.recipient == :student(student)
+  } else {
+    true
+  }
+}
+
 fn count(edit title: Title, cells: [Text], names: Map<Text, Int>, choices: Map<Text, Choice>) {
+  proved require every cell in cells { is_agreed(words.sort_key(cell), names, choices) }
+
   claim title.id == (old title).id
 
   // Every vote is counted once, and for nobody whom it doesn't name.
@@ -101,7 +209,7 @@ spec fn follows(title: Title, choices: Map<Text, Choice>) -> Bool {
 }
 
 fn count_cell(edit title: Title, cell: Text, names: Map<Text, Int>, choices: Map<Text, Choice>) {
-  proved require follows(title, choices)
+  proved require follows(title, choices) and is_agreed(words.sort_key(cell), names, choices)
 
   spec before = old title
   spec meant = recipient_of(cell, names, choices)

@@ -35,6 +35,44 @@ test "a name that two students of an older yearbook share isn't taken for either
   expect book.vote.titles[0].tally.is_empty() and book.vote.titles[0].unchecked_votes() == 1
 }
 
+fn choose(edit book: Yearbook, spelling: Str, recipient: Recipient) {
+  book.choices[words.sort_key(spelling)] = Choice { spelling, recipient }
+}
+
+test "a refusal names each disputed spelling once, and only votes that would count are disputed" {
+  var book = example.yearbook()
+  choose(edit book, "dev patel", :student(1))
+  choose(edit book, "Ivy Chen", :nobody)
+  choose(edit book, "Lucy Tran", :nobody)
+  choose(edit book, "Hana Sato", :student(7))
+  choose(edit book, "Zed", :nobody)
+  sheet = form.read("""
+    Voter,Funniest,Kindest,Comments
+    p,Lucy Tran,,
+    p,Hana Sato,IVY  CHEN,Lucy Tran
+    q,Zed,Dev Patel,
+    r,,Dev Patel,
+    """)
+  expect preview(book, sheet.ballots(sheet.titles()[2..])) fails Disputed {
+    choices: [("dev patel", "Maya Okafor"), ("Ivy Chen", "Nobody")],
+  }
+
+  expect preview(book, sheet.ballots(sheet.titles()[1..])) succeeds
+}
+
+test "a name that two students share can be chosen for either, and for nobody else" {
+  var book = example.yearbook()
+  book.vote.students[11].name = "Ivy  Chen"
+  chosen = each(11, 12, 1)
+  choose(edit book, "Ivy Chen", :student(chosen))
+  if chosen == 1 {
+    expect apply(edit book, ballots_in("Funniest\nIvy Chen")) fails Disputed { .. }
+  } else {
+    apply(edit book, ballots_in("Funniest\nIvy Chen"))
+    expect book.vote.titles[0].tally.into_list() == [(chosen, 1)]
+  }
+}
+
 test "ballots that would take a count past its limit are refused" {
   (name, votes) = (each("Dev Patel", "Zed"), each(max_votes, max_votes + 1))
   poll = Poll { title: "Funniest", cells: List<Text>.filled(votes, name) }

@@ -35,6 +35,10 @@ fn Model.count(self, title: Str, heap: Heap) -> Int {
 
 fn Model.votes(self, name: Text) -> Int { @slips.count(slip => slip.mark == :spelled(name)) }
 
+fn Model.is_disputed(self, name: Text) -> Bool {
+  @students.get(name) is some(id) and @choices.get(name) is some(heap) and heap != :student(id)
+}
+
 fn Model.add(edit self, title: Str, student: Int, votes: Int) {
   @slips.grow_by(votes, Slip { title, mark: :student(student) })
 }
@@ -66,7 +70,13 @@ fn Model.take_step(edit self, edit book: Yearbook, step: Step, edit rng: random.
       cells = List.filled_by(rng.below(9), _ => copy names[rng.below(names.size)])
       typed = cells.map(cell => if rng.below(2) == 0 { cell } else { cell.upper_ascii() })
       polls: List<Poll> = [Poll { title: title.name, cells: typed }]
-      ballots.apply(edit book, Ballots { polls, counted: cells.size, repeats: 0 })
+      sheet = Ballots { polls, counted: cells.size, repeats: 0 }
+      if cells.any(cell => @is_disputed(cell)) {
+        expect ballots.apply(edit book, sheet) fails ballots.Disputed { .. }
+        return
+      }
+
+      ballots.apply(edit book, sheet)
       @slips.retain(slip => slip.title != title.name)
       for cell in cells {
         mark: Mark = if @students.get(cell) is some(id) { :student(id) } else { :spelled(cell) }

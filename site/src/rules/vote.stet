@@ -159,6 +159,13 @@ pub fn Vote.student(self, id: Int) -> read Student {
   @students.first_where(student => student.id == id) else panic("no student has this id")
 }
 
+pub fn Vote.name_of(self, recipient: Recipient) -> Text {
+  match recipient {
+    :student(id) => @student(id).name
+    :nobody => "Nobody"
+  }
+}
+
 pub fn Vote.title(self, id: Int) -> read Title {
   @titles.first_where(title => title.id == id) else panic("no title has this id")
 }

@@ -45,11 +45,7 @@ fn count_rest_as_nobody() {
 }
 
 fn name_of(recipient: Recipient?) -> Text {
-  match recipient {
-    some(:student(id)) => desk.book.vote.student(id).name
-    some(:nobody) => "Nobody"
-    none => ""
-  }
+  if recipient is some(chosen) { desk.book.vote.name_of(chosen) } else { "" }
 }
 
 pub view Checking() {

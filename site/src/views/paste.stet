@@ -1,11 +1,12 @@
 // The dialogs for pasting from a spreadsheet.
 import icons { Icon }
 import widgets/dialog
-import ../ballots
+import ../ballots { Disputed }
 import ../class_list
 import ../desk
 import ../form { Ballots, Column }
 import ../pasted
+import ../rules/vote { TooManyVotes }
 import ../yearbook { Yearbook }
 
 type Reading<T> = lines(List<T>) | problem(Text)
@@ -94,7 +95,14 @@ type Count = blank | problem(Text) | ready(Ballots, preview: List<Text>)
 fn count_of(typed: Str, left_out: [Column], book: Yearbook) -> Count {
   if typed.is_blank() { return :blank }
   found = form.read(typed).ballots(left_out) catch bad { return :problem(bad.message()) }
-  :ready(found, ballots.preview(book, found) catch excess { return :problem(excess.message()) })
+  preview = ballots.preview(book, found) catch refusal {
+    return :problem(match refusal {
+      Disputed(disputed) => disputed.message()
+      TooManyVotes(excess) => excess.message()
+    })
+  }
+
+  :ready(found, preview)
 }
 
 fn titles_in(typed: Str) -> List<Column> {
