@@ -146,6 +146,56 @@ test "a sheet that's refused changes nothing, and can be mended in the dialog" {
   expect counts(tab, "funniest") == "1 cast: Cy 1"
 }
 
+const open_on_line_2 = "Line 2 has a quoted cell that runs past the end of the line. "
+  + "Take out the quotation mark or the line break, or copy the sheet without that column."
+
+test "ballots with a quotation left open are refused, whether or not its column is ticked" {
+  tab = open_blank()
+  paste_class(tab, "Ana Reyes\nBen Cole")
+  before = tab.stored(:local, "yearbook")
+  rows = """
+    Email\tFunniest\tComments
+    a@example.com\tAna Reyes\t"Best year ever
+    b@example.com\tBen Cole\t
+    c@example.com\tBen Cole\t
+    d@example.com\tBen Cole\tHe is 6'2"
+    e@example.com\tAna Reyes\t
+    """
+  preview_ballots(tab, rows)
+  for _ in 0..2 {
+    expect tab.texts(css(".preview p")) == [open_on_line_2]
+    expect tab.is_disabled("Count these ballots") and tab.stored(:local, "yearbook") == before
+    if tab.is_checked("Comments") { tab.click("Comments") }
+  }
+
+  tab.type(ballots_field, rows.replace("\"Best", "Best"))
+  expect tab.has_text(css(".preview"), "5 ballots counted")
+  tab.click("Count these ballots")
+  expect counts(tab, "Funniest") == "5 cast: Ben 3, Ana 2"
+  expect tab.stored(:local, "yearbook")?.contains("example.com") == false
+}
+
+test "two ditto marks in a class list or in tallies are refused, unlike marks within a line" {
+  tab = open_blank()
+  open_screen(tab, "roster")
+  tab.click("Paste a class list")
+  tab.type("Students and their groups", "Ana Reyes\tSeniors\nBen Cole\t\"\nCy Diaz\t\"")
+  expect tab.texts(css(".preview p")) == [open_on_line_2] and tab.is_disabled("Add to the class")
+  tab.click("Cancel")
+
+  open_screen(tab, "tallies")
+  tab.click("Paste tallies")
+  tab.type(field, """
+    Funniest\tAna Reyes\t5\tSeniors
+    Funniest\tBen Cole\t4\t"
+    Funniest\tCy Diaz\t9\t"
+    """)
+  expect tab.texts(css(".preview p")) == [open_on_line_2] and tab.is_disabled("Use these tallies")
+  tab.type(field, "Funniest, \"Cole, Ben\", 4\nFunniest, Ana \"Ace\" Reyes, 5")
+  tab.click("Use these tallies")
+  expect tab.texts(css(".person")) == ["Ana \"Ace\" Reyes", "Cole, Ben"]
+}
+
 test "pasted tallies replace the unchecked votes, and take any name as a student" {
   tab = open_class()
   paste_sheet(tab)
