@@ -252,7 +252,7 @@ fn one_more(votes: Votes, title: Str) -> Votes {
   Votes.of(votes + 1) else fail TooManyVotes { title }
 }
 
-// A spelling may become a student's name, which is one line.
+// A spelling may become a student's name, which has no tabs or runs of spaces.
 fn tidied(cell: Str) -> Text { unicode.words(cell).join(" ") }
 
 pub fn preview(book: Yearbook, ballots: Ballots) -> List<Text> {

@@ -12,7 +12,7 @@ test "ballots replace all of their own titles' votes, and nothing else" {
   apply(edit book, ballots_in("Best Smile,Funniest\nZed,Zed"))
   book.vote.titles[0].removed.push(3)
   before = copy book
-  ballots = ballots_in("Kindest,funniest\nmaya  OKAFOR,Maya\n,\"maya\n\"\n\"Zed\nMoss\",Dev Patel")
+  ballots = ballots_in("Kindest,funniest\nmaya  OKAFOR,Maya\n,\"maya\t\"\n\"Zed\tMoss\",Dev Patel")
   expect preview(book, ballots) == [
     "3 ballots counted, 0 repeats dropped and 3 votes to check.",
     "Replaces the votes for Funniest.",

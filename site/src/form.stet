@@ -33,6 +33,13 @@ pub fn read(text: Str) -> Sheet {
   Sheet { headings, rows: rows[1..] }
 }
 
+// The titles can be ticked even while a later line is refused.
+pub fn titles_in(text: Str) -> List<Column> {
+  top = pasted.rows(text, separator_of(text), most: 1) catch _ { return [] }
+  headings = top.first() else return []
+  Sheet { headings, rows: [] }.titles()
+}
+
 // The headings decide if they can, since a voter may type anything.
 fn separator_of(text: Str) -> csv.Separator {
   first = text.lines().first_where(line => not line.is_blank()) else return ','

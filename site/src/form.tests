@@ -52,7 +52,7 @@ test "a sheet that can't be counted is refused, with why and where" {
   expect refusal("Funniest,funniest\nAna,Ben", [Column { at: 0, heading: "Funniest" }]) == "none"
   expect refusal("Funniest,Kindest\nAna,Ben,Cy")
     == "Line 2 has “Cy” in column 3, which has no heading."
-  expect refusal("\tKindest\n\t\"Ben\nCole\"\nAna\tBen")
+  expect refusal("\tKindest\n\t\"Ben Cole\"\n\nAna\tBen")
     == "Line 4 has “Ana” in column 1, which has no heading."
   expect refusal("Funniest\nAna\tBen") == "Line 2 has “Ben” in column 2, which has no heading."
   expect refusal("Timestamp,Voter\n9:01,p") == "Line 1 has no title to count."
@@ -61,11 +61,16 @@ test "a sheet that can't be counted is refused, with why and where" {
   expect refusal(",,\n") == "Line 1 needs a heading for each title."
   expect refusal("Funniest,Kindest\n,\n") == "Line 1 has headings, but no ballot below them."
   expect refusal("Funniest\nAna\n\"Ben\nCy")
-    == "Line 3 has a quotation mark or a line break out of place."
+    == "Line 3 has a quoted cell that runs past the end of the line. "
+      + "Take out the quotation mark or the line break, or copy the sheet without that column."
+  expect refusal("Funniest\nAna\n\"Ben \"\"B\"\"\" Cole") == "Line 3 has a quotation mark out of place."
 }
 
 const voters: List<Text> = ["", "p", "q", "r"]
-const typed: List<Text> = ["", "Ana", "Lee, Ana", "Robert \"Bobby\" Lee", "Ben\nCy", "a\tb", "a;b"]
+const typed: List<Text> = ["", "Ana", "Lee, Ana", "Robert \"Bobby\" Lee", "Ben Cy", "a\tb", "a;b"]
+
+// One of these is enough to have a sheet refused, so they're rare.
+fn typed_for(pick: u8) -> Text { if pick == 200 { "Ben\nCy" } else { typed[pick % 7] } }
 
 test "whatever a form saves is read back as the last ballot of each voter" (
   picks: List<(u8, u8, u8)>,
@@ -73,13 +78,17 @@ test "whatever a form saves is read back as the last ballot of each voter" (
   var writer = csv.Writer.for_programs(each('\t', ','))
   writer.write_row(["Funniest", "Timestamp", "Email", "Kindest"])
   rows: List<List<Text>> = picks.map(((voter, one, other)) => [
-    typed[one % 7],
+    typed_for(one),
     "9:01",
     voters[voter % 4],
-    typed[other % 7],
+    typed_for(other),
   ])
   for row in rows { writer.write_row(row) }
   if rows.is_empty() { return }
+  if rows.find_where(row => row.has("Ben\nCy")) is some(at) {
+    expect refusal(writer.take_text()).starts_with("Line {at + 2} has a quoted cell that runs past")
+    return
+  }
 
   counted = List
     .filled_by(rows.size, at => at)

@@ -17,6 +17,9 @@ pub fn BadLine.message(self) -> Text { "Line {@number} {@reason}." }
 // comma.
 const leniency = csv.Leniency { quotes: :allow_stray, trim_around_quotes: true }
 
+const left_open = "has a quoted cell that runs past the end of the line. "
+  + "Take out the quotation mark or the line break, or copy the sheet without that column"
+
 const usual_separators: List<csv.Separator> = [',', ';']
 
 pub fn read(text: Str) -> List<Line> {
@@ -27,23 +30,22 @@ pub fn read(text: Str) -> List<Line> {
       return read_with(text, other) catch _ { continue }
     }
 
+    // A quotation that's left open hides the separators after it from the guess, so look for one.
+    if likeliest != '\t' { _ = rows(text, csv.guess_separator(text.replace("\"", ""))) }
     fail problem
   }
 }
 
 fn read_with(text: Str, separator: csv.Separator) -> List<Line> {
-  repaired = csv.repair(text, separator, leniency)
-  var reader = csv.reader(repaired, separator)
   var lines = List<Line>(), seen = Set<(Text, Text)>()
-  while next_row(edit reader) {
-    cells = reader.row.map(cell => "{unicode.trim(cell)}")
-    if cells.all(cell => cell.is_empty()) or (lines.is_empty() and is_header(cells)) { continue }
-    line = line_from(cells, reader.line, separator)
+  for row in rows(text, separator) {
+    if lines.is_empty() and is_header(row.cells) { continue }
+    line = line_from(row.cells, row.number, separator)
 
     // Adding the two up, or taking either, would be a guess that could change a winner.
     if not seen.add((words.sort_key(line.title), words.sort_key(line.student))) {
       fail BadLine {
-        number: reader.line,
+        number: row.number,
         reason: "counts {line.student} for {line.title} a second time",
       }
     }
@@ -54,30 +56,32 @@ fn read_with(text: Str, separator: csv.Separator) -> List<Line> {
   lines
 }
 
-// A row's trimmed cells, and the line that it starts on.
+// A line's number, and its trimmed cells.
 pub data Row { number: Int, cells: List<Text> }
 
-// The rows that aren't empty, for a paste whose columns mean something else.
-pub fn rows(text: Str, separator: csv.Separator) -> List<Row> {
-  repaired = csv.repair(text, separator, leniency)
-  var reader = csv.reader(repaired, separator), found = List<Row>()
-  while next_row(edit reader) {
-    cells = reader.row.map(cell => "{unicode.trim(cell)}")
-    if not cells.all(cell => words.is_blank(cell)) {
-      found.push(Row { number: reader.line, cells })
-    }
+// The rows that aren't empty, up to `most` of them. Each line is read by itself, since a cell of
+// several lines can't be told from two stray quotation marks with other rows between them.
+pub fn rows(text: Str, separator: csv.Separator, most: Int? = none) -> List<Row> {
+  unified = text.replace("\r\n", "\n").replace("\r", "\n")
+  var found = List<Row>()
+  for at, line in unified.lines() {
+    if found.size == most { break }
+    row = row_from(line, at + 1, separator)
+    if not row.cells.all(cell => words.is_blank(cell)) { found.push(row) }
   }
 
   found
 }
 
-fn next_row(edit reader: csv.Reader) -> Bool {
-  reader.next() catch problem {
-    fail BadLine {
-      number: problem.line,
-      reason: "has a quotation mark or a line break out of place",
-    }
+fn row_from(line: Str, number: Int, separator: csv.Separator) -> Row {
+  repaired = csv.repair(line, separator, leniency)
+  var reader = csv.reader(repaired, separator)
+  _ = reader.next() catch problem {
+    if problem.kind == :unclosed_quote { fail BadLine { number, reason: left_open } }
+    fail BadLine { number, reason: "has a quotation mark out of place" }
   }
+
+  Row { number, cells: reader.row.map(cell => "{unicode.trim(cell)}") }
 }
 
 fn is_header(cells: [Text]) -> Bool {

@@ -24,6 +24,10 @@ test "a mistake is refused with its line, even on the first" {
   expect read("Funniest,Ana,100000") fails BadLine { number: 1, .. }
   expect read("Funniest,Ana,1\nfunniest,ANA,2") fails BadLine { number: 2, .. }
   expect read("Funniest,\"Ana,1") fails BadLine { number: 1, .. }
+  expect read("Funniest;Ana;5;\"\nFunniest;Ben;4;6'2\" or so") fails BadLine {
+    number: 1,
+    reason: left_open,
+  }
 }
 
 test "a count with a thousands comma isn't taken for a small count and a group" {

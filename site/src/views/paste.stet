@@ -105,10 +105,6 @@ fn count_of(typed: Str, left_out: [Column], book: Yearbook) -> Count {
   :ready(found, preview)
 }
 
-fn titles_in(typed: Str) -> List<Column> {
-  form.read(typed).titles() catch _ { [] }
-}
-
 fn tick(column: Column, is_ticked: Bool) {
   if is_ticked { @unticked.retain(other => other != column) } else { @unticked.push(column) }
 }
@@ -121,7 +117,7 @@ fn use_ballots(count: Count) {
 
 pub view PasteBallotsButton() {
   var is_open = false
-  live titles = titles_in(@ballots_text)
+  live titles = form.titles_in(@ballots_text)
   live count = count_of(@ballots_text, @unticked, desk.book)
 
   <button on.click={@is_open = true}><Icon name={icons.vote}/>"Paste ballots"</button>
