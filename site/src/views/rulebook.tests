@@ -53,6 +53,19 @@ test "removing a clause removes that one, and renumbers the next" {
   expect winners(tab)[2] == "Ivy Chen" and tab.is_visible("Anyone can win any title.")
 }
 
+test "a double click removes one clause, and one Undo brings it back" {
+  tab = open_tab("/")
+  tab.double_click("Remove clause 1.1")
+  expect tab.texts(css("[data-article=eligibility] .effect")) == ["Rules out Ivy Chen"]
+  expect winner_of(tab, "Most Likely to Travel the World") == "Omar Haddad"
+  tab.click("Undo")
+  expect tab.count(css("[data-article=eligibility] .clause")) == 2 and tab.is_disabled("Undo")
+
+  tab.click("Add a minimum")
+  tab.double_click("Remove clause 2.1")
+  expect tab.value("Amount in clause 2.1") == "5"
+}
+
 test "a new eligibility clause does nothing until it's filled in" {
   tab = open_tab("/")
   before = winners(tab)

@@ -107,6 +107,20 @@ fn correct(tab: BrowserTab, title: Str, student: Str, votes: Int) {
   open_screen(tab, "winners")
 }
 
+test "a double click withdraws one ruling" {
+  tab = open_with("""
+    Funniest, Ana Reyes, 9
+    Funniest, Ben Cole, 9
+    Kindest, Cy Diaz, 5
+    Kindest, Di Eng, 5
+    """)
+  rule(tab, "Pick Ana Reyes")
+  rule(tab, "Pick Cy Diaz")
+  correct(tab, "Funniest", "Ana Reyes", 10)
+  tab.double_click("Withdraw ruling 1")
+  expect tab.texts(css(".rulings li p")) == ["Cy Diaz goes ahead of Di Eng for Kindest."]
+}
+
 test "a ruling on a student's titles goes by that student's counts, and nobody else's" {
   tab = open_with("Funniest,Ana,9\nFunniest,Ben,4\nKindest,Ana,7\nKindest,Cy,3")
   rule(tab, "Keep Kindest")
