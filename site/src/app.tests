@@ -1,5 +1,5 @@
-import test_tabs { css, open_tab }
-import ./helpers { enter, open_screen, winners }
+import test_tabs { BrowserTab, css, open_tab }
+import ./helpers { enter, open_blank, open_screen, paste_class, preview_ballots, rule, winners }
 
 with test_tabs
 
@@ -17,6 +17,59 @@ test "on a phone the rulebook is a tab, and every tab fits the screen" {
   open_screen(tab, "rulebook")
   tab.resize(1280, 800)
   expect tab.count(css(".rulebook")) == 1 and winners(tab).size == 10
+}
+
+// It has at least two of everything that can be removed, and two clauses that are just alike.
+fn open_with_pairs() -> BrowserTab {
+  tab = open_blank()
+  paste_class(tab, "Ana, Band, Choir\nBen\nCy\nDi")
+  preview_ballots(tab, "Funniest,Kindest\n{"Ana,Cy\nBen,Di\n".repeat(5)}Zed,idk")
+  tab.click("Count these ballots")
+  tab.click("Count the rest as nobody")
+  for (number, group) in [("1.1", "Band"), ("1.2", "Choir")] {
+    tab.click("Add a minimum")
+    tab.click("Add an eligibility clause")
+    tab.type("Title in clause {number}", "Kindest")
+    tab.type("Who in clause {number}", group)
+  }
+
+  open_screen(tab, "winners")
+  for choice in ["Pick Ana", "Pick Cy"] { rule(tab, choice) }
+  for (menu, clause) in [
+    ("Add a clause on which title is kept", "The one with the most votes"),
+    ("Add a clause on which title is kept", "The one with the biggest lead"),
+    ("Add a clause on level votes", "Whoever qualifies for the fewest titles"),
+    ("Add a clause on level votes", "Whoever has the most votes across all titles"),
+  ] {
+    tab.click(menu)
+    tab.click(clause)
+  }
+
+  tab
+}
+
+test "a double click on anything that removes or withdraws does just what a click does" {
+  set_time_limit(3m)
+  tab = open_with_pairs()
+  var tried = Set<Text>()
+  for screen in ["winners", "tallies", "roster"] {
+    open_screen(tab, screen)
+    if screen == "tallies" { tab.click("Show your choices") }
+    shown = tab.screen()
+    for label in shown.split('[').list().map(part => part.cut(']').0) {
+      is_removal = label.starts_with("Remove") or label.starts_with("Withdraw")
+      if not is_removal or not tried.add(label) { continue }
+      tab.click(label)
+      once = tab.stored(:local, "yearbook")
+      tab.click("Undo")
+      tab.double_click(label)
+      expect (label, tab.stored(:local, "yearbook")) == (label, once)
+      tab.click("Undo")
+    }
+  }
+
+  // Eight clauses, two rulings, two choices, a title, four students and two groups.
+  expect tried.size == 19
 }
 
 test "no run of clicks and keys makes the page panic" {
