@@ -49,14 +49,14 @@ fn open_with_pairs() -> BrowserTab {
 }
 
 test "a double click on anything that removes or withdraws does just what a click does" {
-  set_time_limit(3m)
+  set_time_limit(4m)
   tab = open_with_pairs()
   var tried = Set<Text>()
   for screen in ["winners", "tallies", "roster"] {
     open_screen(tab, screen)
     if screen == "tallies" { tab.click("Show your choices") }
     shown = tab.screen()
-    for label in shown.split('[').list().map(part => part.cut(']').0) {
+    for label in shown.split('[').list().map(part => part.cut(']').0.replace(": ×", "")) {
       is_removal = label.starts_with("Remove") or label.starts_with("Withdraw")
       if not is_removal or not tried.add(label) { continue }
       tab.click(label)

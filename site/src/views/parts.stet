@@ -6,6 +6,10 @@ import ./portrait { Portrait }
 // Stepping round the color wheel by the golden angle keeps neighboring titles far apart in hue.
 pub fn hue_of(id: Int) -> Int { (id.floor_mod(360) * 137 + 90) % 360 }
 
+// The key for a row that has no id and can be removed. By its position alone, the next row would
+// take over its button, and so the rest of a double click, which the page drops for a new button.
+pub fn row_key(at: Int, rows: Int) -> (Int, Int) { (at, rows) }
+
 pub view RemoveButton(label: Str, on.remove) {
   <button
     type="button"

@@ -4,7 +4,7 @@ import ../desk
 import ../effects
 import ../rules/clauses { Access, Eligibility, Limit, Minimum, Scope, Unit, Who }
 import ../wording { Article }
-import ./parts { RemoveButton }
+import ./parts { RemoveButton, row_key }
 import ./priorities { KeepArticle, TiebreakArticle }
 
 pub view RulebookEditor() {
@@ -62,7 +62,7 @@ view EligibilityArticle() {
     view add() {
       <AddButton label="Add an eligibility clause" on.add={@is_drafting = true}/>
     }
-    for at, clause in @clauses key at {
+    for at, clause in @clauses key row_key(at, @clauses.size) {
       number = Article.eligibility.cite(at)
       <Clause
         number={number}
@@ -139,7 +139,7 @@ view MinimumArticle() {
 
   <ArticleSection article={:minimum}>
     view add() { <AddButton label="Add a minimum" on.add={add()}/> }
-    for at, clause in @clauses key at {
+    for at, clause in @clauses key row_key(at, @clauses.size) {
       number = Article.minimum.cite(at)
       <Clause
         number={number}

@@ -3,7 +3,7 @@ import icons { Icon }
 import ../desk
 import ../questions { Choice }
 import ../rules/ruling { Ruling, Tie }
-import ./parts { Face, hue_of }
+import ./parts { Face, hue_of, row_key }
 
 // Each forecast counts the whole vote again. They're left out if they would have to go through more
 // entries than this between them, since every change would then make the page pause.
@@ -81,7 +81,7 @@ pub view Rulings() {
     <section class="rulings" tabindex="-1">
       <h2>"The committee’s rulings"</h2>
       <ul>
-        for at, made in desk.book.rulings key at {
+        for at, made in desk.book.rulings key row_key(at, desk.book.rulings.size) {
           <li class.lapsed={not desk.outcome.awards.board.rulings.has(made)}>
             <p>
               <span>{questions.verdict(desk.outcome, made)}</span>
