@@ -87,6 +87,14 @@ test "a new eligibility clause does nothing until it's filled in" {
   expect tab.count(css("[data-article=eligibility] .clause")) == 3
 }
 
+test "typing a student's name in a new clause bars that student" {
+  tab = open_tab("/")
+  tab.click("Add an eligibility clause")
+  tab.focus("Who in clause 1.3")
+  for letter in "sofia".chars { tab.press("{letter}") }
+  expect tab.texts(css("[data-article=eligibility] .effect"))[2] == "Rules out Sofia Marquez"
+}
+
 test "each clause says what it's doing to this vote" {
   tab = open_tab("/")
   tab.click("Add a clause on level votes")
