@@ -95,6 +95,19 @@ test "typing a student's name in a new clause bars that student" {
   expect tab.texts(css("[data-article=eligibility] .effect"))[2] == "Rules out Sofia Marquez"
 }
 
+test "whatever is typed for who, a new clause ends up as one that was already there does" {
+  set_time_limit(2m)
+  typed = each("jonah", "hana", "dev", "marc", "varsity", "year")
+  tab = open_tab("/")
+  tab.click("Add an eligibility clause")
+  for number in ["1.3", "1.2"] {
+    tab.focus("Who in clause {number}")
+    for letter in typed.chars { tab.press("{letter}") }
+  }
+
+  expect tab.value("Who in clause 1.3") == tab.value("Who in clause 1.2")
+}
+
 test "each clause says what it's doing to this vote" {
   tab = open_tab("/")
   tab.click("Add a clause on level votes")
