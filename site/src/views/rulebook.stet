@@ -42,86 +42,86 @@ view AddButton(label: Str, on.add) {
   </button>
 }
 
-view EligibilityArticle() {
-  // A new clause does nothing until it says who it's about, so until then it's only a draft.
-  var is_drafting = false
-  live clauses = desk.book.rules.eligibility
-  live draft_number = Article.eligibility.cite(@clauses.size)
+// A new clause does nothing until it says who it's about, so until then it's only a draft.
+data Blanks { scope: Scope = :every_title, access: Access = :closed, who: Who? = none }
 
-  fn add(clause: Eligibility) {
-    Window.focus("who-{@draft_number}")
-    @is_drafting = false
+view EligibilityArticle() {
+  var draft: Blanks? = none
+  live clauses = desk.book.rules.eligibility
+
+  // A draft keeps its row once it's a clause, since the rest of a name may still be being typed.
+  live rows = @clauses.map(clause => Blanks {
+    scope: clause.scope,
+    access: clause.access,
+    who: clause.who,
+  }) + if @draft is some(blanks) { [with_known_title(blanks)] } else { [] }
+
+  fn fill(at: Int, blanks: Blanks) {
+    who = blanks.who else {
+      @draft = blanks
+      return
+    }
+
+    clause = Eligibility { scope: blanks.scope, access: blanks.access, who }
+    if at < @clauses.size {
+      return desk.change(book => book.rules.eligibility[at] = clause)
+    }
+
+    @draft = none
     desk.change(book => book.rules.eligibility.push(clause))
   }
 
-  fn rewrite(at: Int, clause: Eligibility) {
-    desk.change(book => book.rules.eligibility[at] = clause)
+  fn remove(at: Int) {
+    if at < @clauses.size {
+      desk.change(book => _ = book.rules.eligibility.remove(at))
+    } else {
+      @draft = none
+    }
   }
 
   <ArticleSection article={:eligibility}>
     view add() {
-      <AddButton label="Add an eligibility clause" on.add={@is_drafting = true}/>
+      <AddButton
+        label="Add an eligibility clause"
+        on.add={if @draft is none { @draft = Blanks {} }}
+      />
     }
-    for at, clause in @clauses key row_key(at, @clauses.size) {
+    for at, blanks in @rows key row_key(at, @rows.size) {
       number = Article.eligibility.cite(at)
-      <Clause
-        number={number}
-        effect={effects.of_eligibility(desk.outcome, clause)}
-        on.remove={desk.change(book => _ = book.rules.eligibility.remove(at))}
-      >
+      effect: Text = match @clauses.get(at) {
+        some(clause) => effects.of_eligibility(desk.outcome, clause)
+        none => "This does nothing until you choose who."
+      }
+
+      <Clause number={number} effect={effect} on.remove={remove(at)}>
         <ScopeBlank
           number={number}
-          scope={clause.scope}
-          on.pick={rewrite(at, Eligibility { ..clause, scope: value })}
+          scope={blanks.scope}
+          on.pick={fill(at, Blanks { ..blanks, scope: value })}
+          autofocus={blanks.who is none}
         />
         " is "
         <AccessBlank
           number={number}
-          access={clause.access}
-          on.pick={rewrite(at, Eligibility { ..clause, access: value })}
+          access={blanks.access}
+          on.pick={fill(at, Blanks { ..blanks, access: value })}
         />
         " "
         <WhoBlank
           number={number}
-          who={clause.who}
-          on.pick={rewrite(at, Eligibility { ..clause, who: value })}
+          who={blanks.who}
+          on.pick={fill(at, Blanks { ..blanks, who: value })}
         />
       </Clause>
     }
-    if @is_drafting {
-      <EligibilityDraft
-        number={@draft_number}
-        on.finish={add(value)}
-        on.cancel={@is_drafting = false}
-      />
-    } else if @clauses.is_empty() {
-      <p class="default">"Anyone can win any title."</p>
-    }
+    if @rows.is_empty() { <p class="default">"Anyone can win any title."</p> }
   </ArticleSection>
 }
 
-view EligibilityDraft(number: Str, on.finish: Eligibility, on.cancel) {
-  var chosen_scope = Scope.every_title
-  var access = Access.closed
-
-  // The title may have been removed while the draft was open.
-  live scope = if desk.book.vote.titles.any(title => @chosen_scope.covers(title.id)) {
-    @chosen_scope
-  } else {
-    :every_title
-  }
-
-  <Clause number={number} effect="This does nothing until you choose who." on.remove={on.cancel()}>
-    <ScopeBlank number={number} scope={@scope} on.pick={@chosen_scope = value} autofocus/>
-    " is "
-    <AccessBlank number={number} access={@access} on.pick={@access = value}/>
-    " "
-    <WhoBlank
-      number={number}
-      who={none}
-      on.pick={on.finish(Eligibility { scope: @scope, access: @access, who: value })}
-    />
-  </Clause>
+// The title may have been removed while the draft was open.
+fn with_known_title(draft: Blanks) -> Blanks {
+  is_known = desk.book.vote.titles.any(title => draft.scope.covers(title.id))
+  Blanks { ..draft, scope: if is_known { draft.scope } else { :every_title } }
 }
 
 view MinimumArticle() {
@@ -237,7 +237,6 @@ view WhoBlank(number: Str, who: Who?, on.pick: Who) {
 
   <select
     class="blank"
-    id="who-{number}"
     aria-label="Who in clause {number}"
     value={@position}
     on.change={if value is some(at) { on.pick(@choices[at]) }}
