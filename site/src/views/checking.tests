@@ -231,6 +231,29 @@ test "ballots are refused while a name that was counted as nobody has joined the
   expect winners(tab) == ["Zed Moss"]
 }
 
+fn expect_handovers(tab: BrowserTab, notices: [Text], ending: Str) {
+  open_screen(tab, "handovers")
+  for is_printing in [true, false] {
+    tab.set_printing(is_printing)
+    shown = tab.texts(css("[role=tabpanel]"))[0]
+    expect tab.texts(css(".notice")) == notices
+    expect shown.starts_with(notices.join(" ")) and shown.ends_with(ending)
+  }
+}
+
+test "Handovers only calls the results final once there's no notice" {
+  set_time_limit(2m)
+  tab = open_blank()
+  paste_class(tab, "Ana Reyes\nBen Cole")
+  count_ballots(tab, "Funniest\nAna Reyes\nBen Col\nBen Col")
+  notice: Text = "2 votes have names to check. Don’t publish these results."
+  expect_handovers(tab, [notice], "No tie is open.")
+  pick_for(tab, "Ben Col", "Ben Cole")
+  expect_handovers(tab, [], "No tie is open, so the results are final.")
+  open_screen(tab, "winners")
+  expect winners(tab) == ["Ben Cole"]
+}
+
 test "each choice is one Undo" {
   set_time_limit(2m)
   tab = open_sheet()
