@@ -63,14 +63,17 @@ test "a sheet that can't be counted is refused, with why and where" {
   expect refusal("Funniest\nAna\n\"Ben\nCy")
     == "Line 3 has a quoted cell that runs past the end of the line. "
       + "Take out the quotation mark or the line break, or copy the sheet without that column."
-  expect refusal("Funniest\nAna\n\"Ben \"\"B\"\"\" Cole") == "Line 3 has a quotation mark out of place."
+  expect refusal("Funniest\nAna\n\"Ben \"\"B\"\"\" Cole")
+    == "Line 3 has a quotation mark out of place."
 }
 
 const voters: List<Text> = ["", "p", "q", "r"]
 const typed: List<Text> = ["", "Ana", "Lee, Ana", "Robert \"Bobby\" Lee", "Ben Cy", "a\tb", "a;b"]
 
 // One of these is enough to have a sheet refused, so they're rare.
-fn typed_for(pick: u8) -> Text { if pick == 200 { "Ben\nCy" } else { typed[pick % 7] } }
+fn typed_for(pick: u8) -> Text {
+  if pick == 200 { "Ben\nCy" } else { typed[pick % 7] }
+}
 
 test "whatever a form saves is read back as the last ballot of each voter" (
   picks: List<(u8, u8, u8)>,

@@ -21,6 +21,24 @@ pub fn chapters(results: Results) -> List<Chapter> {
   })
 }
 
+// The results are only called final when nothing is left to do before they're published.
+fn are_final(results: Results) -> Bool {
+  claim result
+    == (results.awards.ties.is_empty() and every title in results.book.vote.titles {
+      not title.is_made_up
+        and every _, stray in title.strays { stray.recipient is not none or stray.votes == 0 }
+    })
+
+  results.awards.ties.is_empty()
+}
+
+// What follows the last chapter.
+pub fn ending(results: Results) -> Text {
+  if are_final(results) { return "No tie is open, so the results are final." }
+  ties = results.awards.ties.size
+  "The clauses can go no further until the committee breaks {ties.with_noun("tie", "ties")}."
+}
+
 // A chapter in one line.
 pub fn gist(results: Results, chapter: Chapter) -> Text {
   if not chapter.summary.is_empty() { return chapter.summary }

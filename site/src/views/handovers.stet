@@ -8,7 +8,6 @@ import ./parts { Face, hue_of }
 
 pub view Handovers() {
   live chapters = story.chapters(desk.outcome)
-  live tie_count = desk.outcome.awards.ties.size
 
   if desk.book.vote.titles.is_empty() {
     <p class="empty">"There are no titles yet, so there’s nothing to hand over."</p>
@@ -20,13 +19,7 @@ pub view Handovers() {
     for chapter in @chapters { <ChapterItem chapter={chapter}/> }
     <li class="chapter ending">
       <h3>"Nothing moves"</h3>
-      <p class="summary">
-        if @tie_count == 0 {
-          "No tie is open, so the results are final."
-        } else {
-          "The clauses can go no further until the committee breaks {@tie_count.with_noun("tie", "ties")}."
-        }
-      </p>
+      <p class="summary">{story.ending(desk.outcome)}</p>
     </li>
   </ol>
 }
