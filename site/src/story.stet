@@ -1,4 +1,5 @@
 // Tells how the titles moved, round by round, and cites the clause behind each move.
+import ./notices
 import ./questions
 import ./reasons
 import ./results { Results }
@@ -29,13 +30,14 @@ fn are_final(results: Results) -> Bool {
         and every _, stray in title.strays { stray.recipient is not none or stray.votes == 0 }
     })
 
-  results.awards.ties.is_empty()
+  results.awards.ties.is_empty() and notices.all(results.book.vote).is_empty()
 }
 
 // What follows the last chapter.
 pub fn ending(results: Results) -> Text {
   if are_final(results) { return "No tie is open, so the results are final." }
   ties = results.awards.ties.size
+  if ties == 0 { return "No tie is open." }
   "The clauses can go no further until the committee breaks {ties.with_noun("tie", "ties")}."
 }
 

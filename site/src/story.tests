@@ -6,6 +6,14 @@ fn sentences_of(book: Yearbook) -> List<Text> {
   chapters(Results(book)).flat_map(chapter => chapter.moves.flat_map(move => move.sentences))
 }
 
+test "under the notice of made-up votes, the story ends with its ties and isn't called final" {
+  var book = example.yearbook()
+  book.vote.titles[0].is_made_up = true
+  expect ending(Results(book)) == "The clauses can go no further until the committee breaks 1 tie."
+  book.rules.tiebreaks.push(:fewest_chances)
+  expect ending(Results(book)) == "No tie is open."
+}
+
 test "each keep clause is cited with its own figures" {
   cases: List<(Keep, Text)> = [
     (
