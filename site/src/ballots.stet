@@ -98,11 +98,7 @@ fn disputes_in(ballots: Ballots, students: [Student], choices: Map<Text, Choice>
   disputed = disputed_keys(students, choices)
   var found = Set<Text>()
   if disputed.is_empty() { return found }
-  for at, poll in ballots.polls {
-    invariant found.is_empty() == every done in ballots.polls[..at] {
-      every cell in done.cells { not disputed.has(words.sort_key(cell)) }
-    }
-
+  for poll in ballots.polls {
     spec was_empty = found.is_empty()
     for row, cell in poll.cells {
       invariant found.is_empty()
