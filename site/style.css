@@ -45,6 +45,18 @@ h2, h3 { font-family: var(--font-heading) }
 
 .desk > .alert { grid-column: 1 / -1 }
 
+/* A change to the yearbook mustn't move the controls, by bringing a scrollbar or by scrolling. */
+@media screen {
+  html { scrollbar-gutter: stable }
+  .frame { display: grid; grid-template: auto 1fr / minmax(0, 1fr); min-height: calc(100dvh + var(--held)) }
+
+  /* The rulebook stays put once the cover is out of sight, so only a tally needs any more held. */
+  .frame { --held: min(var(--scrolled), 10rem) }
+  .frame:has(.tally) { --held: var(--scrolled) }
+  .desk { width: 100% }
+  .desk:has(> .alert) { grid-template-rows: auto 1fr }
+}
+
 .sheet {
   --background: var(--paper);
   --row-background: var(--paper);
@@ -56,8 +68,9 @@ h2, h3 { font-family: var(--font-heading) }
   box-shadow: 0 1px 3px #0002;
 }
 
-/* The rulebook stays in view while a long list of handovers scrolls past it. */
-.beside { position: sticky; top: 1rem; max-height: calc(100dvh - 2rem); overflow-y: auto }
+/* The rulebook stays in view while a long list of handovers scrolls past it. It leaves room for the
+   desk's padding, which would otherwise push it up at the end of the page. */
+.beside { position: sticky; top: 1rem; max-height: calc(100dvh - 4.25rem); overflow-y: auto }
 
 @media (max-width: 62rem) {
   .desk { grid-template-columns: minmax(0, 1fr); padding: 0.6rem 0.5rem 2rem }

@@ -28,7 +28,7 @@ view Page() {
     }
   }
 
-  <div on.keydown={press(event)}>
+  <div class="frame" style.--scrolled="{desk.scrolled}px" on.keydown={press(event)}>
     <Cover/>
     <main class="desk">
       if desk.is_unreadable {

@@ -58,7 +58,7 @@ test "a minimum stays where it is while it's changed, however far the results ar
     tab.click("Amount in clause 2.2")
     before = tab.bounding_box("Amount in clause 2.2")
     enter(tab, "Amount in clause 2.2", amount)
-    expect tab.bounding_box("Amount in clause 2.2").y.round() == before.y.round()
+    expect tab.bounding_box("Amount in clause 2.2").y == before.y
   }
 }
 

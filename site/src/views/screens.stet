@@ -33,9 +33,14 @@ task follow_width {
   }
 }
 
+fn show(tab: Screen) {
+  @chosen = tab
+  desk.release_scroll()
+}
+
 pub fn show_tally(title: Int) {
   tallies.choose(title)
-  @chosen = :tallies
+  show(:tallies)
   Window.focus("results")
 }
 
@@ -49,7 +54,7 @@ pub view Screens() {
       aria-label="Results"
       items={@offered}
       selected={@screen}
-      on.select={@chosen = value}
+      on.select={show(value)}
     >
       view label(tab) {
         <span data-screen={tab.name}>{tab.label}</span>

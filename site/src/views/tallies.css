@@ -51,14 +51,6 @@ input[type="number"] { width: 5rem; min-height: 1.9rem; height: 1.9rem }
 .standing.out { color: var(--muted-foreground) }
 .history { margin-top: 0.6rem }
 
-@media screen {
-  /* A longer history may need a scrollbar, which would move the counts sideways. */
-  :global(html:has(.tally)) { scrollbar-gutter: stable }
-
-  /* This reaches the window's foot, so that a shorter history can't make the page scroll back. */
-  .strut { position: absolute; width: 1px; height: 100dvh; visibility: hidden }
-}
-
 @media (max-width: 34rem) {
   input[type="number"] { width: 4rem }
   .tally :global(.numeric + *) { padding-inline-start: 0 }

@@ -66,7 +66,6 @@ view Tally(title: Title) {
   // The rows stay put while counts are corrected, or the next press would land on someone else.
   // So nothing above the last row may change its size with the counts (see tallies.css).
   var corrected: Corrected? = none
-  var scrolled = 0.0
   live by_votes = tally.rows(desk.outcome, title.id)
   live rows = if @corrected is some(last) and last.tally == title.tally {
     last.hold(@by_votes)
@@ -99,13 +98,11 @@ view Tally(title: Title) {
     for at, row in @rows { places[row.id] = at }
     searched = Map.of(@rows, row => (row.id, row.searched_status))
     id = title.id
-    @scrolled = window.scroll_y
     desk.change(book => book.set_votes(id, student, votes else 0))
     @corrected = Corrected { tally: desk.book.vote.title(id).tally, places, searched }
   }
 
   <section class="tally" style.--hue={hue_of(title.id)} aria-label="Tally for {title.name}">
-    <div class="strut" style.top="{@scrolled}px"></div>
     <header>
       <NameField kind={:title} id={title.id} name={title.name}/>
       <DeleteButton kind={:title} id={title.id} name={title.name}/>
