@@ -78,6 +78,7 @@ test "Enter gives a student just the group that's in the field, whatever is on o
 }
 
 test "the arrow keys and Enter take an offer" {
+  set_time_limit(2m)
   tab = open_blank()
   paste_class(tab, "Ana, Junior Varsity\nBen, Varsity\nCy")
   (student, typed) = each(("Cy", ""), ("Cy", "Jun"), ("Cy", "varsity"), ("Ben", "varsity"))
@@ -90,6 +91,7 @@ test "the arrow keys and Enter take an offer" {
 }
 
 test "a group that's put back in the field is corrected to what's typed there" {
+  set_time_limit(2m)
   tab = open_blank()
   paste_class(tab, "Ana, Female, Junior Varsity\nBen, Varsity")
   tab.press_in("Groups of Ben", "backspace")

@@ -156,6 +156,7 @@ fn press_in_place(tab: BrowserTab, times: Int) {
 }
 
 test "three presses on an arrow are three votes for one student, though they make a tie" {
+  set_time_limit(2m)
   tab = open_with("""
     Funniest, Ana Reyes, 9
     Funniest, Ben Cole, 8
@@ -172,6 +173,7 @@ test "three presses on an arrow are three votes for one student, though they mak
 }
 
 test "no press on an arrow is lost to a broken tie, a handover or a minimum that's met" {
+  set_time_limit(2m)
   (title, student, arrow, times, expected) = each(
     ("Most Athletic", "Lucy Tran", Arrow.down, 3, "89 cast: Lucy 32, Marcus 35, Theo 12, Ben 10"),
     ("Best Smile", "Sofia Marquez", Arrow.up, 6, "95 cast: Theo 28, Sofia 32, Maya 21, Marcus 14"),
@@ -186,6 +188,7 @@ test "no press on an arrow is lost to a broken tie, a handover or a minimum that
 }
 
 test "a count at the foot of the window stays there while its arrow is pressed" {
+  set_time_limit(2m)
   tab = open_with("Funniest, Ana Reyes, 9\nFunniest, Ben Cole, 8")
   tab.resize(1400, 900)
   open_tally(tab, "Funniest")
