@@ -1,5 +1,5 @@
 import test_tabs { BrowserTab, css, open_tab }
-import ./helpers { enter, open_blank, open_screen, paste_class, preview_ballots, rule, winners }
+import ./helpers { count_ballots, enter, open_blank, open_screen, paste_class, rule, winners }
 
 with test_tabs
 
@@ -23,8 +23,7 @@ test "on a phone the rulebook is a tab, and every tab fits the screen" {
 fn open_with_pairs() -> BrowserTab {
   tab = open_blank()
   paste_class(tab, "Ana, Band, Choir\nBen\nCy\nDi")
-  preview_ballots(tab, "Funniest,Kindest\n{"Ana,Cy\nBen,Di\n".repeat(5)}Zed,idk")
-  tab.click("Count these ballots")
+  count_ballots(tab, "Funniest,Kindest\n{"Ana,Cy\nBen,Di\n".repeat(5)}Zed,idk")
   tab.click("Count the rest as nobody")
   for (number, group) in [("1.1", "Band"), ("1.2", "Choir")] {
     tab.click("Add a minimum")

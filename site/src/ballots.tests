@@ -1,10 +1,8 @@
 import ./example
-import ./form { Poll }
+import ./form { Poll, ballots_in }
 import ./made_up
 import ./rules/vote { max_votes }
 import ./saved
-
-fn ballots_in(text: Str) -> Ballots { form.read(text).ballots([]) }
 
 test "ballots replace all of their own titles' votes, and nothing else" {
   var book = example.yearbook()

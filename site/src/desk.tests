@@ -1,6 +1,6 @@
 import json
-import test_tabs { css, open_blank_tab, open_tab, role }
-import ./helpers { enter, winners }
+import test_tabs { css, open_tab, role }
+import ./helpers { enter, open_saved, winners }
 import ./rules/ruling { Ruling, Tie }
 
 with test_tabs
@@ -52,9 +52,7 @@ test "a damaged yearbook gives way to the example, with a warning" {
     else => damaged.next_id = 3
   }
 
-  tab = open_blank_tab()
-  tab.store(:local, "yearbook", json.encode(damaged))
-  tab.visit("/")
+  tab = open_saved(json.encode(damaged))
   expect tab.has_text(css("main > .alert"), "couldn’t be read") and winners(tab)[0] == "Maya Okafor"
 }
 

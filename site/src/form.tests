@@ -1,6 +1,7 @@
 import ./helpers
 
-fn ballots_in(text: Str) -> Ballots { read(text).ballots([]) }
+// The ballots on a sheet that has every title ticked.
+pub fn ballots_in(text: Str) -> Ballots { read(text).ballots([]) }
 
 fn refusal(text: Str, unticked: [Column] = []) -> Text {
   _ = read(text).ballots(unticked) catch bad { return bad.message() }

@@ -1,5 +1,5 @@
 // What the page tests share.
-import test_tabs { BrowserTab, css, open_tab }
+import test_tabs { BrowserTab, css, open_blank_tab, open_tab }
 
 // The name under each portrait, in the order of the titles.
 pub fn winners(tab: BrowserTab) -> List<Text> { tab.texts(css(".award .name")) }
@@ -21,6 +21,12 @@ pub fn enter(tab: BrowserTab, field: Str, text: Str) {
 
 pub fn rule(tab: BrowserTab, choice: Str) { tab.click(css(".choice strong", text: choice)) }
 
+// The example has two keep clauses, and the second becomes 4.1 when the first goes. Without them,
+// the committee is asked which titles Maya Okafor keeps.
+pub fn remove_both_keep_clauses(tab: BrowserTab) {
+  for _ in 0..2 { tab.click("Remove clause 4.1") }
+}
+
 pub fn open_screen(tab: BrowserTab, name: Str) {
   tab.click(css("[role=tab]:has([data-screen={name}])"))
 }
@@ -37,6 +43,14 @@ pub fn paste_class(tab: BrowserTab, lines: Str) {
   tab.click("Paste a class list")
   tab.type("Students and their groups", lines)
   tab.click("Add to the class")
+}
+
+// Opens the page in a browser that has this text as its saved yearbook.
+pub fn open_saved(text: Str) -> BrowserTab {
+  tab = open_blank_tab()
+  tab.store(:local, "yearbook", text)
+  tab.visit("/")
+  tab
 }
 
 pub fn open_blank() -> BrowserTab {
@@ -93,6 +107,11 @@ pub fn preview_ballots(tab: BrowserTab, rows: Str) {
   tab.type(ballots_field, rows)
 }
 
+pub fn count_ballots(tab: BrowserTab, rows: Str) {
+  preview_ballots(tab, rows)
+  tab.click("Count these ballots")
+}
+
 pub fn paste_sheet(tab: BrowserTab) {
   preview_ballots(tab, sheet)
   tab.click("Comments")
@@ -120,13 +139,20 @@ pub fn counts(tab: BrowserTab, title: Str) -> Text {
 // Winners, Handovers, Tallies and the minutes all begin with these notices, and have no others.
 pub fn expect_notices(tab: BrowserTab, notices: [Text]) {
   whole = notices.map(notice => "{notice} Don’t publish these results.")
+  var texts = List<Text>()
   for screen in ["tallies", "handovers", "winners"] {
     open_screen(tab, screen)
-    expect tab.texts(css(".notice")) == whole
-    expect tab.texts(css("[role=tabpanel]"))[0].starts_with(whole.join(" "))
+    [panel] = tab.texts(css("[role=tabpanel]")) else panic("just one tab should be open")
+    expect tab.texts(css(".notice")) == whole and panel.starts_with(whole.join(" "))
+    texts.push(panel)
   }
 
   tab.click("Copy the minutes")
   minutes = tab.copied() else panic("nothing was copied")
   expect minutes.starts_with((whole + ["WINNERS"]).join("\n\n"))
+  if notices.is_empty() {
+    for text in texts + [minutes] {
+      expect not text.contains("made-up") and not text.contains("publish")
+    }
+  }
 }

@@ -1,7 +1,7 @@
 // A whole year group, far bigger than the example.
 import json
-import test_tabs { css, open_blank_tab }
-import ./helpers { enter, open_screen, winners }
+import test_tabs { css }
+import ./helpers { enter, open_saved, open_screen, winners }
 import ./yearbook { Yearbook }
 
 // 300 students and 40 titles, with the same 40 students in the same order in every title. That
@@ -21,9 +21,7 @@ fn year_group() -> Yearbook {
 
 test "the longest chain through a large class is followed to its end" with test_tabs {
   set_time_limit(2m)
-  tab = open_blank_tab()
-  tab.store(:local, "yearbook", json.encode(year_group()))
-  tab.visit("/")
+  tab = open_saved(json.encode(year_group()))
   expect winners(tab) == List.filled_by(40, number => "Student {number}")
   expect tab.texts(css("[role=tab] .badge")) == ["780"]
 

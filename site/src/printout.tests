@@ -1,8 +1,8 @@
 // What a printout has on it. test/printout.mjs checks how that falls on real sheets.
 import test_tabs { BoundingBox, BrowserTab, css, open_tab }
 import ./helpers {
-  count_shown, enter, open_screen, open_with_handovers, paste_tallies, preview_ballots, rule,
-  winners,
+  count_ballots, count_shown, open_screen, open_with_handovers, paste_tallies,
+  remove_both_keep_clauses, rule, winners,
 }
 
 with test_tabs
@@ -12,8 +12,7 @@ const card_parts = ".award :is(h3, .name, .caption, .stamp)"
 test "a printout has every card and open tie that the screen has, and nothing to press" {
   tab = open_tab("/")
   tab.set_dark_mode(each(false, true))
-  tab.click("Remove clause 4.1")
-  tab.click("Remove clause 4.1")
+  remove_both_keep_clauses(tab)
   tab.click("Copy the minutes")
   cards = tab.texts(css(card_parts))
   expect tab.texts(css("mark")).size > 0 and tab.screen().contains("Copied the winners")
@@ -122,8 +121,7 @@ test "both printouts have the notice of names to check, after any of made-up vot
     top.push("9 of 10 titles have made-up votes. Don’t publish these results.")
   }
 
-  preview_ballots(tab, "Funniest\nDev Patel\nZed Moss")
-  tab.click("Count these ballots")
+  count_ballots(tab, "Funniest\nDev Patel\nZed Moss")
   (screen, heading) = each(("winners", "Winners"), ("handovers", "Handovers"))
   top += ["1 vote has a name to check. Don’t publish these results.", heading]
   open_screen(tab, screen)

@@ -1,7 +1,7 @@
 import test_tabs { BrowserTab, css, open_tab }
 import ../helpers {
-  choose_tally, counts, enter, expect_notices, open_blank, open_class, open_screen, paste_class,
-  paste_sheet, preview_ballots, rule, winners,
+  choose_tally, count_ballots, counts, enter, expect_notices, open_blank, open_class, open_screen,
+  paste_class, paste_sheet, preview_ballots, rule, winners,
 }
 
 with test_tabs
@@ -161,8 +161,7 @@ test "choices outlast a made-up vote, whose notice comes first, and can add a st
   tab.click("Replace")
   expect ["Funniest", "Kindest"].all(title => not counts(tab, title).contains("nobody"))
 
-  preview_ballots(tab, "Funniest\nANNA REYES\nAnna Reyes\nCy Diaz\nZed Moss")
-  tab.click("Count these ballots")
+  count_ballots(tab, "Funniest\nANNA REYES\nAnna Reyes\nCy Diaz\nZed Moss")
   expect counts(tab, "Funniest") == "4 cast: Ana 2, Cy 1, Unchecked votes: 1"
   made_up: Text = "1 of 2 titles has made-up votes."
   expect_notices(tab, [made_up, "1 vote has a name to check."])
@@ -171,11 +170,6 @@ test "choices outlast a made-up vote, whose notice comes first, and can add a st
   pick_for(tab, "Zed Moss", "New student")
   expect counts(tab, "Funniest") == "4 cast: Ana 2, Cy 1, Zed 1"
   expect_notices(tab, [made_up])
-}
-
-fn count_ballots(tab: BrowserTab, rows: Str) {
-  preview_ballots(tab, rows)
-  tab.click("Count these ballots")
 }
 
 fn expect_refused(tab: BrowserTab, rows: Str, spelling: Str, choice: Str) {
@@ -284,8 +278,7 @@ test "a choice that would take a count past its limit is refused in every title"
 test "a long list is in pages that can be searched, and the rest means all of it" {
   tab = open_class()
   rows = List.filled_by(21, at => "Zed {at.zero_pad(2)}")
-  preview_ballots(tab, "Funniest\n{rows.join("\n")}")
-  tab.click("Count these ballots")
+  count_ballots(tab, "Funniest\n{rows.join("\n")}")
   expect tab.texts(css(".spelling")) == rows[..10]
   for _ in 0..2 { tab.click("Next page") }
   tab.type("Who Zed 20 is", "cy")

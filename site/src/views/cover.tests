@@ -1,5 +1,5 @@
 import test_tabs { BrowserTab, css, open_tab }
-import ../helpers { enter, open_screen, rule, winners }
+import ../helpers { enter, open_screen, paste_tallies, rule, winners }
 import ../saved
 
 with test_tabs
@@ -60,12 +60,7 @@ fn enter_work(tab: BrowserTab, work: Work) {
       open_screen(tab, "tallies")
       enter(tab, "Votes for Ben Carter", "777")
     }
-    :paste => {
-      open_screen(tab, "tallies")
-      tab.click("Paste tallies")
-      tab.type("Lines from a spreadsheet", "Kindest, Ben Carter, 12")
-      tab.click("Use these tallies")
-    }
+    :paste => paste_tallies(tab, "Kindest, Ben Carter, 12")
     :ruling => tab.click(css(".tie:first-of-type .choice:first-child strong"))
     :clause => enter(tab, "Awards per student", "2")
     :student => {

@@ -1,7 +1,7 @@
 import test_tabs { BrowserTab, css, open_tab }
 import ../helpers {
-  ballots_field, counts, expect_notices, open_class, paste_sheet, preview_ballots, sheet,
-  open_blank, open_screen, paste_class, winner_of, winners,
+  ballots_field, counts, expect_notices, open_blank, open_class, open_screen, paste_class,
+  paste_sheet, paste_tallies, preview_ballots, sheet, winner_of, winners,
 }
 
 with test_tabs
@@ -35,19 +35,14 @@ test "pasted lines replace the titles they name, and add whoever is new" {
 }
 
 test "a blank yearbook says what to do on every tab, and can be filled by pasting" {
-  tab = open_tab("/")
-  tab.click("Start over")
-  tab.click("With a blank yearbook")
+  tab = open_blank()
   expect tab.has_text(css(".empty"), "There are no titles yet.")
     and tab.is_disabled("Make up a vote")
   open_screen(tab, "handovers")
   expect tab.has_text(css(".empty"), "There are no titles yet")
   open_screen(tab, "roster")
   expect tab.is_visible("Nobody is in the class yet.")
-  open_screen(tab, "tallies")
-  tab.click("Paste tallies")
-  tab.type(field, "Funniest,Ana,9\nFunniest,Ben,4\nKindest,Ana,7")
-  tab.click("Use these tallies")
+  paste_tallies(tab, "Funniest,Ana,9\nFunniest,Ben,4\nKindest,Ana,7")
   open_screen(tab, "winners")
   expect tab.texts(css(".tie h3")) == ["Which title does Ana keep?"]
 }
@@ -199,7 +194,7 @@ test "two ditto marks in a class list or in tallies are refused, unlike marks wi
 test "pasted tallies replace the unchecked votes, and take any name as a student" {
   tab = open_class()
   paste_sheet(tab)
-  helpers.paste_tallies(tab, "Funniest,Anna Reyes,2")
+  paste_tallies(tab, "Funniest,Anna Reyes,2")
   expect counts(tab, "Funniest") == "2 cast: Anna 2"
   expect_notices(tab, ["1 vote has a name to check."])
 }

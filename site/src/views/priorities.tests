@@ -1,5 +1,5 @@
 import test_tabs { css, open_tab }
-import ../helpers { winner_of, winners }
+import ../helpers { remove_both_keep_clauses, winner_of, winners }
 
 with test_tabs
 
@@ -16,8 +16,7 @@ test "a new keep clause comes last, and takes over when it's moved to the top" {
 
 test "a particular title can be kept ahead of the rest" {
   tab = open_tab("/")
-  tab.click("Remove clause 4.1")
-  tab.click("Remove clause 4.1")
+  remove_both_keep_clauses(tab)
   expect tab.count(css(".stamp", text: "Needs a ruling")) == 3
   tab.click("Add a clause on which title is kept")
   tab.click("A particular title")

@@ -1,7 +1,8 @@
 import random
 import test_tabs { BrowserTab, css, open_tab }
 import ../helpers {
-  enter, open_blank, open_screen, open_with, paste_class, paste_tallies, rule, winner_of, winners,
+  enter, open_blank, open_screen, open_with, paste_class, paste_tallies, remove_both_keep_clauses,
+  rule, winner_of, winners,
 }
 
 with test_tabs
@@ -105,8 +106,7 @@ test "a group that's put back in the field is corrected to what's typed there" {
 
 test "a student keeps the title that they asked for, if a clause says so" {
   tab = open_tab("/")
-  tab.click("Remove clause 4.1")
-  tab.click("Remove clause 4.1")
+  remove_both_keep_clauses(tab)
   tab.click("Add a clause on which title is kept")
   tab.click("The one they asked to keep")
   open_screen(tab, "roster")

@@ -1,34 +1,14 @@
 // Made-up votes are marked, and no result goes out without a notice of them.
 import random
 import test_tabs { BrowserTab, css, open_tab }
-import ../helpers { choose_tally, enter, open_screen, paste_tallies, winners }
+import ../helpers { choose_tally, enter, expect_notices, open_screen, paste_tallies, winners }
 
 with test_tabs
 
-// Winners, Handovers, Tallies and the minutes all begin with this notice, or else none has one.
-fn expect_notice(tab: BrowserTab, notice: Text?) {
-  var texts = List<Text>()
-  for screen in ["tallies", "handovers", "winners"] {
-    open_screen(tab, screen)
-    texts.append(tab.texts(css("[role=tabpanel]")))
-  }
-
-  tab.click("Copy the minutes")
-  texts.push(tab.copied() else panic("nothing was copied"))
-  expect texts.size == 4
-  for text in texts {
-    if notice is some(words) {
-      expect text.starts_with(words)
-    } else {
-      expect not text.contains("made-up") and not text.contains("publish")
-    }
-  }
-}
-
-fn notice_for(marked: Int, titles: Int = 10) -> Text? {
-  if marked == 0 { return none }
+fn notices_for(marked: Int, titles: Int = 10) -> List<Text> {
+  if marked == 0 { return [] }
   verb = if marked == 1 { "has" } else { "have" }
-  "{marked} of {titles} titles {verb} made-up votes. Don’t publish these results."
+  ["{marked} of {titles} titles {verb} made-up votes."]
 }
 
 fn marked_cards(tab: BrowserTab) -> List<Text> {
@@ -43,13 +23,13 @@ fn marked_cards(tab: BrowserTab) -> List<Text> {
 
 test "the titles that a paste leaves made up are marked, even after a reload" {
   tab = open_tab("/")
-  expect_notice(tab, none)
+  expect_notices(tab, [])
   expect marked_cards(tab).is_empty()
 
   tab.click("Make up a vote")
   paste_tallies(tab, "Funniest, Dev Patel, 30")
   tab.reload()
-  expect_notice(tab, "9 of 10 titles have made-up votes. Don’t publish these results.")
+  expect_notices(tab, ["9 of 10 titles have made-up votes."])
   expect marked_cards(tab) == tab.texts(css(".award h3"))[1..]
 }
 
@@ -59,20 +39,20 @@ test "a mark outlasts a correction, and goes when the votes are called real or p
   paste_tallies(tab, "Funniest, Dev Patel, 30")
   choose_tally(tab, "Best Dressed")
   enter(tab, "Votes for Dev Patel", "77")
-  expect_notice(tab, notice_for(9))
+  expect_notices(tab, notices_for(9))
   before = winners(tab)
 
   choose_tally(tab, "Best Dressed")
   tab.click("These are the real votes")
   expect not tab.is_visible("Made-up votes") and not tab.is_visible("These are the real votes")
-  expect_notice(tab, notice_for(8))
+  expect_notices(tab, notices_for(8))
   expect winners(tab) == before
   tab.click("Undo")
-  expect_notice(tab, notice_for(9))
+  expect_notices(tab, notices_for(9))
 
   for done, title in marked_cards(tab) {
     paste_tallies(tab, "{title}, Dev Patel, 12")
-    expect_notice(tab, notice_for(8 - done))
+    expect_notices(tab, notices_for(8 - done))
   }
 
   expect marked_cards(tab).is_empty()
@@ -121,7 +101,7 @@ fn Known.take_step(edit self, tab: BrowserTab, step: Step, at: Int, number: Int)
 }
 
 fn Known.expect_shown(self, tab: BrowserTab) {
-  expect_notice(tab, notice_for(@made_up.size, titles: @titles.size))
+  expect_notices(tab, notices_for(@made_up.size, titles: @titles.size))
   expect marked_cards(tab) == @titles.filter(title => @made_up.has(title))
 }
 

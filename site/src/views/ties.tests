@@ -1,6 +1,7 @@
-import test_tabs { BrowserTab, css, open_blank_tab, open_tab }
+import test_tabs { BrowserTab, css, open_tab }
 import ../helpers {
-  choose_tally, enter, open_screen, open_with, paste_tallies, rule, winner_of, winners,
+  choose_tally, enter, open_saved, open_screen, open_with, paste_tallies, remove_both_keep_clauses,
+  rule, winner_of, winners,
 }
 
 with test_tabs
@@ -38,8 +39,7 @@ test "a ruling is set aside while its tie is gone, and applies again when it's b
 test "with room for two of three titles, nothing is ruled until two are ticked" {
   tab = open_tab("/")
   enter(tab, "Awards per student", "2")
-  tab.click("Remove clause 4.1")
-  tab.click("Remove clause 4.1")
+  remove_both_keep_clauses(tab)
   expect tab.texts(css(".tie h3"))
     == ["Who gets Most Athletic?", "Which 2 titles does Maya Okafor keep?"]
   rule(tab, "Keep Funniest")
@@ -54,8 +54,7 @@ test "with room for two of three titles, nothing is ruled until two are ticked" 
 
 test "a double click makes one ruling" {
   tab = open_tab("/")
-  tab.click("Remove clause 4.1")
-  tab.click("Remove clause 4.1")
+  remove_both_keep_clauses(tab)
   tab.double_click(css(".choice strong", text: "Pick Lucy Tran"))
   expect tab.count(css(".rulings li")) == 1
 }
@@ -64,15 +63,13 @@ test "a forecast warns of an empty title, and of another ruling" {
   tab = open_tab("/")
   enter(tab, "Amount in clause 2.1", "21")
   expect tab.texts(css(".choice small"))[1] == "Then Best Singer is left empty."
-  tab.click("Remove clause 4.1")
-  tab.click("Remove clause 4.1")
+  remove_both_keep_clauses(tab)
   expect tab.texts(css(".choice small"))[1] == "Then 2 titles need another ruling."
 }
 
 test "withdrawing one ruling leaves the others" {
   tab = open_tab("/")
-  tab.click("Remove clause 4.1")
-  tab.click("Remove clause 4.1")
+  remove_both_keep_clauses(tab)
   rule(tab, "Pick Lucy Tran")
   rule(tab, "Keep Funniest")
   tab.click("Withdraw ruling 2")
@@ -150,9 +147,7 @@ const older_save = `{"vote":{"students":[{"id":2,"name":"Ana","groups":[],"look"
   + `"next_id":5}`
 
 test "an older save's ruling is taken as made on the votes in that save" {
-  tab = open_blank_tab()
-  tab.store(:local, "yearbook", older_save)
-  tab.visit("/")
+  tab = open_saved(older_save)
   expect winners(tab) == ["Ana"] and tab.count(css(".alert, .award .badge")) == 0
   correct(tab, "Funniest", "Ana", 6)
   correct(tab, "Funniest", "Ben", 6)

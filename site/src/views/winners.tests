@@ -1,9 +1,9 @@
 import json
-import test_tabs { BrowserTab, css, open_blank_tab, open_tab, wait }
+import test_tabs { BrowserTab, css, open_tab, wait }
 import ../example
 import ../helpers {
-  choose_tally, enter, open_class, open_screen, open_with, open_with_handovers, paste_sheet,
-  paste_tallies, rule, winners,
+  choose_tally, enter, open_class, open_saved, open_screen, open_with, open_with_handovers,
+  paste_sheet, paste_tallies, remove_both_keep_clauses, rule, winners,
 }
 import ../yearbook { Yearbook }
 
@@ -82,9 +82,7 @@ test "a tie of four names all four, though the frame only has room for three" {
   var book = example.yearbook()
   book.set_votes(27, 6, 35)
   book.set_votes(27, 10, 35)
-  tab = open_blank_tab()
-  tab.store(:local, "yearbook", json.encode(book))
-  tab.visit("/")
+  tab = open_saved(json.encode(book))
   expect winners(tab)[6] == "Dev Patel, Lucy Tran, Marcus Bell and Omar Haddad"
   expect tab.texts(css(".choice strong"))
     == ["Pick Dev Patel", "Pick Lucy Tran", "Pick Marcus Bell", "Pick Omar Haddad"]
@@ -92,8 +90,7 @@ test "a tie of four names all four, though the frame only has room for three" {
 
 test "the minutes don't give a student titles that they still have to choose between" {
   tab = open_tab("/")
-  tab.click("Remove clause 4.1")
-  tab.click("Remove clause 4.1")
+  remove_both_keep_clauses(tab)
   tab.click("Copy the minutes")
   copied = tab.copied() else panic("nothing was copied")
   expect copied.lines()[1..4] == [
