@@ -1,5 +1,5 @@
 import ./example
-import ./results { random_results }
+import ./random_votes { random_results }
 import ./rules/clauses { Rulebook }
 
 test "a keep clause is needed if it keeps a student in a tie, though it decides no handover" {

@@ -1,6 +1,6 @@
 import random
 import ./example
-import ./results { random_results }
+import ./random_votes { random_results }
 import ./rules/model { random_ruling }
 import ./rules/vote { Stray, Student, Title, Vote }
 import ./yearbook { Yearbook }

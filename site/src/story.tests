@@ -1,4 +1,5 @@
 import ./example
+import ./random_votes { random_results, students_for }
 import ./rules/clauses { Keep, Tiebreak }
 import ./yearbook { Yearbook }
 
@@ -67,4 +68,48 @@ test "a student who has to choose between two titles isn't said to keep both" {
   book.rules.keeps = [:most_votes]
   book.set_votes(22, 1, 48)
   expect sentences_of(book).has("Maya Okafor gives it up to keep one of Funniest and Best Dressed.")
+}
+
+test "following the story's moves leads to the cards, and each move names its students" (
+  seed: u64,
+) {
+  outcome = random_results(seed)
+  var holders = Map.of(
+    outcome.book.vote.titles,
+    title => (title.id, students_for(outcome.awards.rounds[0].leaders, title.id)),
+  )
+  for chapter in chapters(outcome)[1..] {
+    round = outcome.awards.rounds[chapter.round]
+    expect chapter.moves.sum(move => move.from.size) == round.released.size
+    for move in chapter.moves {
+      told = move.sentences.join(" ")
+      expect Set.of(move.from) == students_for(round.released, move.title)
+      expect move.from.all(
+        id => told.contains("Student {id} gives it up") or told.contains("Student {id} steps out")
+      )
+      expect move.to.all(id => told.contains("Student {id}"))
+      expect told.contains("left empty") == move.to.is_empty()
+      expect told.contains("are tied for it") == (move.to.size > 1)
+      holders[move.title] = Set.of(move.to)
+    }
+
+    for title, students in holders { expect students == students_for(round.leaders, title) }
+  }
+
+  for title, students in holders { expect students == Set.of(outcome.fate(title).students()) }
+}
+
+test "a student who gives up a title is said to keep just as many as the limit" (seed: u64) {
+  outcome = random_results(seed)
+  moves = chapters(outcome).flat_map(chapter => chapter.moves)
+  for sentence in moves.flat_map(move => move.sentences) {
+    kept = sentence.cut_text(" to keep ").1 else continue
+    (count, choices) = kept.cut_text(" of ")
+    said = match choices {
+      none => kept.split_text("Title ").list().size - 1
+      some(_) => count.to_int() else Int(count == "one")
+    }
+
+    expect said == outcome.book.rules.limit
+  }
 }

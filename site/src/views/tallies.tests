@@ -101,7 +101,7 @@ test "the strictest minimum is the one that's needed, until it's removed" {
   expect tab.has_text(css(".facts"), "needs at least 10,")
 }
 
-test "three presses in one place give three votes to one student" {
+test "three counts that are typed in the last row all go to one student" {
   tab = open_tab("/")
   open_tally(tab, "Funniest")
   for _ in 0..3 {
