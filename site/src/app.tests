@@ -1,7 +1,31 @@
 import test_tabs { BrowserTab, css, open_tab }
-import ./helpers { count_ballots, enter, open_blank, open_screen, paste_class, rule, winners }
+import ./helpers {
+  count_ballots, enter, open_blank, open_screen, open_with, paste_class, rule, winners,
+}
 
 with test_tabs
+
+test "the example in README.md runs as shown" {
+  tab = open_with("""
+    Funniest, Ana Reyes, 30
+    Funniest, Ben Cole, 12
+    Best Dressed, Ana Reyes, 25
+    Best Dressed, Ben Cole, 18
+    Best Smile, Ben Cole, 14
+    Best Smile, Cy Diaz, 11
+    """)
+  expect tab.texts(css(".award h3")) == ["Funniest", "Best Dressed", "Best Smile"]
+  expect tab.texts(css(".tie h3")) == ["Which title does Ana Reyes keep?"]
+  expect tab.texts(css(".stamp")) == ["Needs a ruling", "Needs a ruling", "Could change"]
+
+  tab.click("Add a clause on which title is kept")
+  tab.click("The one with the most votes")
+  expect winners(tab) == ["Ana Reyes", "Ben Cole", "Cy Diaz"] and tab.count(css(".stamp")) == 0
+
+  tab.click("Add a minimum")
+  enter(tab, "Amount in clause 2.1", "12")
+  expect winners(tab) == ["Ana Reyes", "Ben Cole", "Left empty"]
+}
 
 test "on a phone the rulebook is a tab, and every tab fits the screen" {
   tab = open_tab("/")

@@ -1,5 +1,7 @@
 // What the page tests share.
 import test_tabs { BrowserTab, css, open_blank_tab, open_tab }
+import ./saved
+import ./yearbook { Yearbook }
 
 // The name under each portrait, in the order of the titles.
 pub fn winners(tab: BrowserTab) -> List<Text> { tab.texts(css(".award .name")) }
@@ -51,6 +53,10 @@ pub fn open_saved(text: Str) -> BrowserTab {
   tab.store(:local, "yearbook", text)
   tab.visit("/")
   tab
+}
+
+pub fn saved_book(tab: BrowserTab) -> Yearbook {
+  saved.read(tab.stored(:local, "yearbook") else "") else panic("nothing is saved")
 }
 
 pub fn open_blank() -> BrowserTab {

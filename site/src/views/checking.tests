@@ -225,6 +225,16 @@ test "ballots are refused while a name that was counted as nobody has joined the
   expect winners(tab) == ["Zed Moss"]
 }
 
+test "no later choice moves a vote that was counted under a student's own name" {
+  tab = open_blank()
+  paste_class(tab, "John Smith")
+  count_ballots(tab, "Funniest\n{"Jon Smith\n".repeat(2)}")
+  pick_for(tab, "Jon Smith", "New student")
+  count_ballots(tab, "Kindest\n{"Jon Smith\n".repeat(3)}")
+  pick_for(tab, "Jon Smith", "John Smith")
+  expect counts(tab, "Funniest") == "2 cast: John 2" and counts(tab, "Kindest") == "3 cast: Jon 3"
+}
+
 fn expect_handovers(tab: BrowserTab, notices: [Text], ending: Str) {
   open_screen(tab, "handovers")
   for is_printing in [true, false] {

@@ -1,6 +1,5 @@
 import test_tabs { BrowserTab, css, open_tab }
-import ../helpers { enter, open_screen, paste_tallies, rule, winners }
-import ../saved
+import ../helpers { enter, open_screen, paste_tallies, rule, saved_book, winners }
 
 with test_tabs
 
@@ -90,8 +89,4 @@ test "no command saves over anything that the committee has entered, without a y
   // Here only the example's own votes are replaced.
   if command == :make_up and work is :clause | :student { after.vote.titles = before.vote.titles }
   expect after == before
-}
-
-fn saved_book(tab: BrowserTab) -> Yearbook {
-  saved.read(tab.stored(:local, "yearbook") else "") else panic("nothing is saved")
 }

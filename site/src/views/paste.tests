@@ -1,8 +1,11 @@
+import json
 import test_tabs { BrowserTab, css, open_tab }
 import ../helpers {
-  ballots_field, counts, expect_notices, open_blank, open_class, open_screen, paste_class,
-  paste_sheet, paste_tallies, preview_ballots, sheet, winner_of, winners,
+  ballots_field, count_ballots, counts, expect_notices, open_blank, open_class, open_saved,
+  open_screen, open_with, paste_class, paste_sheet, paste_tallies, preview_ballots, saved_book,
+  sheet, winner_of, winners,
 }
+import ../rules/vote { Student, Title, Vote }
 
 with test_tabs
 
@@ -197,4 +200,83 @@ test "pasted tallies replace the unchecked votes, and take any name as a student
   paste_tallies(tab, "Funniest,Anna Reyes,2")
   expect counts(tab, "Funniest") == "2 cast: Anna 2"
   expect_notices(tab, ["1 vote has a name to check."])
+}
+
+test "only tallies are split at semicolons" {
+  tab = open_with("Funniest; Ana Reyes; 5")
+  expect winner_of(tab, "Funniest") == "Ana Reyes"
+  paste_class(tab, "Ben Cole; Seniors")
+  expect class_of(tab) == ["Ben Cole; Seniors", "Ana Reyes"]
+  preview_ballots(tab, "Kindest;Tallest\nAna Reyes;Ana Reyes")
+  expect tab.texts(css(".preview p"))
+    == ["1 ballot counted, 0 repeats dropped and 1 vote to check.", "New titles: Kindest;Tallest."]
+  tab.click("Count these ballots")
+  expect tab.texts(css(".chips button")) == ["Funniest", "Kindest;Tallest"]
+}
+
+// Each title's counts, by the students' ids, and its unchecked votes.
+fn saved_counts(tab: BrowserTab) -> List<(List<(Int, Int)>, Int)> {
+  saved_book(tab).vote.titles
+    .map(title => (title.tally.map((id, votes) => (id, Int(votes))), title.unchecked_votes()))
+}
+
+test "each paste has its own way with an older yearbook's names that read alike" {
+  (ana, second_ana, ben) = (1, 2, 3)
+  vote = Vote {
+    students: [
+      Student { id: ana, name: "Ana Reyes" },
+      Student { id: second_ana, name: "Ana  Reyes" },
+      Student { id: ben, name: "Ben Cole" },
+    ],
+    titles: [Title { id: 4, name: "Best Smile" }, Title { id: 5, name: "Best  Smile" }],
+  }
+
+  var older = Yearbook { vote, next_id: 6 }
+  older.set_votes(4, ben, 5)
+  older.set_votes(5, ben, 4)
+  tab = open_saved(json.encode(older))
+  paste_class(tab, "Ana Reyes, Band")
+  expect saved_book(tab).vote.students.map(student => student.groups) == [["Band"], [], []]
+  count_ballots(tab, "Best Smile\nBen Cole\nAna Reyes")
+  expect saved_counts(tab) == [([(ben, 1)], 1), ([(ben, 4)], 0)]
+  paste_tallies(tab, "Best Smile, Ana Reyes, 7")
+  expect saved_counts(tab) == [([(ana, 7)], 0), ([], 0)]
+}
+
+test "replaced titles are previewed in the sheet's order for ballots, and the cards' for tallies" {
+  tab = open_with("Funniest, Ana, 1\nKindest, Ana, 1")
+  preview_ballots(tab, "Kindest, Funniest\nAna, Ana")
+  expect tab.texts(css(".preview p"))[1..] == ["Replaces the votes for Kindest and Funniest."]
+  tab.click("Cancel")
+  tab.click("Paste tallies")
+  tab.type(field, "Kindest, Ana, 2\nFunniest, Ana, 2")
+  expect tab.texts(css(".preview p")) == ["Replaces the votes for Funniest and Kindest."]
+}
+
+test "each of the three dialogs keeps its own text, and the ballots their unticked columns" {
+  tab = open_blank()
+  rows = "Funniest, Comments\nAna Reyes, Hello"
+  preview_ballots(tab, rows)
+  tab.click("Comments")
+  tab.click("Cancel")
+  tab.click("Paste tallies")
+  tab.type(field, "Kindest, Ben Cole, 3")
+  tab.click("Cancel")
+  open_screen(tab, "roster")
+  tab.click("Paste a class list")
+  tab.type("Students and their groups", "Ana Reyes")
+  tab.click("Cancel")
+
+  tab.click("Paste a class list")
+  expect tab.value("Students and their groups") == "Ana Reyes"
+  tab.click("Add to the class")
+  open_screen(tab, "tallies")
+  tab.click("Paste tallies")
+  expect tab.value(field) == "Kindest, Ben Cole, 3"
+  tab.click("Use these tallies")
+  tab.click("Paste ballots")
+  expect tab.value(ballots_field) == rows and not tab.is_checked("Comments")
+  tab.click("Count these ballots")
+  open_screen(tab, "winners")
+  expect tab.texts(css(".award :is(h3, .name)")) == ["Kindest", "Ben Cole", "Funniest", "Ana Reyes"]
 }

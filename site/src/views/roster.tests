@@ -46,6 +46,22 @@ test "Enter gives the group that was typed, and a click takes an offer" {
   expect tab.count(css("option", text: "Jun")) == 0 and tab.count(css("option", text: "Male")) == 1
 }
 
+test "a comma or a semicolon ends a group's name, but not in quotation marks, which stay in it" {
+  tab = open_blank()
+  paste_class(tab, "Ana Reyes\nBen Cole")
+  for (student, typed) in [("Ana Reyes", "Band, Choir; Chess"), ("Ben Cole", `"Track, Field"`)] {
+    tab.click("Groups of {student}")
+    for letter in typed.chars {
+      tab.press(if letter == ' ' { "space" } else { "{letter}" })
+    }
+
+    tab.press("enter")
+  }
+
+  expect groups_of(tab, "Ana Reyes") == ["Band", "Choir", "Chess"]
+  expect groups_of(tab, "Ben Cole") == [`"Track, Field"`]
+}
+
 // Most of these are part of another, and some are the same name.
 const group_texts: List<Text> = [
   "", " ", "a", "Male", " MALE", "Female", "Var", "Varsity", "varsity ", "Junior  varsity", "Jun",

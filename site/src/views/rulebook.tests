@@ -1,5 +1,5 @@
 import test_tabs { css, open_tab }
-import ../helpers { enter, open_with, winner_of, winners }
+import ../helpers { choose_tally, enter, open_with, saved_book, winner_of, winners }
 
 with test_tabs
 
@@ -102,6 +102,18 @@ test "a new eligibility clause does nothing until it's filled in" {
   tab.click("Add an eligibility clause")
   tab.click("Remove clause 1.4")
   expect tab.count(css("[data-article=eligibility] .clause")) == 3
+}
+
+test "an unfinished clause whose title is removed is about every title, and still isn't saved" {
+  tab = open_tab("/")
+  tab.click("Add an eligibility clause")
+  tab.type("Title in clause 1.3", "Funniest")
+  choose_tally(tab, "Funniest")
+  tab.click("Remove Funniest")
+  expect tab.value("Title in clause 1.3") == ""  // That's the value of "Every title".
+  expect saved_book(tab).rules.eligibility.size == 2
+  tab.type("Who in clause 1.3", "Varsity")
+  expect saved_book(tab).rules.eligibility[2].scope == :every_title
 }
 
 test "typing a student's name in a new clause bars that student" {
