@@ -1,11 +1,11 @@
 // Compares the tallies with a plain model, which keeps each vote on a slip of its own.
 import json
 import random
-import ./ballots
-import ./form { Ballots, Poll }
 import ./made_up
 import ./notices
-import ./pasted
+import ./pastes/ballots
+import ./pastes/form { Ballots, Poll }
+import ./pastes/tally_list
 import ./saved
 
 const names: List<Text> = ["ana", "ben", "anna", "zed", "idk"]
@@ -138,7 +138,7 @@ fn Model.take_step(edit self, edit book: Yearbook, step: Step, edit rng: random.
     }
     :paste_tally => {
       if not @students.has(name) { @students[name] = book.next_id }
-      pasted.apply(edit book, pasted.read("{title.name},{name},2"))
+      tally_list.apply(edit book, tally_list.read("{title.name},{name},2"))
       @slips.retain(slip => slip.title != title.name)
       @add(title.name, @students[name], 2)
     }

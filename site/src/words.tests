@@ -1,6 +1,6 @@
 // Names that a reader can't tell apart have to be one name, wherever they're typed or pasted.
 import ./example
-import ./pasted { Line }
+import ./pastes/tally_list { Line }
 import ./saved
 import ./yearbook { NameProblem, Yearbook }
 
@@ -32,7 +32,7 @@ test "names that read alike are one student, one title and one group" (
   expect book.add_title(alike) fails NameProblem.taken(_)
   expect book.rename_student(other_student, alike) fails NameProblem.taken(_)
   expect book.rename_title(other_title, alike) fails NameProblem.taken(_)
-  pasted.apply(edit book, [Line { title: alike, student: alike, votes: 5, groups: [alike] }])
+  tally_list.apply(edit book, [Line { title: alike, student: alike, votes: 5, groups: [alike] }])
   expect book.vote.title(title).votes_for(student) == 5
   expect book.vote.student(student).groups == book.vote.student(other_student).groups
 }
@@ -48,8 +48,8 @@ test "a name that can't be seen is blank" {
   name = each("\u{200b}", " \u{ad} ", "\u{200e}\u{a0}")
   var book = Yearbook {}
   expect book.add_student(name) fails NameProblem.blank
-  expect pasted.read("{name},Ana,1") fails _
-  expect pasted.read("Funniest,{name},1") fails _
+  expect tally_list.read("{name},Ana,1") fails _
+  expect tally_list.read("Funniest,{name},1") fails _
   book.set_groups(book.add_student("Ana"), [name])
   expect book.groups().is_empty()
 }
@@ -59,7 +59,7 @@ test "a yearbook that was saved with two spellings of a name keeps to the first"
   book.vote.students[11].name = "Ivy  Chen"
   book.vote.students[0].groups = ["Yearbook  staff"]
   expect saved.is_sound(book)
-  pasted.apply(edit book, pasted.read("Funniest,Ivy Chen,50,Band"))
+  tally_list.apply(edit book, tally_list.read("Funniest,Ivy Chen,50,Band"))
   expect book.vote.titles[0].votes_for(11) == 50
   expect book.vote.student(11).groups == ["Seniors", "Yearbook staff", "Band"]
 }

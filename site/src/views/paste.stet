@@ -1,11 +1,11 @@
 // The dialogs for pasting from a spreadsheet.
 import icons { Icon }
 import widgets/dialog
-import ../ballots { Disputed }
-import ../class_list
 import ../desk
-import ../form { Ballots, Column }
-import ../pasted
+import ../pastes/ballots { Disputed }
+import ../pastes/class_list
+import ../pastes/form { Ballots, Column }
+import ../pastes/tally_list
 import ../rules/vote { TooManyVotes }
 import ../yearbook { Yearbook }
 
@@ -24,11 +24,11 @@ var ballots_text = ""
 // A column stays unticked while the sheet is corrected, so long as it keeps its place and heading.
 var unticked = List<Column>()
 
-fn read_tallies(typed: Str) -> Reading<pasted.Line> {
-  :lines(pasted.read(typed) catch bad { return :problem(bad.message()) })
+fn read_tallies(typed: Str) -> Reading<tally_list.Line> {
+  :lines(tally_list.read(typed) catch bad { return :problem(bad.message()) })
 }
 
-fn use_tallies(lines: [pasted.Line]) { desk.change(book => pasted.apply(edit book, lines)) }
+fn use_tallies(lines: [tally_list.Line]) { desk.change(book => tally_list.apply(edit book, lines)) }
 
 pub view PasteTalliesButton() {
   var is_open = false
@@ -50,7 +50,7 @@ pub view PasteTalliesButton() {
     >
       <div class="preview" role="status">
         if @reading is :problem(message) { <p class="danger">{message}</p> }
-        for sentence in pasted.preview(desk.book, @lines) { <p>{sentence}</p> }
+        for sentence in tally_list.preview(desk.book, @lines) { <p>{sentence}</p> }
       </div>
     </PasteDialog>
   }

@@ -1,8 +1,8 @@
-import ./example
+import ../example
+import ../made_up
+import ../rules/vote { max_votes }
+import ../saved
 import ./form { Poll, ballots_in }
-import ./made_up
-import ./rules/vote { max_votes }
-import ./saved
 
 test "ballots replace all of their own titles' votes, and nothing else" {
   var book = example.yearbook()

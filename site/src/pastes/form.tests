@@ -1,4 +1,4 @@
-import ./helpers
+import ../helpers
 
 // The ballots on a sheet that has every title ticked.
 pub fn ballots_in(text: Str) -> Ballots { read(text).ballots([]) }

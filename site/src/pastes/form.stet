@@ -1,8 +1,8 @@
 // Reads the sheet that a voting form gives, with a row for each voter and a column for each title.
 // The voters go no further than this file.
 import csv
-import ./pasted { BadLine, Row }
-import ./words
+import ../words
+import ./splitting { BadLine, Row }
 
 pub type Sheet { headings: Row, rows: List<Row> }
 
@@ -28,14 +28,14 @@ fn Column.role(self) -> Role {
 fn Column.described(self) -> Text { "“{@heading}” in column {@at + 1}" }
 
 pub fn read(text: Str) -> Sheet {
-  rows = pasted.rows(text, separator_of(text))
+  rows = splitting.rows(text, separator_of(text))
   headings = rows.first() else fail BadLine { number: 1, reason: "needs a heading for each title" }
   Sheet { headings, rows: rows[1..] }
 }
 
 // The titles can be ticked even while a later line is refused.
 pub fn titles_in(text: Str) -> List<Column> {
-  top = pasted.rows(text, separator_of(text), most: 1) catch _ { return [] }
+  top = splitting.rows(text, separator_of(text), most: 1) catch _ { return [] }
   headings = top.first() else return []
   Sheet { headings, rows: [] }.titles()
 }

@@ -1,14 +1,15 @@
 // Reads a class list that was pasted, with a student and then any groups on each line.
 import csv
-import ./pasted { BadLine }
-import ./words
-import ./yearbook { Yearbook }
+import ../words
+import ../yearbook { Yearbook }
+import ./splitting { BadLine }
+import ./tally_list
 
 pub data Line { student: Text, groups: List<Text> }
 
 pub fn read(text: Str) -> List<Line> {
   separator: csv.Separator = if text.has('\t') { '\t' } else { ',' }
-  pasted.rows(text, separator).map(row => {
+  splitting.rows(text, separator).map(row => {
     if words.is_blank(row.cells[0]) {
       fail BadLine { number: row.number, reason: "needs a student before any groups" }
     }
@@ -49,6 +50,6 @@ pub fn preview(book: Yearbook, lines: [Line]) -> List<Text> {
   }
 
   added = after.vote.students[book.vote.students.size..].map(student => student.name)
-  joins = pasted.group_changes(book, after)
+  joins = tally_list.group_changes(book, after)
   if added.is_empty() { joins } else { ["New students: {words.listed(added)}."] + joins }
 }

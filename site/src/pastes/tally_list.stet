@@ -1,27 +1,17 @@
 // Reads tallies that were pasted from a spreadsheet, with a title, a student and votes on each
 // line.
 import csv
-import unicode
-import ./rules/vote { Votes, max_votes }
-import ./words
-import ./yearbook { Yearbook }
+import ../rules/vote { Votes, max_votes }
+import ../words
+import ../yearbook { Yearbook }
+import ./splitting { BadLine }
 
 // Any cells after the votes are groups that the student is in.
 pub data Line { title: Text, student: Text, votes: Votes, groups: List<Text> }
 
-pub data BadLine { number: Int, reason: Text }
-
-pub fn BadLine.message(self) -> Text { "Line {@number} {@reason}." }
-
-// A spreadsheet copies a nickname's quotation marks as they are, and people type a space after a
-// comma.
-const leniency = csv.Leniency { quotes: :allow_stray, trim_around_quotes: true }
-
-const left_open = "has a quoted cell that runs past the end of the line. "
-  + "Take out the quotation mark or the line break, or copy the sheet without that column"
-
 const usual_separators: List<csv.Separator> = [',', ';']
 
+// Of the three pastes, only this one may be split at semicolons.
 pub fn read(text: Str) -> List<Line> {
   likeliest: csv.Separator = if text.has('\t') { '\t' } else { csv.guess_separator(text) }
   read_with(text, likeliest) catch problem {
@@ -31,14 +21,17 @@ pub fn read(text: Str) -> List<Line> {
     }
 
     // A quotation that's left open hides the separators after it from the guess, so look for one.
-    if likeliest != '\t' { _ = rows(text, csv.guess_separator(text.replace("\"", ""))) }
+    if likeliest != '\t' {
+      _ = splitting.rows(text, csv.guess_separator(text.replace("\"", "")))
+    }
+
     fail problem
   }
 }
 
 fn read_with(text: Str, separator: csv.Separator) -> List<Line> {
   var lines = List<Line>(), seen = Set<(Text, Text)>()
-  for row in rows(text, separator) {
+  for row in splitting.rows(text, separator) {
     if lines.is_empty() and is_header(row.cells) { continue }
     line = line_from(row.cells, row.number, separator)
 
@@ -54,34 +47,6 @@ fn read_with(text: Str, separator: csv.Separator) -> List<Line> {
   }
 
   lines
-}
-
-// A line's number, and its trimmed cells.
-pub data Row { number: Int, cells: List<Text> }
-
-// The rows that aren't empty, up to `most` of them. Each line is read by itself, since a cell of
-// several lines can't be told from two stray quotation marks with other rows between them.
-pub fn rows(text: Str, separator: csv.Separator, most: Int? = none) -> List<Row> {
-  unified = text.replace("\r\n", "\n").replace("\r", "\n")
-  var found = List<Row>()
-  for at, line in unified.lines() {
-    if found.size == most { break }
-    row = row_from(line, at + 1, separator)
-    if not row.cells.all(cell => words.is_blank(cell)) { found.push(row) }
-  }
-
-  found
-}
-
-fn row_from(line: Str, number: Int, separator: csv.Separator) -> Row {
-  repaired = csv.repair(line, separator, leniency)
-  var reader = csv.reader(repaired, separator)
-  _ = reader.next() catch problem {
-    if problem.kind == :unclosed_quote { fail BadLine { number, reason: left_open } }
-    fail BadLine { number, reason: "has a quotation mark out of place" }
-  }
-
-  Row { number, cells: reader.row.map(cell => "{unicode.trim(cell)}") }
 }
 
 fn is_header(cells: [Text]) -> Bool {

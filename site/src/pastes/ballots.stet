@@ -1,9 +1,9 @@
 // Counts a form's ballots into the tallies.
 import unicode
+import ../rules/vote { Recipient, Stray, Student, Title, TooManyVotes, Votes }
+import ../words
+import ../yearbook { Choice, Yearbook }
 import ./form { Ballots }
-import ./rules/vote { Recipient, Stray, Student, Title, TooManyVotes, Votes }
-import ./words
-import ./yearbook { Choice, Yearbook }
 
 // The choices that the ballots can't be counted under, each as its spelling and whom it names.
 pub data Disputed { choices: List<(Text, Text)> }

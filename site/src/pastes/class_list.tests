@@ -1,5 +1,5 @@
-import ./example
-import ./saved
+import ../example
+import ../saved
 
 test "tabs or commas part a student from their groups, and empty lines are skipped" {
   expected: List<Line> = [

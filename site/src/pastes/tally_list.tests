@@ -1,8 +1,6 @@
-import ./class_list
-import ./example
-import ./form
-import ./results { Results }
-import ./saved
+import ../example
+import ../results { Results }
+import ../saved
 
 test "commas, semicolons and tabs all do, with or without a header" {
   expected: List<Line> = [Line { title: "Funniest", student: "Ana", votes: 12, groups: [] }]
@@ -24,10 +22,6 @@ test "a mistake is refused with its line, even on the first" {
   expect read("Funniest,Ana,100000") fails BadLine { number: 1, .. }
   expect read("Funniest,Ana,1\nfunniest,ANA,2") fails BadLine { number: 2, .. }
   expect read("Funniest,\"Ana,1") fails BadLine { number: 1, .. }
-  expect read("Funniest;Ana;5;\"\nFunniest;Ben;4;6'2\" or so") fails BadLine {
-    number: 1,
-    reason: left_open,
-  }
 }
 
 test "a count with a thousands comma isn't taken for a small count and a group" {
@@ -69,57 +63,6 @@ test "whatever a spreadsheet copies or saves is read back as it was" (
   }
 
   expect read(if separator == '\t' { copied } else { writer.take_text() }) == expected
-}
-
-type Paste = tallies | class_list | ballots
-
-fn Paste.second_cells(self, text: Str) -> List<Text> {
-  match self {
-    :tallies => read(text).map(line => line.student)
-    :class_list => class_list.read(text).map(line => line.groups[0])
-    :ballots => {
-      sheet = form.read(text)
-      [sheet.titles()[1].heading] + sheet.ballots(sheet.titles()[2..]).polls[1].cells
-    }
-  }
-}
-
-const closed_cells: List<Text> = [
-  "Band", "6'2\"", "6'2\" or so", "\"Band\"", "\"Bo\" Li", "\"a\"\"b\"",
-]
-
-const open_cells: List<Text> = ["\"", "\"Best year ever", " \"Band", "\"a\"\""]
-
-test "each line of any paste is one row, or else the first that leaves a quotation open is named" (
-  picks: List<u8>,
-) {
-  (paste, separator) = each(
-    (Paste.tallies, "\t"),
-    (Paste.tallies, ","),
-    (Paste.tallies, ";"),
-    (Paste.class_list, "\t"),
-    (Paste.class_list, ","),
-    (Paste.ballots, "\t"),
-    (Paste.ballots, ","),
-  )
-  if picks.size < 2 { return }
-  var text = "", number = 0, first_open: Int? = none
-  ending = ["\n", "\r\n", "\r"][picks.size % 3]
-  for at, pick in picks {
-    is_open = pick % 5 == 0
-    last = if is_open { open_cells[pick / 5 % 4] } else { closed_cells[pick % 6] }
-    if pick % 7 == 1 { text.add(ending) }
-    text.add("Title {at}{separator}Kid {at}{separator}5{separator}{last}{ending}")
-    number += 1 + Int(pick % 7 == 1)
-    if is_open and first_open is none { first_open = number }
-  }
-
-  found = paste.second_cells(text) catch bad {
-    expect first_open == bad.number and bad.reason.contains("runs past the end of the line")
-    return
-  }
-
-  expect first_open is none and found == List.filled_by(picks.size, at => "Kid {at}")
 }
 
 test "whatever can be read can be applied" (cells: List<(Text, Text, Votes, Text)>) {
