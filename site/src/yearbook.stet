@@ -64,7 +64,7 @@ fn Yearbook.student(self, id: Int) -> edit Student {
   @vote.students.first_where(student => student.id == id) else panic("no student has this id")
 }
 
-fn Yearbook.title(self, id: Int) -> edit Title {
+pub fn Yearbook.title(self, id: Int) -> edit Title {
   @vote.titles.first_where(title => title.id == id) else panic("no title has this id")
 }
 
@@ -135,6 +135,12 @@ pub fn Yearbook.set_groups(edit self, student: Int, typed: [Text]) {
   }
 
   @student(student).groups = chosen.into_list()
+}
+
+pub fn Yearbook.join_groups(edit self, student: Int, typed: [Text]) {
+  claim if (old self).has_sound_ids() { @has_sound_ids() }
+
+  if not typed.is_empty() { @set_groups(student, @vote.student(student).groups + typed) }
 }
 
 pub fn Yearbook.set_wish(edit self, student: Int, title: Int?) {

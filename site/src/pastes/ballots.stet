@@ -3,6 +3,8 @@ import unicode
 import ../rules/vote { Recipient, Stray, Student, Title, TooManyVotes, Votes }
 import ../words
 import ../yearbook { Choice, Yearbook }
+import ./changes
+import ./directory
 import ./form { Ballots }
 
 // The choices that the ballots can't be counted under, each as its spelling and whom it names.
@@ -44,13 +46,11 @@ pub fn apply(edit book: Yearbook, ballots: Ballots) {
     is_disputed(key, book.vote.students, book.choices) or is_agreed(key, names, book.choices)
   }
 
+  // If an older yearbook has two titles that read alike, the later one keeps its votes.
+  var titles = directory.of_titles(book)
   for poll in ballots.polls {
-    if position_of(book, poll.title) is none {
-      _ = book.add_title(poll.title) catch _ { panic("the name is new, and isn't blank") }
-    }
-
-    at = position_of(book, poll.title) else panic("the title has been added")
-    count(edit book.vote.titles[at], poll.cells, names, book.choices)
+    title = titles.find_or_add(edit book, poll.title)
+    count(edit book.title(title), poll.cells, names, book.choices)
   }
 }
 
@@ -113,13 +113,8 @@ fn disputes_in(ballots: Ballots, students: [Student], choices: Map<Text, Choice>
   found
 }
 
-// If a saved yearbook has two titles that read alike, the earlier one gets the votes.
-fn position_of(book: Yearbook, title: Str) -> Size? {
-  book.vote.titles.find_where(known => words.is_same_name(known.name, title))
-}
-
-// Each student's id, by the key of their name. A saved yearbook may have two students whose names
-// read alike. To take either would be a guess, so that name is left out.
+// Each student's id, by the key of their name. An older yearbook may have two students whose names
+// read alike. To take either would be a guess, so unlike a Directory, this leaves that name out.
 fn names_of(students: [Student]) -> Map<Text, Int> {
   claim every key, id in result {
     (any student in students { student.id == id and words.sort_key(student.name) == key })
@@ -251,21 +246,19 @@ fn one_more(votes: Votes, title: Str) -> Votes {
 // A spelling may become a student's name, which has no tabs or runs of spaces.
 fn tidied(cell: Str) -> Text { unicode.words(cell).join(" ") }
 
+// The titles that are replaced are in the order of the columns.
 pub fn preview(book: Yearbook, ballots: Ballots) -> List<Text> {
   var after = copy book
   apply(edit after, ballots)
-  counted = ballots.polls.filter_map(poll => position_of(after, poll.title))
-  unchecked = counted.sum(at => after.vote.titles[at].unchecked_votes())
+  titles = directory.of_titles(after)
+  counted = ballots.polls.filter_map(poll => titles.find(poll.title))
+  unchecked = counted.sum(id => after.vote.title(id).unchecked_votes())
   figures = [
     "{ballots.counted.with_noun("ballot")} counted",
     "{ballots.repeats.with_noun("repeat")} dropped",
     "{words.votes(unchecked)} to check",
   ]
 
-  replaced = counted.filter(at => at < book.vote.titles.size).map(at => after.vote.titles[at].name)
-  added = after.vote.titles[book.vote.titles.size..].map(title => title.name)
-  ["{words.listed(figures)}."]
-    + [("Replaces the votes for", replaced), ("New titles:", added)]
-      .filter(((_, names)) => not names.is_empty())
-      .map(((lead, names)) => "{lead} {words.listed(names)}.")
+  replaced = counted.filter_map(id => book.vote.titles.first_where(title => title.id == id)?.name)
+  ["{words.listed(figures)}."] + changes.to_titles(book, after, replaced)
 }

@@ -89,6 +89,7 @@ test "whatever can be read can be counted" (rows: List<(Text, Text)>) {
   apply(edit book, ballots)
   expect saved.is_sound(book)
   for poll in ballots.polls {
-    expect position_of(book, poll.title).map(at => book.vote.titles[at].total()) == poll.cells.size
+    title = book.vote.titles.first_where(known => words.is_same_name(known.name, poll.title))
+    expect title?.total() == poll.cells.size
   }
 }

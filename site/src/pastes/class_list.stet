@@ -2,8 +2,9 @@
 import csv
 import ../words
 import ../yearbook { Yearbook }
+import ./changes
+import ./directory
 import ./splitting { BadLine }
-import ./tally_list
 
 pub data Line { student: Text, groups: List<Text> }
 
@@ -24,20 +25,10 @@ pub fn apply(edit book: Yearbook, lines: [Line]) {
   // No vote moves.
   claim identical(book.vote.titles, (old book).vote.titles)
 
-  // If a saved yearbook has two names that read alike, the earlier one joins the groups.
-  var students =
-    Map.of(book.vote.students.reversed(), student => (words.sort_key(student.name), student.id))
+  var students = directory.of_students(book)
   for line in lines {
-    key = words.sort_key(line.student)
-    if not students.has(key) {
-      students[key] = book.add_student(line.student) catch _ {
-        panic("the name is new, and isn't blank")
-      }
-    }
-
-    if not line.groups.is_empty() {
-      book.set_groups(students[key], book.vote.student(students[key]).groups + line.groups)
-    }
+    student = students.find_or_add(edit book, line.student)
+    book.join_groups(student, line.groups)
   }
 }
 
@@ -49,7 +40,5 @@ pub fn preview(book: Yearbook, lines: [Line]) -> List<Text> {
     return ["These students and groups are all in the class already."]
   }
 
-  added = after.vote.students[book.vote.students.size..].map(student => student.name)
-  joins = tally_list.group_changes(book, after)
-  if added.is_empty() { joins } else { ["New students: {words.listed(added)}."] + joins }
+  changes.to_class(book, after)
 }

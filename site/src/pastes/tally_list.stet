@@ -4,6 +4,8 @@ import csv
 import ../rules/vote { Votes, max_votes }
 import ../words
 import ../yearbook { Yearbook }
+import ./changes
+import ./directory
 import ./splitting { BadLine }
 
 // Any cells after the votes are groups that the student is in.
@@ -75,58 +77,27 @@ fn line_from(cells: [Text], number: Int, separator: csv.Separator) -> Line {
 pub fn apply(edit book: Yearbook, lines: [Line]) {
   claim if (old book).has_sound_ids() { book.has_sound_ids() }
 
-  // If a saved yearbook has two names that read alike, the earlier one gets the votes.
-  var titles = Map.of(book.vote.titles.reversed(), title => (words.sort_key(title.name), title.id))
-  var students =
-    Map.of(book.vote.students.reversed(), student => (words.sort_key(student.name), student.id))
+  // If an older yearbook has two titles that read alike, both lose their old votes.
   named = Set.of(lines.map(line => words.sort_key(line.title)))
   for edit title in book.vote.titles {
     if named.has(words.sort_key(title.name)) { title.replace_tally(Map(), is_made_up: false) }
   }
 
+  var titles = directory.of_titles(book), students = directory.of_students(book)
   for line in lines {
-    (title_key, student_key) = (words.sort_key(line.title), words.sort_key(line.student))
-    _ = {
-      if not titles.has(title_key) { titles[title_key] = book.add_title(line.title) }
-      if not students.has(student_key) { students[student_key] = book.add_student(line.student) }
-    } catch _ {
-      panic("the name is new, and isn't blank")
-    }
-
-    student = students[student_key]
-    book.set_votes(titles[title_key], student, line.votes)
-    if not line.groups.is_empty() {
-      book.set_groups(student, book.vote.student(student).groups + line.groups)
-    }
+    title = titles.find_or_add(edit book, line.title)
+    student = students.find_or_add(edit book, line.student)
+    book.set_votes(title, student, line.votes)
+    book.join_groups(student, line.groups)
   }
 }
 
-// What applying the lines would do. It spells out the new names, since one may be a typing mistake.
+// The titles that are replaced are in the order of the cards.
 pub fn preview(book: Yearbook, lines: [Line]) -> List<Text> {
   var after = copy book
   apply(edit after, lines)
-  titles = after.vote.titles[book.vote.titles.size..].map(title => title.name)
-  students = after.vote.students[book.vote.students.size..].map(student => student.name)
   replaced = book.vote.titles
     .map(title => title.name)
     .filter(name => lines.any(line => words.is_same_name(line.title, name)))
-  [("Replaces the votes for", replaced), ("New titles:", titles), ("New students:", students)]
-      .filter(((_, names)) => not names.is_empty())
-      .map(((lead, names)) => "{lead} {words.listed(names)}.")
-    + group_changes(book, after)
-}
-
-// A group can decide who is eligible, so nobody joins one unannounced.
-pub fn group_changes(before: Yearbook, after: Yearbook) -> List<Text> {
-  known = before.groups()
-  old_groups = Map.of(before.vote.students, student => (student.id, student.groups))
-  after.groups().filter_map(group => {
-    joining = after.vote.students.filter(
-      student => student.groups.has(group)
-        and not (old_groups.get(student.id)?.has(group) else false)
-    )
-    if joining.is_empty() { return none }
-    named = if known.has(group) { group } else { "a new group, “{group}”" }
-    "Adds {words.listed(joining.map(student => student.name))} to {named}."
-  })
+  changes.to_titles(book, after, replaced) + changes.to_class(book, after)
 }
