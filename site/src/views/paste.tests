@@ -6,6 +6,7 @@ import ../helpers {
   sheet, winner_of, winners,
 }
 import ../rules/vote { Student, Title, Vote }
+import ../yearbook { Yearbook }
 
 with test_tabs
 
