@@ -45,18 +45,6 @@ h2, h3 { font-family: var(--font-heading) }
 
 .desk > .alert { grid-column: 1 / -1 }
 
-/* A change to the yearbook mustn't move the controls, by bringing a scrollbar or by scrolling. */
-@media screen {
-  html { scrollbar-gutter: stable }
-  .frame { display: grid; grid-template: auto 1fr / minmax(0, 1fr); min-height: calc(100dvh + var(--held)) }
-
-  /* The rulebook stays put once the cover is out of sight, so only a tally needs any more held. */
-  .frame { --held: min(var(--scrolled), 10rem) }
-  .frame:has(.tally) { --held: var(--scrolled) }
-  .desk { width: 100% }
-  .desk:has(> .alert) { grid-template-rows: auto 1fr }
-}
-
 .sheet {
   --background: var(--paper);
   --row-background: var(--paper);

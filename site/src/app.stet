@@ -7,6 +7,7 @@ import ./desk
 import ./views/cover { Cover }
 import ./views/rulebook { RulebookEditor }
 import ./views/screens { Screens }
+import ./views/steady
 
 type Command = undo | redo
 
@@ -28,7 +29,7 @@ view Page() {
     }
   }
 
-  <div class="frame" style.--scrolled="{desk.scrolled}px" on.keydown={press(event)}>
+  <steady.Frame on.keydown={press(event)}>
     <Cover/>
     <main class="desk">
       if desk.is_unreadable {
@@ -42,5 +43,5 @@ view Page() {
     <dialog.ConfirmDialog/>
     <toasts.ToastList/>
     <tooltips.Tooltips/>
-  </div>
+  </steady.Frame>
 }

@@ -1,23 +1,17 @@
 // The yearbook that the committee is working on. It's saved in the browser, and every change to it
 // goes through `change`, so that each can be undone.
-import browser
 import storage
 import extra/undo { History }
 import ./example
 import ./results { Results }
 import ./saved
+import ./views/steady
 import ./yearbook { Yearbook }
 
 var history = History<Yearbook>.new(max_steps: 200)
 
 // How the vote stood before the latest change, so that the page can point out what moved.
 pub var previous: Results? = none
-
-// How far the page was scrolled at the latest change. It's kept long enough for that, since if it
-// scrolled back, the next press would land on something else.
-pub var scrolled = 0.0
-
-pub fn release_scroll() { @scrolled = 0.0 }
 
 live store = storage.slot(
   "yearbook",
@@ -42,7 +36,7 @@ pub fn change<R: Owned, E>(make_change: pure fn(edit Yearbook) -> R fails E) -> 
   if @book != before.book {
     @history.record(before.book)
     @previous = before
-    @scrolled = window.scroll_y
+    steady.hold_scroll()
   }
 
   made

@@ -8,17 +8,7 @@ import ./words
 // A student is `out` if they can't have the title or have given it up.
 pub type Tone = winning | waiting | in_line | out
 
-// A search goes by `searched_status`, which can stay as it was while a count is corrected.
-pub data Row {
-  id: Int,
-  name: Text,
-  votes: Votes,
-  share: Text,
-  status: Text,
-  searched_status: Text,
-  tone: Tone,
-}
-
+pub data Row { id: Int, name: Text, votes: Votes, share: Text, status: Text, tone: Tone }
 pub Row is fields.Fields
 
 pub fn by_votes(title: Title, students: [Student]) -> List<Student> {
@@ -37,7 +27,6 @@ pub fn rows(results: Results, title_id: Int) -> List<Row> {
       votes,
       share: words.percent(votes, total),
       status,
-      searched_status: status,
       tone,
     }
   })

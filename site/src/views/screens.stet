@@ -5,6 +5,7 @@ import ../notices
 import ./handovers { Handovers }
 import ./roster { Roster }
 import ./rulebook { RulebookEditor }
+import ./steady
 import ./tallies { Tallies }
 import ./ties { Rulings, Ties }
 import ./winners { Winners }
@@ -35,7 +36,7 @@ task follow_width {
 
 fn show(tab: Screen) {
   @chosen = tab
-  desk.release_scroll()
+  steady.release_scroll()
 }
 
 pub fn show_tally(title: Int) {

@@ -25,12 +25,7 @@ header {
   font: italic 700 1.5rem var(--font-heading);
 }
 
-.facts { container-type: inline-size; margin: 0 0 0.6rem; color: var(--muted-foreground) }
-
-/* Where a longer number could wrap this line and push the counts down, it's always two lines. */
-@container (width < 38rem) {
-  .facts span { display: block }
-}
+.facts { margin: 0 0 0.6rem; color: var(--muted-foreground) }
 
 .remark { margin: 0 0 0.6rem }
 .person { --face-size: 1.75rem; display: flex; align-items: center; gap: 0.5rem }
@@ -44,8 +39,6 @@ input[type="number"] { width: 5rem; min-height: 1.9rem; height: 1.9rem }
 .mark { position: absolute; inset-block: -0.25rem; border-left: 1.5px solid var(--foreground) }
 .percent { width: 2.5rem; color: var(--muted-foreground); text-align: end; font-variant-numeric: tabular-nums }
 
-/* A standing's words don't size its row or its column, so they can't move a count. */
-.standing { contain: size; display: grid; align-content: center; min-width: 7.5rem; height: 1.9rem; line-height: 1.1; white-space: normal }
 .standing.winning { color: var(--title-ink); font-weight: 700 }
 .standing.waiting { color: var(--warning); font-weight: 700 }
 .standing.out { color: var(--muted-foreground) }
@@ -54,5 +47,5 @@ input[type="number"] { width: 5rem; min-height: 1.9rem; height: 1.9rem }
 @media (max-width: 34rem) {
   input[type="number"] { width: 4rem }
   .tally :global(.numeric + *) { padding-inline-start: 0 }
-  .standing { min-width: 5.75rem; font-size: 0.8rem }
+  .standing { font-size: 0.8rem }
 }
