@@ -87,6 +87,9 @@ pub fn open_with_handovers() -> BrowserTab {
   tab
 }
 
+// Goes to a tally from its card on Winners.
+pub fn open_tally(tab: BrowserTab, title: Str) { tab.click(css(".award h3 button", text: title)) }
+
 pub fn choose_tally(tab: BrowserTab, title: Str) {
   open_screen(tab, "tallies")
   tab.click(css(".chips button", text: title))

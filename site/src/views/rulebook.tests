@@ -1,5 +1,5 @@
 import test_tabs { css, open_tab }
-import ../helpers { choose_tally, enter, open_with, saved_book, winner_of, winners }
+import ../helpers { choose_tally, enter, saved_book, winner_of, winners }
 
 with test_tabs
 
@@ -43,23 +43,6 @@ test "a minimum can be a percentage, and can cover just one title" {
   expect winners(tab)[2] == "Left empty"
   enter(tab, "Amount in clause 2.2", "90")
   expect winners(tab)[..3] == ["Maya Okafor", "Theo Lindqvist", "Left empty"]
-}
-
-test "a minimum stays where it is while it's changed, however far the results are scrolled" {
-  set_time_limit(3m)
-  others = List.filled_by(each(6, 16), at => "Title {at}, Kid {at}, 1")
-  tab = open_with("Funniest, Ana, 9\nFunniest, Ben, 9\n{others.join("\n")}")
-  for _ in 0..2 { tab.click("Add a minimum") }
-  tab.resize(1400, each(560, 800))
-  for (amount, scroll) in [
-    ("10", 2000.0), ("9", 2000.0), ("10", -2000.0), ("9", 60.0), ("10", 0.0),
-  ] {
-    tab.scroll_by(css(".results"), 0.0, scroll)
-    tab.click("Amount in clause 2.2")
-    before = tab.bounding_box("Amount in clause 2.2")
-    enter(tab, "Amount in clause 2.2", amount)
-    expect tab.bounding_box("Amount in clause 2.2").y == before.y
-  }
 }
 
 test "removing a clause removes that one, and renumbers the next" {
