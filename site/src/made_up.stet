@@ -1,6 +1,6 @@
 // Makes up a vote, for trying a rulebook on tallies that it wasn't written for.
 import random { Rng }
-import ./rules/vote { Student, Vote, Votes }
+import ./rules/vote { Student, Votes }
 import ./yearbook { Yearbook }
 
 const voters = 110
@@ -24,17 +24,6 @@ pub fn recount(edit book: Yearbook, seed: Int) {
   }
 
   book.rulings.clear()
-}
-
-// Made-up votes can move a real title too, so this goes ahead of all the results.
-pub fn notice(vote: Vote) -> Text? {
-  claim (result is none) == every title in vote.titles { not title.is_made_up }
-
-  marked = vote.titles.count(title => title.is_made_up)
-  if marked == 0 { return none }
-  (titles, verb) =
-    (vote.titles.size.with_noun("title", "titles"), if marked == 1 { "has" } else { "have" })
-  "{marked} of {titles} {verb} made-up votes. Don’t publish these results."
 }
 
 fn tally(students: [Student], star: Int, edit rng: Rng) -> Map<Int, Votes> {

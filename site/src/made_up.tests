@@ -22,11 +22,3 @@ test "nearly every made-up vote has a chain to follow" {
 
   expect chains.count(handovers => handovers >= 2) >= 45
 }
-
-test "the notice reads well for a single title" {
-  var book = Yearbook {}
-  _ = book.add_student("Ana")
-  _ = book.add_title("Funniest")
-  recount(edit book, 1)
-  expect notice(book.vote) == "1 of 1 title has made-up votes. Don’t publish these results."
-}

@@ -1,5 +1,4 @@
 // The whole decision as plain text, for the committee's records.
-import ./made_up
 import ./notices
 import ./questions
 import ./results { Results }
@@ -9,17 +8,15 @@ import ./words
 import ./yearbook { Yearbook }
 
 pub fn write(results: Results) -> Text {
-  claim if made_up.notice(results.book.vote) is some(notice) { result.starts_with(notice) }
+  claim if notices.of_made_up(results.book.vote) is some(notice) { result.starts_with(notice) }
   claim if notices.of_unchecked(results.book.vote) is some(notice) {
-    match made_up.notice(results.book.vote) {
+    match notices.of_made_up(results.book.vote) {
       some(first) => result.starts_with("{first}\n\n{notice}")
       none => result.starts_with(notice)
     }
   }
 
-  var text = decision(results)
-  if notices.of_unchecked(results.book.vote) is some(notice) { text = "{notice}\n\n{text}" }
-  if made_up.notice(results.book.vote) is some(notice) { "{notice}\n\n{text}" } else { text }
+  (notices.all(results.book.vote) + [decision(results)]).join("\n\n")
 }
 
 fn decision(results: Results) -> Text {

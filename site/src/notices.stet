@@ -1,13 +1,22 @@
 // The warnings that go ahead of all the results, since the votes of one title can move another.
-import ./made_up
 import ./rules/vote { Vote }
 import ./words
 
+// The screens, the printouts, the minutes and the list for layout all go by this list.
 pub fn all(vote: Vote) -> List<Text> {
   var found = List<Text>()
-  if made_up.notice(vote) is some(notice) { found.push(notice) }
+  if of_made_up(vote) is some(notice) { found.push(notice) }
   if of_unchecked(vote) is some(notice) { found.push(notice) }
   found
+}
+
+pub fn of_made_up(vote: Vote) -> Text? {
+  claim (result is none) == every title in vote.titles { not title.is_made_up }
+
+  marked = vote.titles.count(title => title.is_made_up)
+  if marked == 0 { return none }
+  verb = if marked == 1 { "has" } else { "have" }
+  warning("{marked} of {vote.titles.size.with_noun("title", "titles")} {verb} made-up votes")
 }
 
 pub fn of_unchecked(vote: Vote) -> Text? {
@@ -18,5 +27,7 @@ pub fn of_unchecked(vote: Vote) -> Text? {
   votes = vote.titles.sum(title => title.unchecked_votes())
   if votes == 0 { return none }
   verb = if votes == 1 { "has a name" } else { "have names" }
-  "{words.votes(votes)} {verb} to check. Don’t publish these results."
+  warning("{words.votes(votes)} {verb} to check")
 }
+
+fn warning(reason: Str) -> Text { "{reason}. Don’t publish these results." }
