@@ -1,9 +1,9 @@
 // The winners as rows for a spreadsheet, from which a template sets every row just as it is.
 import csv
 import unicode
+import ./english
 import ./notices
 import ./results { Results }
-import ./words
 
 // The numbers are ids.
 data Row { title: Int, winner: Int }
@@ -78,9 +78,9 @@ pub fn report(results: Results) -> Text {
   var text = "There are no winners to copy."
   if copied == 0 and waiting.is_empty() { return text }
   if copied > 0 { text = "Copied {copied.with_noun("title", "titles")}." }
-  if not empty.is_empty() { text += " Left out as empty: {words.listed(empty)}." }
+  if not empty.is_empty() { text += " Left out as empty: {english.listed(empty)}." }
   if not waiting.is_empty() {
-    text += " Left out until the committee rules: {words.listed(waiting)}."
+    text += " Left out until the committee rules: {english.listed(waiting)}."
   }
 
   text

@@ -1,10 +1,10 @@
 // The whole decision as plain text, for the committee's records.
+import ./clause_text { Article }
+import ./english
 import ./notices
 import ./questions
 import ./results { Results }
 import ./story
-import ./wording { Article }
-import ./words
 import ./yearbook { Yearbook }
 
 pub fn write(results: Results) -> Text {
@@ -44,9 +44,9 @@ fn decision(results: Results) -> Text {
 fn winner(results: Results, title: Int) -> Text {
   names = results.holders(title)
   match results.fate(title) {
-    :won(student) => "{names} ({words.votes(results.votes(title, student))})"
+    :won(student) => "{names} ({english.votes(results.votes(title, student))})"
     :won_for_now(student) =>
-      "{names} ({words.votes(results.votes(title, student))}), unless a ruling moves it"
+      "{names} ({english.votes(results.votes(title, student))}), unless a ruling moves it"
     :tied(_) => "tied between {names}"
     :undecided(_) => "waiting on a ruling about {names}"
     :empty => "left empty"
@@ -55,16 +55,16 @@ fn winner(results: Results, title: Int) -> Text {
 
 fn clauses(book: Yearbook) -> List<Text> {
   (vote, rules) = (book.vote, book.rules)
-  numbered(:eligibility, rules.eligibility.map(clause => wording.eligibility(vote, clause)))
-    + numbered(:minimum, rules.minimums.map(clause => wording.minimum(vote, clause)))
+  numbered(:eligibility, rules.eligibility.map(clause => clause_text.eligibility(vote, clause)))
+    + numbered(:minimum, rules.minimums.map(clause => clause_text.minimum(vote, clause)))
     + numbered(:limit, ["Nobody holds more than {rules.limit.with_noun("award", "awards")}"])
     + numbered(
       :keep,
-      rules.keeps.map(clause => "{Article.keep.heading}: {wording.keep(vote, clause)}"),
+      rules.keeps.map(clause => "{Article.keep.heading}: {clause_text.keep(vote, clause)}"),
     )
     + numbered(
       :tiebreak,
-      rules.tiebreaks.map(clause => "{Article.tiebreak.heading}: {wording.tiebreak(clause)}"),
+      rules.tiebreaks.map(clause => "{Article.tiebreak.heading}: {clause_text.tiebreak(clause)}"),
     )
 }
 

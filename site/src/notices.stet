@@ -1,6 +1,6 @@
 // The warnings that go ahead of all the results, since the votes of one title can move another.
+import ./english
 import ./rules/vote { Vote }
-import ./words
 
 // The screens, the printouts, the minutes and the list for layout all go by this list.
 pub fn all(vote: Vote) -> List<Text> {
@@ -27,7 +27,7 @@ pub fn of_unchecked(vote: Vote) -> Text? {
   votes = vote.titles.sum(title => title.unchecked_votes())
   if votes == 0 { return none }
   verb = if votes == 1 { "has a name" } else { "have names" }
-  warning("{words.votes(votes)} {verb} to check")
+  warning("{english.votes(votes)} {verb} to check")
 }
 
 fn warning(reason: Str) -> Text { "{reason}. Don’t publish these results." }

@@ -1,8 +1,8 @@
 // What the committee is offered for a spelling. The order decides nothing: no vote moves until
 // someone picks.
 import unicode
+import ./naming
 import ./rules/vote { Student }
-import ./words
 
 pub type Pick = student(Int) | new_student | nobody
 
@@ -20,7 +20,7 @@ type Name { key: Text, letters: List<Char>, words: List<Text> }
 const word_breaks = " ,.;/()\"“”-"
 
 fn Name.new(text: Str) -> Name {
-  key = words.sort_key(text)
+  key = naming.identity_key(text)
   var letters = List<Char>(), spaced = ""
   for letter in key.chars {
     letters.push(letter)
@@ -42,7 +42,7 @@ const most_differences = 2
 // The students who share a word with the spelling or differ by two letters at most come first, the
 // nearest at the top.
 pub fn Class.offers(self, spelling: Str, search: Str) -> List<Offer> {
-  (wanted, sought) = (Name(spelling), words.sort_key(search))
+  (wanted, sought) = (Name(spelling), naming.identity_key(search))
   var alike = List<(Int, Offer)>(), others = List<Offer>()
   for (student, name) in @members {
     if not name.key.contains(sought) { continue }
@@ -61,7 +61,7 @@ pub fn Class.offers(self, spelling: Str, search: Str) -> List<Offer> {
 
   // A student of this very name may have joined the class since the ballots were pasted.
   if @members.any(((_, name)) => name.key == wanted.key) { neither.remove(0) }
-  neither.retain(offer => words.sort_key(offer.label).contains(sought))
+  neither.retain(offer => naming.identity_key(offer.label).contains(sought))
   alike.sorted_by(((apart, _)) => apart).map(((_, offer)) => offer) + neither + others
 }
 

@@ -1,7 +1,8 @@
 // Puts ties and rulings into words.
+import ./english
+import ./naming
 import ./results { Results }
 import ./rules/ruling { Ruling, Tie }
-import ./words
 
 // A student who could be given a title, or a title that a student could keep.
 pub data Choice { key id: Int, name: Text, title: Int, student: Int }
@@ -12,7 +13,7 @@ pub fn choices(results: Results, tie: Tie) -> List<Choice> {
     :student(student) => Choice { id, name: results.title_name(id), title: id, student }
   })
 
-  found.sorted_by(choice => words.sort_key(choice.name))
+  found.sorted_by(choice => naming.identity_key(choice.name))
 }
 
 pub fn question(results: Results, tie: Tie) -> Text {
@@ -25,9 +26,9 @@ pub fn question(results: Results, tie: Tie) -> Text {
 
 pub fn reason(results: Results, tie: Tie) -> Text {
   level = choices(results, tie)
-  names = words.listed(level.map(choice => choice.name))
+  names = english.listed(level.map(choice => choice.name))
   match tie.subject {
-    :title(id) => "{names} have {words.votes(results.votes(id, level[0].student))} each, and no clause separates them."
+    :title(id) => "{names} have {english.votes(results.votes(id, level[0].student))} each, and no clause separates them."
     :student(_) => "No clause separates {names}, and there’s room for only {tie.seats} of them."
   }
 }
@@ -35,8 +36,8 @@ pub fn reason(results: Results, tie: Tie) -> Text {
 pub fn verdict(results: Results, ruling: Ruling) -> Text {
   level = choices(results, ruling.tie)
   chosen =
-    words.listed(level.filter(choice => ruling.chosen.has(choice.id)).map(choice => choice.name))
-  others = words.listed(
+    english.listed(level.filter(choice => ruling.chosen.has(choice.id)).map(choice => choice.name))
+  others = english.listed(
     level.filter(choice => not ruling.chosen.has(choice.id)).map(choice => choice.name)
   )
   match ruling.tie.subject {
@@ -52,11 +53,11 @@ pub fn why_unused(results: Results, ruling: Ruling) -> Text {
 
   counts = ruling.votes.values()
   figures = if counts.all(count => count == counts[0]) {
-    "{words.votes(counts[0])} each"
+    "{english.votes(counts[0])} each"
   } else {
-    words.listed(
+    english.listed(
       choices(results, ruling.tie)
-        .map(choice => "{words.votes(ruling.votes[choice.id])} for {choice.name}")
+        .map(choice => "{english.votes(ruling.votes[choice.id])} for {choice.name}")
     )
   }
 
@@ -86,5 +87,5 @@ pub fn consequences(results: Results, tie: Tie, choice: Choice) -> Text {
     news.push("{waiting.with_noun("title needs", "titles need")} another ruling")
   }
 
-  "Then {words.listed(news)}."
+  "Then {english.listed(news)}."
 }

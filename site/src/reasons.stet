@@ -1,10 +1,11 @@
 // Says which clause decided something, and on what figures.
+import ./clause_text { Article }
+import ./english
+import ./naming
 import ./results { Results }
 import ./rules/board { Entry, Score }
 import ./rules/clauses { Bar }
 import ./tally
-import ./wording { Article }
-import ./words
 
 // Scores are compared a clause at a time, so the first that differs is the one that decided.
 fn deciding_clause(winner: Score, loser: Score) -> Size {
@@ -38,7 +39,7 @@ pub fn why_kept(results: Results, kept: Entry, released: Entry) -> Text {
 fn share(results: Results, entry: Entry) -> Text {
   (votes, total) =
     (results.votes(entry.title, entry.student), results.book.vote.title(entry.title).total())
-  "{votes} of {total} ({words.percent(votes, total)})"
+  "{votes} of {total} ({english.percent(votes, total)})"
 }
 
 // A student who has as many votes as a leader, and the position of the clause that put them behind.
@@ -63,7 +64,7 @@ pub fn tiebreaks(results: Results, title: Int, leaders: [Int]) -> List<Text> {
   leader = results.awards.entries.first_where(
     entry => entry.title == title and leaders.has(entry.student)
   ) else return []
-  words.alphabetical(beaten_by(results, leader).map(beaten => why_behind(results, beaten)))
+  naming.alphabetical(beaten_by(results, leader).map(beaten => why_behind(results, beaten)))
 }
 
 fn why_behind(results: Results, beaten: Beaten) -> Text {
@@ -94,7 +95,7 @@ pub fn skips(results: Results, title_id: Int, from: [Int], to: [Int]) -> List<Te
     bar = results.book.rules.bar(title, student) else continue
     if bar is :below_minimum(_) { floor = votes }
     sentences.push(
-      "{student.name} has {words.votes(votes)}, but {why_barred(results, title_id, bar)}."
+      "{student.name} has {english.votes(votes)}, but {why_barred(results, title_id, bar)}."
     )
   }
 
@@ -107,7 +108,7 @@ fn why_barred(results: Results, title: Int, bar: Bar) -> Text {
     :no_votes => "needs at least one"
     :ineligible(at) => {
       clause = rules.eligibility[at]
-      "it’s {clause.access.label} {wording.who(vote, clause.who)} (clause {Article.eligibility.cite(at)})"
+      "it’s {clause.access.label} {clause_text.who(vote, clause.who)} (clause {Article.eligibility.cite(at)})"
     }
     :below_minimum(at) => "needs {rules.minimums[at].votes_needed(vote.title(title))} (clause {Article.minimum.cite(at)})"
   }

@@ -1,9 +1,10 @@
 // A yearbook together with how its vote came out, in the terms that the page shows.
+import ./english
+import ./naming
 import ./rules/awards { Awards }
 import ./rules/board { Board, Entry, are_distinct, surplus_leaves_full_hands }
 import ./rules/counting
 import ./rules/doubts
-import ./words
 import ./yearbook { Yearbook }
 
 part proofs/results
@@ -47,7 +48,7 @@ pub fn Results.new(book: Yearbook) -> Results {
 pub fn Results.student_name(self, id: Int) -> Str { @book.vote.student(id).name }
 
 pub fn Results.names_of(self, students: [Int]) -> Text {
-  words.listed(words.alphabetical(students.map(id => @student_name(id))))
+  english.listed(naming.alphabetical(students.map(id => @student_name(id))))
 }
 
 pub fn Results.title_name(self, id: Int) -> Str { @book.vote.title(id).name }
@@ -187,11 +188,11 @@ pub fn Results.caption(self, title: Int) -> Text {
     return if givers.is_empty() { "Nobody qualifies" } else { "Nobody else qualifies" }
   }
 
-  votes = words.votes(@votes(title, student))
+  votes = english.votes(@votes(title, student))
   if students.size > 1 { return "{votes} each" }
   if givers.is_empty() { return votes }
   if givers.size > 2 { return "{votes}, after {givers.size} handovers" }
-  "{votes}, passed on by {words.listed(givers.map(entry => @student_name(entry.student)))}"
+  "{votes}, passed on by {english.listed(givers.map(entry => @student_name(entry.student)))}"
 }
 
 // The names of whoever has a title or is waiting on it, which is blank for an empty one.
@@ -215,5 +216,5 @@ pub fn Results.summary(self) -> Text {
   var parts: List<Text> = ["{won} of {titles.size.with_noun("title", "titles")} awarded"]
   if waiting > 0 { parts.push("{waiting} waiting on a ruling") }
   if empty > 0 { parts.push("{empty} left empty") }
-  words.listed(parts)
+  english.listed(parts)
 }

@@ -1,11 +1,12 @@
 // Tells how the titles moved, round by round, and cites the clause behind each move.
+import ./clause_text { Article }
+import ./english
+import ./naming
 import ./notices
 import ./questions
 import ./reasons
 import ./results { Results }
 import ./rules/board { Entry }
-import ./wording { Article }
-import ./words
 
 // One title's part in one round. `from` gave it up, and `to` are at the front of its line
 // afterward.
@@ -53,7 +54,7 @@ pub fn gist(results: Results, chapter: Chapter) -> Text {
     }
   })
 
-  "{words.listed(news)}."
+  "{english.listed(news)}."
 }
 
 pub fn heading(results: Results, round: Int) -> Text {
@@ -79,7 +80,7 @@ fn summary(results: Results, round: Int) -> Text {
     return "Nobody comes first outright in more titles than they may hold."
   }
 
-  "{words.listed(words.alphabetical(crowded))}, but clause {Article.limit.cite(0)} allows only {limit}."
+  "{english.listed(naming.alphabetical(crowded))}, but clause {Article.limit.cite(0)} allows only {limit}."
 }
 
 // Returns none if there's nothing to say about the title in this round.
@@ -116,7 +117,7 @@ fn departure(results: Results, round: Int, entry: Entry) -> List<Text> {
   // If some of the better titles are level, there may be more of them than there's room for.
   (kept, limit) = (results.kept_instead(round, entry), results.book.rules.limit)
   how_many = if kept.size == limit { "" } else if limit == 1 { "one of " } else { "{limit} of " }
-  titles = words.listed(kept.map(other => results.title_name(other.title)))
+  titles = english.listed(kept.map(other => results.title_name(other.title)))
   ["{leaves} to keep {how_many}{titles}."]
     + kept.map(other => reasons.why_kept(results, other, entry))
 }
@@ -131,7 +132,7 @@ fn arrival(results: Results, round: Int, title: Int, to: [Int]) -> Text {
   }
 
   names = results.names_of(to)
-  votes = words.votes(results.votes(title, first))
+  votes = english.votes(results.votes(title, first))
   if to.size > 1 { return "{names} are tied for it, with {votes} each." }
   is_passed = not results.awards.rounds[round].released.is_empty()
   "It {if is_passed { "passes" } else { "goes" }} to {names}, with {votes}."

@@ -1,9 +1,10 @@
 // One title's tally, with where each student stands in it.
 import fields
+import ./clause_text { Article }
+import ./english
+import ./naming
 import ./results { Results }
 import ./rules/vote { Student, Title, Votes }
-import ./wording { Article }
-import ./words
 
 // A student is `out` if they can't have the title or have given it up.
 pub type Tone = winning | waiting | in_line | out
@@ -12,7 +13,7 @@ pub data Row { id: Int, name: Text, votes: Votes, share: Text, status: Text, ton
 pub Row is fields.Fields
 
 pub fn by_votes(title: Title, students: [Student]) -> List<Student> {
-  students.sorted_by(student => (-title.votes_for(student.id), words.sort_key(student.name)))
+  students.sorted_by(student => (-title.votes_for(student.id), naming.identity_key(student.name)))
 }
 
 pub fn rows(results: Results, title_id: Int) -> List<Row> {
@@ -25,7 +26,7 @@ pub fn rows(results: Results, title_id: Int) -> List<Row> {
       id: student.id,
       name: student.name,
       votes,
-      share: words.percent(votes, total),
+      share: english.percent(votes, total),
       status,
       tone,
     }

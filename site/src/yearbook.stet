@@ -1,10 +1,10 @@
 // Everything that a committee has entered, and the ways to change its class and its titles.
 import json { Json }
 import unicode
+import ./naming
 import ./rules/clauses { Rulebook, has_minimum }
 import ./rules/ruling { Ruling }
 import ./rules/vote { Recipient, Student, Title, Vote, Votes }
-import ./words
 
 // What the committee has decided about a spelling that it met on a ballot.
 pub data Choice { spelling: Text, recipient: Recipient }
@@ -39,16 +39,16 @@ pub fn Yearbook.groups(self) -> List<Text> {
     if clause is :in_group(name) { names.add(name) }
   }
 
-  words.alphabetical(names.into_list())
+  naming.alphabetical(names.into_list())
 }
 
 pub type NameProblem = blank | taken(Text)
 
 // Explanations go by name, so two students or two titles can't share one.
 fn checked_name(typed: Str, others: [Text]) -> Text {
-  (name, key) = (unicode.trim(typed), words.sort_key(typed))
-  if words.is_blank(name) { fail NameProblem.blank }
-  if others.first_where(other => words.sort_key(other) == key) is some(other) {
+  (name, key) = (unicode.trim(typed), naming.identity_key(typed))
+  if naming.is_blank(name) { fail NameProblem.blank }
+  if others.first_where(other => naming.identity_key(other) == key) is some(other) {
     fail NameProblem.taken(other)
   }
 
@@ -126,9 +126,9 @@ pub fn Yearbook.set_groups(edit self, student: Int, typed: [Text]) {
   var known = @groups(), chosen = Set<Text>()
   for text in typed {
     name = unicode.trim(text)
-    if words.is_blank(name) { continue }
+    if naming.is_blank(name) { continue }
     spelling = known.first_where(group => group == name)
-      else known.first_where(group => words.is_same_name(group, name))
+      else known.first_where(group => naming.is_same_name(group, name))
       else name
     chosen.add(spelling)
     known.push(spelling)

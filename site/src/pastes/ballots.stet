@@ -1,7 +1,8 @@
 // Counts a form's ballots into the tallies.
 import unicode
+import ../english
+import ../naming
 import ../rules/vote { Recipient, Stray, Student, Title, TooManyVotes, Votes }
-import ../words
 import ../yearbook { Choice, Yearbook }
 import ./changes
 import ./directory
@@ -28,7 +29,7 @@ pub fn apply(edit book: Yearbook, ballots: Ballots) {
   // A dispute is always refused, before anything has changed.
   spec has_dispute = any poll in ballots.polls {
     any cell in poll.cells {
-      is_disputed(words.sort_key(cell), old book.vote.students, old book.choices)
+      is_disputed(naming.identity_key(cell), old book.vote.students, old book.choices)
     }
   }
 
@@ -58,9 +59,9 @@ pub fn apply(edit book: Yearbook, ballots: Ballots) {
 // would be a guess.
 spec fn is_disputed(key: Text, students: [Student], choices: Map<Text, Choice>) -> Bool {
   choices.get(key) is some(choice)
-    and (any student in students { words.sort_key(student.name) == key })
+    and (any student in students { naming.identity_key(student.name) == key })
     and every student in students {
-      words.sort_key(student.name) != key or choice.recipient != :student(student.id)
+      naming.identity_key(student.name) != key or choice.recipient != :student(student.id)
     }
 }
 
@@ -71,16 +72,18 @@ fn disputed_keys(students: [Student], choices: Map<Text, Choice>) -> Set<Text> {
   for at, student in students {
     invariant every key: Text {
       named.has(key)
-        == (choices.has(key) and any each in students[..at] { words.sort_key(each.name) == key })
+        == (choices.has(key)
+          and any each in students[..at] { naming.identity_key(each.name) == key })
     }
 
     invariant every key: Text {
       agreed.has(key) == any each in students[..at] {
-        words.sort_key(each.name) == key and choices.get(key)?.recipient == some(:student(each.id))
+        naming.identity_key(each.name) == key
+          and choices.get(key)?.recipient == some(:student(each.id))
       }
     }
 
-    key = words.sort_key(student.name)
+    key = naming.identity_key(student.name)
     choice = choices.get(key) else continue
     named.add(key)
     if choice.recipient == :student(student.id) { agreed.add(key) }
@@ -92,7 +95,9 @@ fn disputed_keys(students: [Student], choices: Map<Text, Choice>) -> Set<Text> {
 // The spellings that are disputed, among those on the ballots.
 fn disputes_in(ballots: Ballots, students: [Student], choices: Map<Text, Choice>) -> Set<Text> {
   claim result.is_empty() == every poll in ballots.polls {
-    every cell in poll.cells { not is_disputed(words.sort_key(cell), students, choices) }
+    every cell in poll.cells {
+      not is_disputed(naming.identity_key(cell), students, choices)
+    }
   }
 
   disputed = disputed_keys(students, choices)
@@ -103,9 +108,9 @@ fn disputes_in(ballots: Ballots, students: [Student], choices: Map<Text, Choice>
     for row, cell in poll.cells {
       invariant found.is_empty()
         == (was_empty
-          and every each in poll.cells[..row] { not disputed.has(words.sort_key(each)) })
+          and every each in poll.cells[..row] { not disputed.has(naming.identity_key(each)) })
 
-      key = words.sort_key(cell)
+      key = naming.identity_key(cell)
       if disputed.has(key) { found.add(key) }
     }
   }
@@ -117,24 +122,25 @@ fn disputes_in(ballots: Ballots, students: [Student], choices: Map<Text, Choice>
 // read alike. To take either would be a guess, so unlike a Directory, this leaves that name out.
 fn names_of(students: [Student]) -> Map<Text, Int> {
   claim every key, id in result {
-    (any student in students { student.id == id and words.sort_key(student.name) == key })
-      and students.count(student => words.sort_key(student.name) == key) == 1
+    (any student in students {
+      student.id == id and naming.identity_key(student.name) == key
+    }) and students.count(student => naming.identity_key(student.name) == key) == 1
   }
 
   claim every student in students {
-    result.get(words.sort_key(student.name)) is not some(id) or id == student.id
+    result.get(naming.identity_key(student.name)) is not some(id) or id == student.id
   }
 
   claim every student in students {
-    key = words.sort_key(student.name)
-    if students.count(other => words.sort_key(other.name) == key) == 1 { result.has(key) }
+    key = naming.identity_key(student.name)
+    if students.count(other => naming.identity_key(other.name) == key) == 1 { result.has(key) }
   }
 
-  groups = students.group_by(student => words.sort_key(student.name))
+  groups = students.group_by(student => naming.identity_key(student.name))
   prove every student in students {
-    key = words.sort_key(student.name)
+    key = naming.identity_key(student.name)
     groups.get(key) is some(alike)
-      and alike.size == students.count(other => words.sort_key(other.name) == key)
+      and alike.size == students.count(other => naming.identity_key(other.name) == key)
   }
 
   var names = Map<Text, Int>()
@@ -149,8 +155,8 @@ fn names_of(students: [Student]) -> Map<Text, Int> {
 
 // A cell is a vote for the student of that name, or else follows the choice for that spelling.
 spec fn recipient_of(cell: Text, names: Map<Text, Int>, choices: Map<Text, Choice>) -> Recipient? {
-  if names.get(words.sort_key(cell)) is some(student) { return :student(student) }
-  choices.get(words.sort_key(cell))?.recipient
+  if names.get(naming.identity_key(cell)) is some(student) { return :student(student) }
+  choices.get(naming.identity_key(cell))?.recipient
 }
 
 // It makes no difference whether the name or the choice is followed.
@@ -163,7 +169,7 @@ spec fn is_agreed(key: Text, names: Map<Text, Int>, choices: Map<Text, Choice>) 
 }
 
 fn count(edit title: Title, cells: [Text], names: Map<Text, Int>, choices: Map<Text, Choice>) {
-  proved require every cell in cells { is_agreed(words.sort_key(cell), names, choices) }
+  proved require every cell in cells { is_agreed(naming.identity_key(cell), names, choices) }
 
   claim title.id == (old title).id
 
@@ -200,7 +206,7 @@ spec fn follows(title: Title, choices: Map<Text, Choice>) -> Bool {
 }
 
 fn count_cell(edit title: Title, cell: Text, names: Map<Text, Int>, choices: Map<Text, Choice>) {
-  proved require follows(title, choices) and is_agreed(words.sort_key(cell), names, choices)
+  proved require follows(title, choices) and is_agreed(naming.identity_key(cell), names, choices)
 
   spec before = old title
   spec meant = recipient_of(cell, names, choices)
@@ -220,14 +226,14 @@ fn count_cell(edit title: Title, cell: Text, names: Map<Text, Int>, choices: Map
   }
 
   // Where the committee has made a choice, the vote is for whom it chose, and for nobody else.
-  claim if succeeds and choices.get(words.sort_key(cell)) is some(choice) {
+  claim if succeeds and choices.get(naming.identity_key(cell)) is some(choice) {
     every student: Int {
       title.votes_for(student)
         == before.votes_for(student) + Int(choice.recipient == :student(student))
     }
   }
 
-  key = words.sort_key(cell)
+  key = naming.identity_key(cell)
   if names.get(key) is some(student) { return add_vote(edit title, student) }
   recipient = choices.get(key)?.recipient
   stray = title.strays.get(key) else Stray { spelling: tidied(cell), votes: 0, recipient }
@@ -256,9 +262,9 @@ pub fn preview(book: Yearbook, ballots: Ballots) -> List<Text> {
   figures = [
     "{ballots.counted.with_noun("ballot")} counted",
     "{ballots.repeats.with_noun("repeat")} dropped",
-    "{words.votes(unchecked)} to check",
+    "{english.votes(unchecked)} to check",
   ]
 
   replaced = counted.filter_map(id => book.vote.titles.first_where(title => title.id == id)?.name)
-  ["{words.listed(figures)}."] + changes.to_titles(book, after, replaced)
+  ["{english.listed(figures)}."] + changes.to_titles(book, after, replaced)
 }

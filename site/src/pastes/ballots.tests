@@ -1,5 +1,6 @@
 import ../example
 import ../made_up
+import ../naming
 import ../rules/vote { max_votes }
 import ../saved
 import ./form { Poll, ballots_in }
@@ -34,7 +35,7 @@ test "a name that two students of an older yearbook share isn't taken for either
 }
 
 fn choose(edit book: Yearbook, spelling: Str, recipient: Recipient) {
-  book.choices[words.sort_key(spelling)] = Choice { spelling, recipient }
+  book.choices[naming.identity_key(spelling)] = Choice { spelling, recipient }
 }
 
 test "a refusal names each disputed spelling once, and only votes that would count are disputed" {
@@ -89,7 +90,7 @@ test "whatever can be read can be counted" (rows: List<(Text, Text)>) {
   apply(edit book, ballots)
   expect saved.is_sound(book)
   for poll in ballots.polls {
-    title = book.vote.titles.first_where(known => words.is_same_name(known.name, poll.title))
+    title = book.vote.titles.first_where(known => naming.is_same_name(known.name, poll.title))
     expect title?.total() == poll.cells.size
   }
 }

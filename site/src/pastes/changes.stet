@@ -1,6 +1,6 @@
 // The sentences of a preview, which say what a paste would change. They spell out each new name,
 // since one may be a typing mistake.
-import ../words
+import ../english
 import ../yearbook { Yearbook }
 
 pub fn to_titles(before: Yearbook, after: Yearbook, replaced: [Text]) -> List<Text> {
@@ -14,7 +14,7 @@ pub fn to_class(before: Yearbook, after: Yearbook) -> List<Text> {
 }
 
 fn if_any(lead: Str, names: [Text]) -> List<Text> {
-  if names.is_empty() { [] } else { ["{lead} {words.listed(names)}."] }
+  if names.is_empty() { [] } else { ["{lead} {english.listed(names)}."] }
 }
 
 // A group can decide who is eligible, so nobody joins one unannounced.
@@ -28,6 +28,6 @@ fn to_groups(before: Yearbook, after: Yearbook) -> List<Text> {
     )
     if joining.is_empty() { return none }
     named = if known.has(group) { group } else { "a new group, “{group}”" }
-    "Adds {words.listed(joining.map(student => student.name))} to {named}."
+    "Adds {english.listed(joining.map(student => student.name))} to {named}."
   })
 }

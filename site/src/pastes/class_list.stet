@@ -1,6 +1,6 @@
 // Reads a class list that was pasted, with a student and then any groups on each line.
 import csv
-import ../words
+import ../naming
 import ../yearbook { Yearbook }
 import ./changes
 import ./directory
@@ -11,7 +11,7 @@ pub data Line { student: Text, groups: List<Text> }
 pub fn read(text: Str) -> List<Line> {
   separator: csv.Separator = if text.has('\t') { '\t' } else { ',' }
   splitting.rows(text, separator).map(row => {
-    if words.is_blank(row.cells[0]) {
+    if naming.is_blank(row.cells[0]) {
       fail BadLine { number: row.number, reason: "needs a student before any groups" }
     }
 

@@ -1,5 +1,5 @@
 // Finds the student or the title that a paste names, or else adds it.
-import ../words
+import ../naming
 import ../yearbook { Yearbook }
 
 type Kind = students | titles
@@ -9,16 +9,19 @@ type Kind = students | titles
 pub type Directory { kind: Kind, ids: Map<Text, Int> }
 
 pub fn of_students(book: Yearbook) -> Directory {
-  ids = Map.of(book.vote.students.reversed(), student => (words.sort_key(student.name), student.id))
+  ids = Map.of(
+    book.vote.students.reversed(),
+    student => (naming.identity_key(student.name), student.id),
+  )
   Directory { kind: :students, ids }
 }
 
 pub fn of_titles(book: Yearbook) -> Directory {
-  ids = Map.of(book.vote.titles.reversed(), title => (words.sort_key(title.name), title.id))
+  ids = Map.of(book.vote.titles.reversed(), title => (naming.identity_key(title.name), title.id))
   Directory { kind: :titles, ids }
 }
 
-pub fn Directory.find(self, name: Str) -> Int? { @ids.get(words.sort_key(name)) }
+pub fn Directory.find(self, name: Str) -> Int? { @ids.get(naming.identity_key(name)) }
 
 pub fn Directory.find_or_add(edit self, edit book: Yearbook, name: Str) -> Int {
   if @find(name) is some(id) { return id }
@@ -29,6 +32,6 @@ pub fn Directory.find_or_add(edit self, edit book: Yearbook, name: Str) -> Int {
     panic("the name is new, and isn't blank")
   }
 
-  @ids[words.sort_key(name)] = added
+  @ids[naming.identity_key(name)] = added
   added
 }

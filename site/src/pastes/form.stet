@@ -1,7 +1,7 @@
 // Reads the sheet that a voting form gives, with a row for each voter and a column for each title.
 // The voters go no further than this file.
 import csv
-import ../words
+import ../naming
 import ./splitting { BadLine, Row }
 
 pub type Sheet { headings: Row, rows: List<Row> }
@@ -17,7 +17,7 @@ pub data Ballots { polls: List<Poll>, counted: Int, repeats: Int }
 type Role = blank | timestamp | voter | title
 
 fn Column.role(self) -> Role {
-  match words.sort_key(@heading) {
+  match naming.identity_key(@heading) {
     "" => :blank
     "timestamp" => :timestamp
     "email address" | "email" | "voter" => :voter
@@ -61,7 +61,7 @@ pub fn Sheet.ballots(self, unticked: [Column]) -> Ballots {
   Ballots {
     polls: ticked.map(column => Poll {
       title: column.heading,
-      cells: counted.map(row => cell(row, column.at)).filter(cell => not words.is_blank(cell)),
+      cells: counted.map(row => cell(row, column.at)).filter(cell => not naming.is_blank(cell)),
     }),
     counted: counted.size,
     repeats: @rows.size - counted.size,
@@ -79,7 +79,7 @@ fn Sheet.check(self, voters: [Column], ticked: [Column]) {
 
   var seen = Map<Text, Column>()
   for column in ticked {
-    if seen.put(words.sort_key(column.heading), column) is some(earlier) {
+    if seen.put(naming.identity_key(column.heading), column) is some(earlier) {
       fail BadLine {
         number,
         reason: "has two ticked columns for one title: {earlier.described()} and {column.described()}",
@@ -90,7 +90,7 @@ fn Sheet.check(self, voters: [Column], ticked: [Column]) {
   unheaded = Set.of(@columns(:blank).map(column => column.at))
   for row in @rows {
     for at, text in row.cells {
-      if (at >= @headings.cells.size or unheaded.has(at)) and not words.is_blank(text) {
+      if (at >= @headings.cells.size or unheaded.has(at)) and not naming.is_blank(text) {
         fail BadLine {
           number: row.number,
           reason: "has “{text}” in column {at + 1}, which has no heading",
@@ -109,7 +109,7 @@ fn Sheet.check(self, voters: [Column], ticked: [Column]) {
 fn cell(row: Row, at: Int) -> Text { row.cells.get(at) else "" }
 
 fn last_of_each(rows: [Row], voter_at: Int) -> List<Row> {
-  counted_positions(rows.map(row => words.sort_key(cell(row, voter_at)))).map(at => rows[at])
+  counted_positions(rows.map(row => naming.identity_key(cell(row, voter_at)))).map(at => rows[at])
 }
 
 // A row counts if it has no voter, or is that voter's last.

@@ -1,7 +1,7 @@
 // Splits any paste into rows and cells. Each kind of paste chooses its own separator.
 import csv
 import unicode
-import ../words
+import ../naming
 
 // A line's number, and its trimmed cells.
 pub data Row { number: Int, cells: List<Text> }
@@ -25,7 +25,7 @@ pub fn rows(text: Str, separator: csv.Separator, most: Int? = none) -> List<Row>
   for at, line in unified.lines() {
     if found.size == most { break }
     row = row_from(line, at + 1, separator)
-    if not row.cells.all(cell => words.is_blank(cell)) { found.push(row) }
+    if not row.cells.all(cell => naming.is_blank(cell)) { found.push(row) }
   }
 
   found

@@ -1,8 +1,8 @@
 // Reads tallies that were pasted from a spreadsheet, with a title, a student and votes on each
 // line.
 import csv
+import ../naming
 import ../rules/vote { Votes, max_votes }
-import ../words
 import ../yearbook { Yearbook }
 import ./changes
 import ./directory
@@ -38,7 +38,7 @@ fn read_with(text: Str, separator: csv.Separator) -> List<Line> {
     line = line_from(row.cells, row.number, separator)
 
     // Adding the two up, or taking either, would be a guess that could change a winner.
-    if not seen.add((words.sort_key(line.title), words.sort_key(line.student))) {
+    if not seen.add((naming.identity_key(line.title), naming.identity_key(line.student))) {
       fail BadLine {
         number: row.number,
         reason: "counts {line.student} for {line.title} a second time",
@@ -52,11 +52,11 @@ fn read_with(text: Str, separator: csv.Separator) -> List<Line> {
 }
 
 fn is_header(cells: [Text]) -> Bool {
-  cells.size > 2 and words.sort_key(cells[2]) is "votes" | "count"
+  cells.size > 2 and naming.identity_key(cells[2]) is "votes" | "count"
 }
 
 fn line_from(cells: [Text], number: Int, separator: csv.Separator) -> Line {
-  if cells.size < 3 or words.is_blank(cells[0]) or words.is_blank(cells[1]) {
+  if cells.size < 3 or naming.is_blank(cells[0]) or naming.is_blank(cells[1]) {
     fail BadLine { number, reason: "needs a title, a student and a number of votes" }
   }
 
@@ -78,9 +78,9 @@ pub fn apply(edit book: Yearbook, lines: [Line]) {
   claim if (old book).has_sound_ids() { book.has_sound_ids() }
 
   // If an older yearbook has two titles that read alike, both lose their old votes.
-  named = Set.of(lines.map(line => words.sort_key(line.title)))
+  named = Set.of(lines.map(line => naming.identity_key(line.title)))
   for edit title in book.vote.titles {
-    if named.has(words.sort_key(title.name)) { title.replace_tally(Map(), is_made_up: false) }
+    if named.has(naming.identity_key(title.name)) { title.replace_tally(Map(), is_made_up: false) }
   }
 
   var titles = directory.of_titles(book), students = directory.of_students(book)
@@ -98,6 +98,6 @@ pub fn preview(book: Yearbook, lines: [Line]) -> List<Text> {
   apply(edit after, lines)
   replaced = book.vote.titles
     .map(title => title.name)
-    .filter(name => lines.any(line => words.is_same_name(line.title, name)))
+    .filter(name => lines.any(line => naming.is_same_name(line.title, name)))
   changes.to_titles(book, after, replaced) + changes.to_class(book, after)
 }

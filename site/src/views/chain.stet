@@ -2,7 +2,7 @@
 // all.
 import ../chain_map { ChainMap, Lane, Leg, header_height }
 import ../desk
-import ../words
+import ../english
 import ./parts { hue_of }
 import ./portrait { Portrait }
 
@@ -62,7 +62,7 @@ fn column_name(round: Int) -> Text {
 
 // Many titles begin alike, so it's the ending that has to fit.
 fn short_title(name: Str) -> Text {
-  words.shortened(name.replace("Most Likely to ", "…").replace("Most likely to ", "…"), 22)
+  english.shortened(name.replace("Most Likely to ", "…").replace("Most likely to ", "…"), 22)
 }
 
 fn start_of(map: ChainMap, leg: Leg) -> Int {
@@ -76,7 +76,7 @@ view LaneBand(lane: Lane, width: Int) {
   <g class="lane">
     <rect y={lane.top + 1} width={width} height={lane.height - 2} rx="4"/>
     <svg x="3" y={@middle - 15} width="28" height="30"><Portrait look={@student.look}/></svg>
-    <text x="36" y={@middle + 4}>{words.shortened(@student.name, 16)}</text>
+    <text x="36" y={@middle + 4}>{english.shortened(@student.name, 16)}</text>
   </g>
 }
 

@@ -2,10 +2,10 @@
 import icons { Icon }
 import extra/sortable { Sortable }
 import widgets/menus
+import ../clause_text { Article }
 import ../desk
 import ../effects
 import ../rules/clauses { Keep, Tiebreak }
-import ../wording { Article }
 import ./rulebook { ArticleSection, Clause }
 
 const general_keeps: List<Keep> = [
@@ -30,7 +30,7 @@ pub view KeepArticle() {
       <AddMenu name="Add a clause on which title is kept">
         for clause in general_keeps key clause {
           <menus.MenuItem disabled={@clauses.has(clause)} on.click={add(clause)}>
-            {wording.keep(@vote, clause)}
+            {clause_text.keep(@vote, clause)}
           </menus.MenuItem>
         }
         <menus.Submenu disabled={@named.is_empty()}>
@@ -45,7 +45,7 @@ pub view KeepArticle() {
       class="priorities"
       items={@clauses}
       id={clause => clause}
-      name={clause => wording.keep(@vote, clause)}
+      name={clause => clause_text.keep(@vote, clause)}
       label="Clauses on which title is kept"
       on.move={reorder(value)}
     >
@@ -56,7 +56,7 @@ pub view KeepArticle() {
           effect={effects.of_keep(desk.outcome, at)}
           on.remove={desk.change(book => book.rules.keeps.retain(other => other != clause))}
         >
-          {wording.keep(@vote, clause)}
+          {clause_text.keep(@vote, clause)}
         </Clause>
       }
     </Sortable>
@@ -79,7 +79,7 @@ pub view TiebreakArticle() {
       <AddMenu name="Add a clause on level votes">
         for clause in general_tiebreaks key clause {
           <menus.MenuItem disabled={@clauses.has(clause)} on.click={add(clause)}>
-            {wording.tiebreak(clause)}
+            {clause_text.tiebreak(clause)}
           </menus.MenuItem>
         }
         <menus.Submenu disabled={@groups.is_empty()}>
@@ -94,7 +94,7 @@ pub view TiebreakArticle() {
       class="priorities"
       items={@clauses}
       id={clause => clause}
-      name={clause => wording.tiebreak(clause)}
+      name={clause => clause_text.tiebreak(clause)}
       label="Clauses on level votes"
       on.move={reorder(value)}
     >
@@ -105,7 +105,7 @@ pub view TiebreakArticle() {
           effect={effects.of_tiebreak(desk.outcome, at)}
           on.remove={desk.change(book => book.rules.tiebreaks.retain(other => other != clause))}
         >
-          {wording.tiebreak(clause)}
+          {clause_text.tiebreak(clause)}
         </Clause>
       }
     </Sortable>

@@ -3,8 +3,8 @@ import fields
 import extra/data_table
 import widgets/combobox { MultiSelect, Option }
 import ../desk
+import ../naming
 import ../rules/vote { Student }
-import ../words
 import ./names { AddForm, DeleteButton, NameField }
 import ./parts { Face, hue_of }
 import ./paste { PasteClassButton }
@@ -81,12 +81,13 @@ view Groups(student: Student) {
   var typed = ""
   live groups = desk.book.groups()
   live matches = @groups.filter(
-    name => not student.groups.has(name) and words.sort_key(name).contains(words.sort_key(@typed))
+    name => not student.groups.has(name)
+      and naming.identity_key(name).contains(naming.identity_key(@typed))
   )
 
   // Enter takes the list's first option, so that has to be what was typed. MultiSelect would leave
   // it out if the student were in that group, but for the space, which set_groups trims.
-  live known = @groups.first_where(name => words.is_same_name(name, @typed))
+  live known = @groups.first_where(name => naming.is_same_name(name, @typed))
   live as_typed = Option { value: " {@typed}", label: @known else @typed.trim() }
   live offers = @matches.filter(name => name != @known).map(option_for)
 
@@ -101,7 +102,7 @@ view Groups(student: Student) {
     view row(option) {
       if option != @as_typed or @known is not none {
         {option.label}
-      } else if words.is_blank(@typed) {
+      } else if naming.is_blank(@typed) {
         <span class="muted">"Type a name, or pick one"</span>
       } else {
         "New group “{option.label}”"

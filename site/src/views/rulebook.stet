@@ -1,9 +1,9 @@
 // The rulebook, as sentences with blanks to fill in. Every change takes effect at once.
 import icons { Icon }
+import ../clause_text { Article }
 import ../desk
 import ../effects
 import ../rules/clauses { Access, Eligibility, Limit, Minimum, Scope, Unit, Who }
-import ../wording { Article }
 import ./parts { RemoveButton, row_key }
 import ./priorities { KeepArticle, TiebreakArticle }
 
@@ -244,12 +244,12 @@ view WhoBlank(number: Str, who: Who?, on.pick: Who) {
     if who is none { <option value="">"choose who…"</option> }
     <optgroup label="Groups">
       for at, group in @groups key at {
-        <option value="{at}">{wording.who(desk.book.vote, group)}</option>
+        <option value="{at}">{clause_text.who(desk.book.vote, group)}</option>
       }
     </optgroup>
     <optgroup label="Students">
       for at, student in @students key at {
-        <option value="{@groups.size + at}">{wording.who(desk.book.vote, student)}</option>
+        <option value="{@groups.size + at}">{clause_text.who(desk.book.vote, student)}</option>
       }
     </optgroup>
   </select>

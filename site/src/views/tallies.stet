@@ -1,10 +1,10 @@
 // One title at a time: its votes, which can be edited, and what became of it.
 import extra/data_table
 import ../desk
+import ../english
 import ../rules/vote { Title, Votes }
 import ../story
 import ../tally { Row }
-import ../words
 import ./checking { Checking }
 import ./handovers { MoveCard }
 import ./names { AddForm, DeleteButton, NameField }
@@ -74,7 +74,7 @@ view Remarks(title: Title, needed: Int) {
       <button class="small" on.click={take_as_real(title.id)}>"These are the real votes"</button>
     </p>
   }
-  <steady.Line class="facts" lead="{words.votes(title.total())} cast.">
+  <steady.Line class="facts" lead="{english.votes(title.total())} cast.">
     " A winner needs at least {needed}"
     if screens.is_narrow { "." } else { ", which is the mark on each bar." }
   </steady.Line>

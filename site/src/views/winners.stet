@@ -4,9 +4,9 @@ import widgets/toasts
 import ../desk
 import ../layout
 import ../minutes
+import ../naming
 import ../results { Results }
 import ../rules/vote { Title }
-import ../words
 import ./parts { MadeUpMark, hue_of }
 import ./portrait { Portrait, Silhouette }
 import ./screens
@@ -77,7 +77,7 @@ view Award(title: Title) {
   live fate = desk.outcome.fate(title.id)
   live students = @fate.students()
     .map(id => desk.book.vote.student(id))
-    .sorted_by(student => words.sort_key(student.name))
+    .sorted_by(student => naming.identity_key(student.name))
 
   <li class="award" class.vacant={@students.is_empty()} style.--hue={hue_of(title.id)}>
     <div class="photo">

@@ -1,7 +1,7 @@
 // The clauses in words, and the numbers by which explanations cite them.
+import ./english
 import ./rules/clauses { Eligibility, Keep, Minimum, Scope, Tiebreak, Who }
 import ./rules/vote { Vote }
-import ./words
 
 pub table Article | number: Int | heading: Str {
   eligibility     | 1           | "Who is eligible"
@@ -31,7 +31,7 @@ pub fn eligibility(vote: Vote, clause: Eligibility) -> Text {
 
 pub fn minimum(vote: Vote, clause: Minimum) -> Text {
   amount = match clause.unit {
-    :votes => words.votes(clause.amount)
+    :votes => english.votes(clause.amount)
     :percent => "{clause.amount}{clause.unit.label}"
   }
 
