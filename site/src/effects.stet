@@ -14,7 +14,7 @@ pub fn of_eligibility(results: Results, clause: Eligibility) -> Text {
   )
   match barred.size {
     0 => no_effect
-    1..=3 => "Rules out {results.names_of(barred.map(student => student.id))}"
+    1..=3 => "Rules out {results.listed_names(barred.map(student => student.id))}"
     else => "Rules out {barred.size} students"
   }
 }

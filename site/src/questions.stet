@@ -5,15 +5,15 @@ import ./results { Results }
 import ./rules/ruling { Ruling, Tie }
 
 // A student who could be given a title, or a title that a student could keep.
-pub data Choice { key id: Int, name: Text, title: Int, student: Int }
+pub data TieOption { key id: Int, name: Text, title: Int, student: Int }
 
-pub fn choices(results: Results, tie: Tie) -> List<Choice> {
+pub fn options(results: Results, tie: Tie) -> List<TieOption> {
   found = tie.options.map(id => match tie.subject {
-    :title(title) => Choice { id, name: results.student_name(id), title, student: id }
-    :student(student) => Choice { id, name: results.title_name(id), title: id, student }
+    :title(title) => TieOption { id, name: results.student_name(id), title, student: id }
+    :student(student) => TieOption { id, name: results.title_name(id), title: id, student }
   })
 
-  found.sorted_by(choice => naming.identity_key(choice.name))
+  found.sorted_by(option => naming.identity_key(option.name))
 }
 
 pub fn question(results: Results, tie: Tie) -> Text {
@@ -25,8 +25,8 @@ pub fn question(results: Results, tie: Tie) -> Text {
 }
 
 pub fn reason(results: Results, tie: Tie) -> Text {
-  level = choices(results, tie)
-  names = english.listed(level.map(choice => choice.name))
+  level = options(results, tie)
+  names = english.listed(level.map(option => option.name))
   match tie.subject {
     :title(id) => "{names} have {english.votes(results.votes(id, level[0].student))} each, and no clause separates them."
     :student(_) => "No clause separates {names}, and there’s room for only {tie.seats} of them."
@@ -34,11 +34,11 @@ pub fn reason(results: Results, tie: Tie) -> Text {
 }
 
 pub fn verdict(results: Results, ruling: Ruling) -> Text {
-  level = choices(results, ruling.tie)
+  level = options(results, ruling.tie)
   chosen =
-    english.listed(level.filter(choice => ruling.chosen.has(choice.id)).map(choice => choice.name))
+    english.listed(level.filter(option => ruling.chosen.has(option.id)).map(option => option.name))
   others = english.listed(
-    level.filter(choice => not ruling.chosen.has(choice.id)).map(choice => choice.name)
+    level.filter(option => not ruling.chosen.has(option.id)).map(option => option.name)
   )
   match ruling.tie.subject {
     :title(id) => "{chosen} goes ahead of {others} for {results.title_name(id)}."
@@ -56,21 +56,21 @@ pub fn why_unused(results: Results, ruling: Ruling) -> Text {
     "{english.votes(counts[0])} each"
   } else {
     english.listed(
-      choices(results, ruling.tie)
-        .map(choice => "{english.votes(ruling.votes[choice.id])} for {choice.name}")
+      options(results, ruling.tie)
+        .map(option => "{english.votes(ruling.votes[option.id])} for {option.name}")
     )
   }
 
   "Not in use, because the votes have changed. It was made at {figures}."
 }
 
-// What a choice would do beyond giving its own title to its own student.
-pub fn consequences(results: Results, tie: Tie, choice: Choice) -> Text {
+// What an option would do beyond giving its own title to its own student.
+pub fn consequences(results: Results, tie: Tie, option: TieOption) -> Text {
   var book = copy results.book
-  book.rulings.push(Ruling(tie, Set.of([choice.id]), book.vote))
+  book.rulings.push(Ruling(tie, Set.of([option.id]), book.vote))
   after = Results(book)
   moved = after.moved_since(results)
-    .filter(title => title != choice.title or after.awards.winner_of(title) != choice.student)
+    .filter(title => title != option.title or after.awards.winner_of(title) != option.student)
   if moved.is_empty() { return "Nothing else moves." }
   settled = moved.filter(title => not after.fate(title).is_waiting())
   waiting = moved.size - settled.size

@@ -47,7 +47,7 @@ pub fn Results.new(book: Yearbook) -> Results {
 
 pub fn Results.student_name(self, id: Int) -> Str { @book.vote.student(id).name }
 
-pub fn Results.names_of(self, students: [Int]) -> Text {
+pub fn Results.listed_names(self, students: [Int]) -> Text {
   english.listed(naming.alphabetical(students.map(id => @student_name(id))))
 }
 
@@ -196,7 +196,7 @@ pub fn Results.caption(self, title: Int) -> Text {
 }
 
 // The names of whoever has a title or is waiting on it, which is blank for an empty one.
-pub fn Results.holders(self, title: Int) -> Text { @names_of(@fate(title).students()) }
+pub fn Results.holders(self, title: Int) -> Text { @listed_names(@fate(title).students()) }
 
 // The titles that are in other hands than they were. One that has only become final hasn't moved.
 pub fn Results.moved_since(self, before: Results) -> List<Int> {

@@ -49,7 +49,7 @@ pub fn gist(results: Results, chapter: Chapter) -> Text {
     title = results.title_name(move.title)
     match move.to.size {
       0 => "{title} is left empty"
-      1 => "{title} passes to {results.names_of(move.to)}"
+      1 => "{title} passes to {results.listed_names(move.to)}"
       else => "{title} is tied"
     }
   })
@@ -131,7 +131,7 @@ fn arrival(results: Results, round: Int, title: Int, to: [Int]) -> Text {
     }
   }
 
-  names = results.names_of(to)
+  names = results.listed_names(to)
   votes = english.votes(results.votes(title, first))
   if to.size > 1 { return "{names} are tied for it, with {votes} each." }
   is_passed = not results.awards.rounds[round].released.is_empty()

@@ -42,16 +42,16 @@ pub fn apply(edit book: Yearbook, ballots: Ballots) {
     fail Disputed { choices: choices.map(it => (it.spelling, book.vote.name_of(it.recipient))) }
   }
 
-  names = names_of(book.vote.students)
+  ids = ids_by_name(book.vote.students)
   prove every key: Text {
-    is_disputed(key, book.vote.students, book.choices) or is_agreed(key, names, book.choices)
+    is_disputed(key, book.vote.students, book.choices) or is_agreed(key, ids, book.choices)
   }
 
   // If an older yearbook has two titles that read alike, the later one keeps its votes.
   var titles = directory.of_titles(book)
   for poll in ballots.polls {
     title = titles.find_or_add(edit book, poll.title)
-    count(edit book.title(title), poll.cells, names, book.choices)
+    count(edit book.title(title), poll.cells, ids, book.choices)
   }
 }
 
@@ -120,7 +120,7 @@ fn disputes_in(ballots: Ballots, students: [Student], choices: Map<Text, Choice>
 
 // Each student's id, by the key of their name. An older yearbook may have two students whose names
 // read alike. To take either would be a guess, so unlike a Directory, this leaves that name out.
-fn names_of(students: [Student]) -> Map<Text, Int> {
+fn ids_by_name(students: [Student]) -> Map<Text, Int> {
   claim every key, id in result {
     (any student in students {
       student.id == id and naming.identity_key(student.name) == key
@@ -143,33 +143,33 @@ fn names_of(students: [Student]) -> Map<Text, Int> {
       and alike.size == students.count(other => naming.identity_key(other.name) == key)
   }
 
-  var names = Map<Text, Int>()
+  var ids = Map<Text, Int>()
   for key, alike in groups {
-    invariant every done, group in groups { _rest.has(done) or group.size != 1 or names.has(done) }
+    invariant every done, group in groups { _rest.has(done) or group.size != 1 or ids.has(done) }
 
-    if alike is [student] { names[key] = student.id }
+    if alike is [student] { ids[key] = student.id }
   }
 
-  names
+  ids
 }
 
 // A cell is a vote for the student of that name, or else follows the choice for that spelling.
-spec fn recipient_of(cell: Text, names: Map<Text, Int>, choices: Map<Text, Choice>) -> Recipient? {
-  if names.get(naming.identity_key(cell)) is some(student) { return :student(student) }
+spec fn recipient_of(cell: Text, ids: Map<Text, Int>, choices: Map<Text, Choice>) -> Recipient? {
+  if ids.get(naming.identity_key(cell)) is some(student) { return :student(student) }
   choices.get(naming.identity_key(cell))?.recipient
 }
 
 // It makes no difference whether the name or the choice is followed.
-spec fn is_agreed(key: Text, names: Map<Text, Int>, choices: Map<Text, Choice>) -> Bool {
-  if names.get(key) is some(student) and choices.get(key) is some(choice) {
+spec fn is_agreed(key: Text, ids: Map<Text, Int>, choices: Map<Text, Choice>) -> Bool {
+  if ids.get(key) is some(student) and choices.get(key) is some(choice) {
     choice.recipient == :student(student)
   } else {
     true
   }
 }
 
-fn count(edit title: Title, cells: [Text], names: Map<Text, Int>, choices: Map<Text, Choice>) {
-  proved require every cell in cells { is_agreed(naming.identity_key(cell), names, choices) }
+fn count(edit title: Title, cells: [Text], ids: Map<Text, Int>, choices: Map<Text, Choice>) {
+  proved require every cell in cells { is_agreed(naming.identity_key(cell), ids, choices) }
 
   claim title.id == (old title).id
 
@@ -178,12 +178,12 @@ fn count(edit title: Title, cells: [Text], names: Map<Text, Int>, choices: Map<T
   claim if succeeds {
     every student: Int {
       title.votes_for(student)
-        == cells.count(cell => recipient_of(cell, names, choices) == some(:student(student)))
+        == cells.count(cell => recipient_of(cell, ids, choices) == some(:student(student)))
     }
   }
 
   claim if succeeds {
-    title.unchecked_votes() == cells.count(cell => recipient_of(cell, names, choices) is none)
+    title.unchecked_votes() == cells.count(cell => recipient_of(cell, ids, choices) is none)
   }
 
   title.replace_tally(Map(), is_made_up: false)
@@ -191,13 +191,13 @@ fn count(edit title: Title, cells: [Text], names: Map<Text, Int>, choices: Map<T
     invariant follows(title, choices)
     invariant title.votes_cast() == at
     invariant title.unchecked_votes()
-      == cells[..at].count(each => recipient_of(each, names, choices) is none)
+      == cells[..at].count(each => recipient_of(each, ids, choices) is none)
     invariant every student: Int {
       title.votes_for(student)
-        == cells[..at].count(each => recipient_of(each, names, choices) == some(:student(student)))
+        == cells[..at].count(each => recipient_of(each, ids, choices) == some(:student(student)))
     }
 
-    count_cell(edit title, cell, names, choices)
+    count_cell(edit title, cell, ids, choices)
   }
 }
 
@@ -205,11 +205,11 @@ spec fn follows(title: Title, choices: Map<Text, Choice>) -> Bool {
   every key, stray in title.strays { stray.recipient == choices.get(key)?.recipient }
 }
 
-fn count_cell(edit title: Title, cell: Text, names: Map<Text, Int>, choices: Map<Text, Choice>) {
-  proved require follows(title, choices) and is_agreed(naming.identity_key(cell), names, choices)
+fn count_cell(edit title: Title, cell: Text, ids: Map<Text, Int>, choices: Map<Text, Choice>) {
+  proved require follows(title, choices) and is_agreed(naming.identity_key(cell), ids, choices)
 
   spec before = old title
-  spec meant = recipient_of(cell, names, choices)
+  spec meant = recipient_of(cell, ids, choices)
   claim title.id == before.id
   claim if succeeds {
     follows(title, choices) and title.votes_cast() == before.votes_cast() + 1
@@ -234,7 +234,7 @@ fn count_cell(edit title: Title, cell: Text, names: Map<Text, Int>, choices: Map
   }
 
   key = naming.identity_key(cell)
-  if names.get(key) is some(student) { return add_vote(edit title, student) }
+  if ids.get(key) is some(student) { return add_vote(edit title, student) }
   recipient = choices.get(key)?.recipient
   stray = title.strays.get(key) else Stray { spelling: tidied(cell), votes: 0, recipient }
   title.strays[key] = Stray { ..stray, votes: one_more(stray.votes, title.name) }

@@ -4,9 +4,9 @@ import extra/data_table
 import widgets/combobox { Combobox }
 import widgets/toasts
 import ../desk
-import ../offers { Class, Offer, Pick }
 import ../rules/vote { Recipient, TooManyVotes }
 import ../spellings { Spelling }
+import ../suggestions { Class, Pick, Suggestion }
 import ../yearbook { NameProblem }
 import ./names
 import ./tallies { searchable_size }
@@ -120,11 +120,11 @@ view SpellingTable(label: Str, listed: [Spelling]) {
 view Picker(spelling: Spelling, class: Class) {
   // Until something is typed, the field shows the choice that stands.
   var typed: Text? = none
-  live offered = class.offers(spelling.text, @typed else "")
+  live suggested = class.suggestions(spelling.text, @typed else "")
 
-  fn take_offer(offer: Offer) {
+  fn take_suggestion(suggestion: Suggestion) {
     @typed = none
-    pick(spelling, offer.pick)
+    pick(spelling, suggestion.pick)
   }
 
   <span class="picker">
@@ -132,17 +132,17 @@ view Picker(spelling: Spelling, class: Class) {
       aria-label="Who {spelling.text} is"
       placeholder="Choose"
       text={@typed else name_of(spelling.recipient)}
-      options={@offered}
+      options={@suggested}
       on.input={@typed = value}
-      on.pick={take_offer(value)}
+      on.pick={take_suggestion(value)}
       on.blur={@typed = none}
     >
-      view heading(offer, at) {
-        if at == 0 or @offered.get(at - 1)?.section != offer.section {
-          <small class="section">{offer.section.heading}</small>
+      view heading(suggestion, at) {
+        if at == 0 or @suggested.get(at - 1)?.section != suggestion.section {
+          <small class="section">{suggestion.section.heading}</small>
         }
       }
-      view row(offer) { {offer.label} }
+      view row(suggestion) { {suggestion.label} }
     </Combobox>
     if spelling.recipient is not none {
       <button

@@ -17,10 +17,10 @@ fn show_choices(tab: BrowserTab) {
   if tab.is_visible("Show your choices") { tab.click("Show your choices") }
 }
 
-fn pick_for(tab: BrowserTab, spelling: Str, offer: Str) {
+fn pick_for(tab: BrowserTab, spelling: Str, suggestion: Str) {
   show_choices(tab)
   tab.click("Who {spelling} is")
-  tab.click(css("[role=option]", text: offer))
+  tab.click(css("[role=option]", text: suggestion))
 }
 
 fn withdraw(tab: BrowserTab, spelling: Str) {

@@ -89,13 +89,13 @@ view Groups(student: Student) {
   // it out if the student were in that group, but for the space, which set_groups trims.
   live known = @groups.first_where(name => naming.is_same_name(name, @typed))
   live as_typed = Option { value: " {@typed}", label: @known else @typed.trim() }
-  live offers = @matches.filter(name => name != @known).map(option_for)
+  live suggestions = @matches.filter(name => name != @known).map(option_for)
 
   <MultiSelect
     aria-label="Groups of {student.name}"
     allows_custom={true}
     chosen={student.groups.map(option_for)}
-    options={if @matches.is_empty() { [] } else { [@as_typed] + @offers }}
+    options={if @matches.is_empty() { [] } else { [@as_typed] + @suggestions }}
     on.search={@typed = value}
     on.change={set_groups(student.id, value)}
   >

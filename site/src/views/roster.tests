@@ -26,7 +26,7 @@ fn groups_of(tab: BrowserTab, student: Str) -> List<Text> {
     .map(chip => chip.replace(" ×", ""))
 }
 
-test "Enter gives the group that was typed, and a click takes an offer" {
+test "Enter gives the group that was typed, and a click takes a suggestion" {
   tab = open_blank()
   paste_class(tab, "Ana Reyes, Female, Junior Varsity\nBen Cole\nCy Diaz, Varsity")
   paste_tallies(tab, "Best Dressed Girl, Ben Cole, 9\nBest Dressed Girl, Ana Reyes, 5")
@@ -70,7 +70,7 @@ const group_texts: List<Text> = [
 fn plain(name: Str) -> Text { name.lower_ascii().replace("  ", " ").trim() }
 
 // Opening the page is slow, so this makes a few long runs in place of many short ones.
-test "Enter gives a student just the group that's in the field, whatever is on offer" {
+test "Enter gives a student just the group that's in the field, whatever is suggested" {
   set_time_limit(2m)
   var rng = random.new(each(1, 2)), expected = List<Text>()
   tab = open_blank()
@@ -94,7 +94,7 @@ test "Enter gives a student just the group that's in the field, whatever is on o
   }
 }
 
-test "the arrow keys and Enter take an offer" {
+test "the arrow keys and Enter take a suggestion" {
   set_time_limit(2m)
   tab = open_blank()
   paste_class(tab, "Ana, Junior Varsity\nBen, Varsity\nCy")

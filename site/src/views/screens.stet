@@ -24,8 +24,8 @@ const narrow = "(max-width: 62rem)"
 pub var is_narrow = Window.matches_media(narrow)
 var chosen = Screen.winners
 
-live offered = Screen.all.filter(tab => @is_narrow or tab != :rulebook)
-live screen = if @offered.has(@chosen) { @chosen } else { :winners }
+live available = Screen.all.filter(tab => @is_narrow or tab != :rulebook)
+live screen = if @available.has(@chosen) { @chosen } else { :winners }
 
 task follow_width {
   loop {
@@ -53,7 +53,7 @@ pub view Screens() {
     <tabs.Tabs
       id="screens"
       aria-label="Results"
-      items={@offered}
+      items={@available}
       selected={@screen}
       on.select={show(value)}
     >

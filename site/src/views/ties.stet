@@ -1,7 +1,7 @@
 // Asks the committee to break each tie, and lists the rulings that it has made.
 import icons { Icon }
 import ../desk
-import ../questions { Choice }
+import ../questions { TieOption }
 import ../rules/ruling { Ruling, Tie }
 import ./parts { Face, hue_of, row_key }
 
@@ -11,8 +11,8 @@ const forecast_budget = 3000
 
 pub view Ties() {
   live ties = desk.outcome.awards.ties
-  live choice_count = @ties.sum(tie => tie.options.size)
-  live has_forecasts = @choice_count * desk.outcome.awards.entries.size <= forecast_budget
+  live option_count = @ties.sum(tie => tie.options.size)
+  live has_forecasts = @option_count * desk.outcome.awards.entries.size <= forecast_budget
 
   <div id="ties" tabindex="-1">
     if not @ties.is_empty() {
@@ -52,18 +52,18 @@ view Question(tie: Tie, has_forecasts: Bool) {
       <p>{questions.reason(desk.outcome, tie)}</p>
     </div>
     <div class="choices">
-      for choice in questions.choices(desk.outcome, tie) {
+      for option in questions.options(desk.outcome, tie) {
         <button
           class="choice"
-          aria-pressed={if tie.seats > 1 { @ticked.has(choice.id) } else { none }}
-          style.--hue={hue_of(choice.title)}
-          on.click={choose(choice.id)}
+          aria-pressed={if tie.seats > 1 { @ticked.has(option.id) } else { none }}
+          style.--hue={hue_of(option.title)}
+          on.click={choose(option.id)}
         >
-          <Face student={choice.student}/>
+          <Face student={option.student}/>
           <span>
-            <strong>{label_for(tie, choice)}</strong>
+            <strong>{label_for(tie, option)}</strong>
             if has_forecasts {
-              <small>{questions.consequences(desk.outcome, tie, choice)}</small>
+              <small>{questions.consequences(desk.outcome, tie, option)}</small>
             }
           </span>
         </button>
@@ -72,8 +72,8 @@ view Question(tie: Tie, has_forecasts: Bool) {
   </div>
 }
 
-fn label_for(tie: Tie, choice: Choice) -> Text {
-  if tie.subject is :title(_) { "Pick {choice.name}" } else { "Keep {choice.name}" }
+fn label_for(tie: Tie, option: TieOption) -> Text {
+  if tie.subject is :title(_) { "Pick {option.name}" } else { "Keep {option.name}" }
 }
 
 pub view Rulings() {

@@ -1,5 +1,5 @@
-// What the committee is offered for a spelling. The order decides nothing: no vote moves until
-// someone picks.
+// What the page suggests for a spelling. The order decides nothing: no vote moves until someone
+// picks.
 import unicode
 import ./naming
 import ./rules/vote { Student }
@@ -12,7 +12,7 @@ pub table Section | heading: Str {
   others          | "The rest of the class"
 }
 
-pub data Offer { pick: Pick, label: Text, section: Section }
+pub data Suggestion { pick: Pick, label: Text, section: Section }
 
 // A name, taken apart once since it's compared with many others.
 type Name { key: Text, letters: List<Char>, words: List<Text> }
@@ -41,28 +41,30 @@ const most_differences = 2
 
 // The students who share a word with the spelling or differ by two letters at most come first, the
 // nearest at the top.
-pub fn Class.offers(self, spelling: Str, search: Str) -> List<Offer> {
+pub fn Class.suggestions(self, spelling: Str, search: Str) -> List<Suggestion> {
   (wanted, sought) = (Name(spelling), naming.identity_key(search))
-  var alike = List<(Int, Offer)>(), others = List<Offer>()
+  var alike = List<(Int, Suggestion)>(), others = List<Suggestion>()
   for (student, name) in @members {
     if not name.key.contains(sought) { continue }
-    offer = Offer { pick: :student(student.id), label: student.name, section: :others }
+    suggestion = Suggestion { pick: :student(student.id), label: student.name, section: :others }
     if name.is_like(wanted) {
-      alike.push((distance(name.letters, wanted.letters), Offer { ..offer, section: :alike }))
+      alike.push(
+        (distance(name.letters, wanted.letters), Suggestion { ..suggestion, section: :alike })
+      )
     } else {
-      others.push(offer)
+      others.push(suggestion)
     }
   }
 
-  var neither: List<Offer> = [
-    Offer { pick: :new_student, label: "New student", section: :neither },
-    Offer { pick: :nobody, label: "Nobody", section: :neither },
+  var neither: List<Suggestion> = [
+    Suggestion { pick: :new_student, label: "New student", section: :neither },
+    Suggestion { pick: :nobody, label: "Nobody", section: :neither },
   ]
 
   // A student of this very name may have joined the class since the ballots were pasted.
   if @members.any(((_, name)) => name.key == wanted.key) { neither.remove(0) }
-  neither.retain(offer => naming.identity_key(offer.label).contains(sought))
-  alike.sorted_by(((apart, _)) => apart).map(((_, offer)) => offer) + neither + others
+  neither.retain(suggestion => naming.identity_key(suggestion.label).contains(sought))
+  alike.sorted_by(((apart, _)) => apart).map(((_, suggestion)) => suggestion) + neither + others
 }
 
 fn Name.is_like(self, other: Name) -> Bool {

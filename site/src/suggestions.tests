@@ -1,11 +1,12 @@
 const names: List<Text> = ["Zoë Li", "Ben Cole", "Al Reyes", "Ana Reyes", "Jo Smith-Cole"]
 
-fn offered(spelling: Str, search: Str = "") -> List<Offer> {
-  Class(List.filled_by(names.size, id => Student { id, name: names[id] })).offers(spelling, search)
+fn suggested(spelling: Str, search: Str = "") -> List<Suggestion> {
+  Class(List.filled_by(names.size, id => Student { id, name: names[id] }))
+    .suggestions(spelling, search)
 }
 
 fn alike(spelling: Str) -> Text {
-  offered(spelling).filter(offer => offer.section == :alike).map(offer => offer.label).join(", ")
+  suggested(spelling).filter(it => it.section == :alike).map(it => it.label).join(", ")
 }
 
 test alike {
@@ -20,15 +21,15 @@ test alike {
   "idk"        => ""
 }
 
-test "everyone is offered once, with the similar names first" {
-  expect offered("ben").map(offer => offer.label)
+test "everyone is suggested once, with the similar names first" {
+  expect suggested("ben").map(it => it.label)
     == ["Ben Cole", "New student", "Nobody", "Al Reyes", "Ana Reyes", "Jo Smith-Cole", "Zoë Li"]
 }
 
-test "a search narrows the offers, and a name that's taken can't be a new student's" {
-  expect offered("ben", " COLE").map(offer => offer.label) == ["Ben Cole", "Jo Smith-Cole"]
-  expect offered("ben", "nob").map(offer => offer.pick) == [Pick.nobody]
-  expect offered("ben cole").all(offer => offer.pick != :new_student)
+test "a search narrows the suggestions, and a name that's taken can't be a new student's" {
+  expect suggested("ben", " COLE").map(it => it.label) == ["Ben Cole", "Jo Smith-Cole"]
+  expect suggested("ben", "nob").map(it => it.pick) == [Pick.nobody]
+  expect suggested("ben cole").all(it => it.pick != :new_student)
 }
 
 fn plain_distance(one: [Char], other: [Char]) -> Int {
