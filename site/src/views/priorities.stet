@@ -14,110 +14,92 @@ const general_keeps: List<Keep> = [
 
 const general_tiebreaks: List<Tiebreak> = [:most_votes_overall, :fewest_chances]
 
-pub view KeepArticle() {
-  live vote = desk.book.vote
-  live clauses = desk.book.rules.keeps
-  live named = @vote.titles.filter(title => not @clauses.has(:named(title.id)))
+type Edit<T> = add(T) | remove(T) | move(sortable.Move<T>)
 
-  fn add(clause: Keep) { desk.change(book => book.rules.keeps.push(clause)) }
-
-  fn reorder(move: sortable.Move<Keep>) {
-    desk.change(book => move.apply(edit book.rules.keeps, clause => clause))
+fn Edit.apply<T: Key + Owned + Copy>(self, edit clauses: List<T>) {
+  match self {
+    :add(clause) => clauses.push(clause)
+    :remove(clause) => clauses.retain(other => other != clause)
+    :move(move) => move.apply(edit clauses, clause => clause)
   }
+}
 
-  <ArticleSection article={:keep}>
-    view add() {
-      <AddMenu name="Add a clause on which title is kept">
-        for clause in general_keeps key clause {
-          <menus.MenuItem disabled={@clauses.has(clause)} on.click={add(clause)}>
-            {clause_text.keep(@vote, clause)}
-          </menus.MenuItem>
-        }
-        <menus.Submenu disabled={@named.is_empty()}>
-          view label() { "A particular title" }
-          for title in @named {
-            <menus.MenuItem on.click={add(:named(title.id))}>{title.name}</menus.MenuItem>
-          }
-        </menus.Submenu>
-      </AddMenu>
-    }
-    <Sortable
-      class="priorities"
-      items={@clauses}
-      id={clause => clause}
-      name={clause => clause_text.keep(@vote, clause)}
-      label="Clauses on which title is kept"
-      on.move={reorder(value)}
-    >
-      view row(clause) {
-        at = @clauses.find_where(other => other == clause) else return
-        <Clause
-          number={Article.keep.cite(at)}
-          effect={effects.of_keep(desk.outcome, at)}
-          on.remove={desk.change(book => book.rules.keeps.retain(other => other != clause))}
-        >
-          {clause_text.keep(@vote, clause)}
-        </Clause>
-      }
-    </Sortable>
-    <Fallback clauses={@clauses.size}/>
-  </ArticleSection>
+pub view KeepArticle() {
+  <OrderedArticle
+    article={:keep}
+    topic="which title is kept"
+    clauses={desk.book.rules.keeps}
+    general={general_keeps}
+    submenu="A particular title"
+    particular={desk.book.vote.titles.map(title => (Keep.named(title.id), title.name))}
+    text={clause => clause_text.keep(desk.book.vote, clause)}
+    effect={at => effects.of_keep(desk.outcome, at)}
+    on.edit={desk.change(book => value.apply(edit book.rules.keeps))}
+  />
 }
 
 pub view TiebreakArticle() {
-  live clauses = desk.book.rules.tiebreaks
-  live groups = desk.book.groups().filter(name => not @clauses.has(:in_group(name)))
+  <OrderedArticle
+    article={:tiebreak}
+    topic="level votes"
+    clauses={desk.book.rules.tiebreaks}
+    general={general_tiebreaks}
+    submenu="Whoever is in a group"
+    particular={desk.book.groups().map(name => (Tiebreak.in_group(name), name))}
+    text={clause_text.tiebreak}
+    effect={at => effects.of_tiebreak(desk.outcome, at)}
+    on.edit={desk.change(book => value.apply(edit book.rules.tiebreaks))}
+  />
+}
 
-  fn add(clause: Tiebreak) { desk.change(book => book.rules.tiebreaks.push(clause)) }
+// The Add menu lists the general clauses, and its submenu the particular ones, each by its label.
+view OrderedArticle<T: Key + Owned + Copy>(
+  article: Article,
+  topic: Str,
+  clauses: [T],
+  general: [T],
+  submenu: Str,
+  particular: [(T, Text)],
+  text: fn(T) -> Text,
+  effect: fn(Int) -> Text,
+  on.edit: Edit<T>,
+) {
+  live unused = particular.filter(((clause, _)) => not clauses.has(clause))
 
-  fn reorder(move: sortable.Move<Tiebreak>) {
-    desk.change(book => move.apply(edit book.rules.tiebreaks, clause => clause))
-  }
-
-  <ArticleSection article={:tiebreak}>
+  <ArticleSection article={article}>
     view add() {
-      <AddMenu name="Add a clause on level votes">
-        for clause in general_tiebreaks key clause {
-          <menus.MenuItem disabled={@clauses.has(clause)} on.click={add(clause)}>
-            {clause_text.tiebreak(clause)}
+      <menus.Menu class="ghost small" aria-label="Add a clause on {topic}">
+        view label() { <Icon name={icons.plus}/>"Add" }
+        for clause in general key clause {
+          <menus.MenuItem disabled={clauses.has(clause)} on.click={on.edit(:add(clause))}>
+            {text(clause)}
           </menus.MenuItem>
         }
-        <menus.Submenu disabled={@groups.is_empty()}>
-          view label() { "Whoever is in a group" }
-          for name in @groups {
-            <menus.MenuItem on.click={add(:in_group(name))}>{name}</menus.MenuItem>
+        <menus.Submenu disabled={@unused.is_empty()}>
+          view label() { {submenu} }
+          for (clause, name) in @unused key clause {
+            <menus.MenuItem on.click={on.edit(:add(clause))}>{name}</menus.MenuItem>
           }
         </menus.Submenu>
-      </AddMenu>
+      </menus.Menu>
     }
     <Sortable
       class="priorities"
-      items={@clauses}
+      items={clauses}
       id={clause => clause}
-      name={clause => clause_text.tiebreak(clause)}
-      label="Clauses on level votes"
-      on.move={reorder(value)}
+      name={clause => text(clause)}
+      label="Clauses on {topic}"
+      on.move={on.edit(:move(value))}
     >
       view row(clause) {
-        at = @clauses.find_where(other => other == clause) else return
-        <Clause
-          number={Article.tiebreak.cite(at)}
-          effect={effects.of_tiebreak(desk.outcome, at)}
-          on.remove={desk.change(book => book.rules.tiebreaks.retain(other => other != clause))}
-        >
-          {clause_text.tiebreak(clause)}
+        at = clauses.find_where(other => other == clause) else return
+        <Clause number={article.cite(at)} effect={effect(at)} on.remove={on.edit(:remove(clause))}>
+          {text(clause)}
         </Clause>
       }
     </Sortable>
-    <Fallback clauses={@clauses.size}/>
+    <Fallback clauses={clauses.size}/>
   </ArticleSection>
-}
-
-view AddMenu(name: Str, children: view()) {
-  <menus.Menu class="ghost small" aria-label={name}>
-    view label() { <Icon name={icons.plus}/>"Add" }
-    children()
-  </menus.Menu>
 }
 
 view Fallback(clauses: Int) {
