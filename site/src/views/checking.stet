@@ -9,7 +9,7 @@ import ../spellings { Spelling }
 import ../suggestions { Class, Pick, Suggestion }
 import ../yearbook { NameProblem }
 import ./names
-import ./tallies { searchable_size }
+import ./parts { SearchField }
 
 // Any more rows would push the tallies out of sight.
 const page_size = 10
@@ -99,9 +99,7 @@ view SpellingTable(label: Str, listed: [Spelling]) {
   ]
   live table = data_table.table(@rows, row => row.key, @columns, @query, on.query: @query = value)
 
-  if @rows.size >= searchable_size or @table.shown_query.is_filtered() {
-    <data_table.Search table={@table} label="Search {label.lower_ascii()}"/>
-  }
+  <SearchField table={@table} label="Search {label.lower_ascii()}"/>
   <data_table.Table table={@table} label={label} cards={false}>
     view cell(row, field) {
       spelling = listed.first_where(it => it.key == row.key) else return

@@ -1,5 +1,7 @@
 // Small views that several screens share.
+import fields
 import icons { Icon }
+import extra/data_table
 import ../desk
 import ./portrait { Portrait }
 
@@ -29,4 +31,14 @@ pub view MadeUpMark() {
 // A small round portrait, in the color of the title round it if there is one.
 pub view Face(student: Int) {
   <span class="face"><Portrait look={desk.book.vote.student(student).look}/></span>
+}
+
+// A table that's any smaller is quicker to scan than to search.
+const searchable_size = 16
+
+// The field stays while it has a search in it, or rows that it hid couldn't be brought back.
+pub view SearchField<T: fields.Fields + Owned + Copy>(table: data_table.table<T>, label: Str) {
+  if table.records.size >= searchable_size or table.shown_query.is_filtered() {
+    <data_table.Search table={table} label={label}/>
+  }
 }

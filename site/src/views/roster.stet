@@ -6,9 +6,8 @@ import ../desk
 import ../naming
 import ../rules/vote { Student }
 import ./names { AddForm, DeleteButton, NameField }
-import ./parts { Face, hue_of }
+import ./parts { Face, SearchField, hue_of }
 import ./paste { PasteClassButton }
-import ./tallies { searchable_size }
 
 data Row { id: Int, name: Text, groups: Text }
 Row is fields.Fields
@@ -36,9 +35,7 @@ pub view Roster() {
 
   <div class="tools">
     <AddForm kind={:student} on.add={@table.show(data_table.Query {})}/>
-    if @rows.size >= searchable_size or @table.shown_query.is_filtered() {
-      <data_table.Search table={@table} label="Find a student"/>
-    }
+    <SearchField table={@table} label="Find a student"/>
     <PasteClassButton/>
   </div>
   <p class="hint">

@@ -8,13 +8,10 @@ import ../tally { Row }
 import ./checking { Checking }
 import ./handovers { MoveCard }
 import ./names { AddForm, DeleteButton, NameField }
-import ./parts { Face, MadeUpMark, hue_of }
+import ./parts { Face, MadeUpMark, SearchField, hue_of }
 import ./paste { PasteBallotsButton, PasteTalliesButton }
 import ./screens
 import ./steady
-
-// A class that's any smaller is quicker to scan than to search.
-pub const searchable_size = 16
 
 var chosen: Int? = none
 
@@ -123,9 +120,7 @@ view Counts(title: Title, needed: Int) {
     @held.hold(shown, desk.book.vote.title(id).tally)
   }
 
-  if @by_votes.size >= searchable_size or @table.shown_query.is_filtered() {
-    <data_table.Search table={@table} label="Find a student"/>
-  }
+  <SearchField table={@table} label="Find a student"/>
   <data_table.Table
     table={@table}
     label="Votes for {title.name}"
