@@ -24,7 +24,8 @@ pub fn of_titles(book: Yearbook) -> Directory {
 pub fn Directory.find(self, name: Str) -> Int? { @ids.get(naming.identity_key(name)) }
 
 pub fn Directory.find_or_add(edit self, edit book: Yearbook, name: Str) -> Int {
-  if @find(name) is some(id) { return id }
+  key = naming.identity_key(name)
+  if @ids.get(key) is some(id) { return id }
   added = match @kind {
     :students => book.add_student(name)
     :titles => book.add_title(name)
@@ -32,6 +33,6 @@ pub fn Directory.find_or_add(edit self, edit book: Yearbook, name: Str) -> Int {
     panic("the name is new, and isn't blank")
   }
 
-  @ids[naming.identity_key(name)] = added
+  @ids[key] = added
   added
 }

@@ -8,8 +8,8 @@ import ../pastes/form { Ballots, Column }
 import ../pastes/tally_list
 import ../rules/vote { TooManyVotes }
 
-// What the text in a dialog comes to. A preview says what accepting it would change.
-type Reading<T> = blank | problem(Text) | ready(T, preview: List<Text>)
+// What the text in a dialog comes to, first when it's read and then when it's previewed.
+type Reading<T> = blank | problem(Text) | ready(T)
 
 // Each text outlasts its dialog and its tab, so that a stray click or a look at another tab loses
 // nothing.
@@ -22,7 +22,7 @@ var unticked = List<Column>()
 
 fn read_tallies(typed: Str) -> Reading<List<tally_list.Line>> {
   lines = tally_list.read(typed) catch bad { return :problem(bad.message()) }
-  if lines.is_empty() { :blank } else { :ready(lines, tally_list.preview(desk.book, lines)) }
+  if lines.is_empty() { :blank } else { :ready(lines) }
 }
 
 pub view PasteTalliesButton() {
@@ -34,13 +34,14 @@ pub view PasteTalliesButton() {
     accept="Use these tallies"
     text={edit @tallies_text}
     read={read_tallies}
+    preview={lines => :ready(tally_list.preview(desk.book, lines))}
     on.accept={desk.change(book => tally_list.apply(edit book, value))}
   />
 }
 
 fn read_class(typed: Str) -> Reading<List<class_list.Line>> {
   lines = class_list.read(typed) catch bad { return :problem(bad.message()) }
-  if lines.is_empty() { :blank } else { :ready(lines, class_list.preview(desk.book, lines)) }
+  if lines.is_empty() { :blank } else { :ready(lines) }
 }
 
 pub view PasteClassButton() {
@@ -52,22 +53,26 @@ pub view PasteClassButton() {
     accept="Add to the class"
     text={edit @class_text}
     read={read_class}
+    preview={lines => :ready(class_list.preview(desk.book, lines))}
     on.accept={desk.change(book => class_list.apply(edit book, value))}
   />
 }
 
-// Ballots alone can be well formed and still be refused, for what the yearbook already holds.
 fn read_ballots(typed: Str) -> Reading<Ballots> {
   if typed.is_blank() { return :blank }
-  found = form.read(typed).ballots(@unticked) catch bad { return :problem(bad.message()) }
-  preview = ballots.preview(desk.book, found) catch refusal {
+  :ready(form.read(typed).ballots(@unticked) catch bad { return :problem(bad.message()) })
+}
+
+// Of the three pastes, only this one can be read and then refused.
+fn ballots_preview(found: Ballots) -> Reading<List<Text>> {
+  sentences = ballots.preview(desk.book, found) catch refusal {
     return :problem(match refusal {
       Disputed(disputed) => disputed.message()
       TooManyVotes(excess) => excess.message()
     })
   }
 
-  :ready(found, preview)
+  :ready(sentences)
 }
 
 fn use_ballots(found: Ballots) {
@@ -85,6 +90,7 @@ pub view PasteBallotsButton() {
     accept="Count these ballots"
     text={edit @ballots_text}
     read={read_ballots}
+    preview={ballots_preview}
     on.accept={use_ballots(value)}
   >
     <TitleColumns/>
@@ -124,18 +130,26 @@ view PasteButton<T: Owned + Copy>(
   accept: Str,
   edit text: Text,
   read: fn(Str) -> Reading<T>,
+  preview: fn(T) -> Reading<List<Text>>,
   on.accept: T,
   icon: icons.Drawing = icons.clipboard_paste,
   children: view() = view() {},
 ) {
   var is_open = false
 
-  // Only the open dialog reads this, so a text that's left waiting doesn't slow other changes.
+  // Only the open dialog reads these, so a text that's left waiting doesn't slow other changes.
   live reading = read(@text)
+  live previewed: Reading<List<Text>> = match @reading {
+    :blank => :blank
+    :problem(message) => :problem(message)
+    :ready(found) => preview(found)
+  }
+
+  live is_ready = @previewed is :ready(_)
 
   fn submit() {
-    :ready(found, _) = @reading else return
-    on.accept(found)
+    if not @is_ready { return }
+    if @reading is :ready(found) { on.accept(found) }
     @text = ""
     @is_open = false
   }
@@ -158,15 +172,15 @@ view PasteButton<T: Owned + Copy>(
         </label>
         children()
         <div class="preview" role="status">
-          match @reading {
+          match @previewed {
             :blank => {}
             :problem(message) => <p class="danger">{message}</p>
-            :ready(_, preview) => for sentence in preview { <p>{sentence}</p> }
+            :ready(sentences) => for sentence in sentences { <p>{sentence}</p> }
           }
         </div>
         <footer>
           <button type="button" on.click={@is_open = false}>"Cancel"</button>
-          <button class="primary" disabled={@reading is not :ready(_, _)}>{accept}</button>
+          <button class="primary" disabled={not @is_ready}>{accept}</button>
         </footer>
       </form>
     </dialog.Dialog>
