@@ -159,7 +159,7 @@ pub fn Yearbook.redraw(edit self, student: Int) {
 pub fn Yearbook.remove_title(edit self, id: Int) {
   claim if (old self).has_sound_ids() { @has_sound_ids() }
 
-  // Every other title, clause and ruling stays as it was.
+  // Every other title, clause and ruling stays as it was, and so does every choice.
   spec before = old self
   claim @vote.titles == before.vote.titles.filter(title => title.id != id)
   claim @rules.eligibility == before.rules.eligibility.filter(clause => clause.scope != :title(id))
@@ -167,6 +167,7 @@ pub fn Yearbook.remove_title(edit self, id: Int) {
   claim @rules.keeps == before.rules.keeps.filter(clause => clause != :named(id))
   claim @rules.limit == before.rules.limit and @rules.tiebreaks == before.rules.tiebreaks
   claim @rulings == before.rulings.filter(ruling => not is_about(ruling, id))
+  claim identical(@choices, before.choices)
 
   @vote.titles.retain(title => title.id != id)
   for edit student in @vote.students {
